@@ -1,0 +1,48 @@
+// Places and distances. They're whole numbers, so the rules about them can be proved exactly.
+// Everywhere, x runs from the ibex toward the rock, and y runs up.
+import json { Json }
+
+// Moving parts are placed to a hundredth of a millimeter. This is how many of those make 1 cm.
+pub const cm = 1000
+
+pub const board_left = -40
+pub const board_right = 100
+pub const board_top = 56
+pub const board_bottom = -56
+
+// A hole in the drawing board, in whole centimeters from the crank's axle.
+pub data Hole { x: Int, y: Int }
+  where board_left <= x <= board_right and board_bottom <= y <= board_top
+
+pub Hole is Json
+
+// A place that a part may move through, in hundredths of a millimeter.
+pub data Point { x: Int, y: Int }
+
+pub fn nearest_hole(x: Int, y: Int) -> Hole {
+  Hole { x: x.clamp(board_left, board_right), y: y.clamp(board_bottom, board_top) }
+}
+
+pub fn Hole.point(self) -> Point { Point { x: @x * cm, y: @y * cm } }
+
+pub fn Point.raised(self, height: Int) -> Point { Point { x: @x, y: @y + height } }
+
+pub fn squared_distance(a: Point, b: Point) -> Int {
+  claim result == (a.x - b.x) * (a.x - b.x) + (a.y - b.y) * (a.y - b.y)
+
+  (across, up) = (a.x - b.x, a.y - b.y)
+  across * across + up * up
+}
+
+// The distance, rounded down.
+pub fn distance(a: Point, b: Point) -> Int {
+  claim result >= 0
+  claim result * result <= squared_distance(a, b) < (result + 1) * (result + 1)
+
+  squared_distance(a, b).isqrt()
+}
+
+pub fn in_cm(length: Int) -> F64 { F64(length) / F64(cm) }
+
+expect distance(Point { x: 1, y: 2 }, Point { x: -2, y: 6 }) == 5
+expect nearest_hole(500, -500) == Hole { x: 100, y: -56 }
