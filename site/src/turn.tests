@@ -1,0 +1,70 @@
+import ./assembly { driven_part }
+import ./notation { known_leg, read_leg }
+
+test "a bare crank carries its pin round a circle, either way" {
+  clockwise = Turn(known_leg("c10.0_h1"))
+  expect clockwise.jam_angle() is none
+  expect clockwise.pose_after(90).pins[1] == Point { x: 0, y: -10_000 }
+  expect clockwise.pose_after(360 + 180).pins[1] == Point { x: -10_000, y: 0 }
+  expect Turn(known_leg("w10.0_h1")).hoof_loop()[90] == Point { x: 0, y: 10_000 }
+}
+
+test "a linkage stops where its rods come into line" {
+  // The rods are 10 and 15 cm long, and the anchor is 15 cm above the axle. That just allows a
+  // turn.
+  expect Turn(known_leg("c10.0_a0.15_j10.15_r1.3_r2.3")).jam_angle() is none
+
+  // These add up to 21.76 cm, whose square is 473.6. The square of the distance between their ends
+  // is 356 + 320 sin(angle), which gets to that at 21.6 degrees.
+  turn = Turn(known_leg("c10.0_a0.16_j5.0_r1.3_r2.3"))
+  expect turn.jam_angle() == 21
+  expect turn.angle_after(500) == 21 and turn.pose_after(500) == turn.pose_after(21)
+  expect turn.strained_rods == [Rod { from: 1, to: 3 }, Rod { from: 2, to: 3 }]
+}
+
+test "a crank that's braced to the body doesn't move at all" {
+  expect Turn(known_leg("c10.0_a0.20_r1.2")).jam_angle() == 0
+}
+
+test "a straight bar of three pins turns as one piece" {
+  turn = Turn(known_leg("c3.4_j30.40_r0.2_r1.2_h2"))
+  expect turn.jam_angle() is none
+  expect turn.pose_after(90).pins[2] == Point { x: 40_000, y: -30_000 }
+}
+
+test "a knee doesn't snap across when the crank passes over its anchor" {
+  // The crank gets to the anchor after 53.1 degrees, and the knee's rods are equally long.
+  expect Turn(known_leg("w10.0_a6.8_j40.20_r1.3_r2.3")).jam_angle() == 53
+}
+
+test "a pin that has only one rod is loose, and the rest of the leg still turns" {
+  leg = known_leg("c10.0_j50.0_a0.20_j25.15_r2.4_r1.4_r3.4_h4")
+  expect Assembly(leg).loose_pins == [2]
+  expect driven_part(leg) == known_leg("c10.0_a0.20_j25.15_r1.3_r2.3_h3")
+}
+
+type Near = Int where -14 <= it <= 14
+type Far = Int where -40 <= it <= 40
+
+// Two rods can join two points just if the three lengths make a triangle. This needs no knee to be
+// placed, so it shares nothing with the code that it checks.
+test "four bars jam just where the triangle inequality says" (
+  anchor: (Near, Near),
+  knee: (Far, Far),
+) {
+  leg = read_leg("w9.0_a{anchor.0}.{anchor.1}_j{knee.0}.{knee.1}_r1.3_r2.3") else return
+  coupler = F64(knee.0 - 9).hypot(F64(knee.1))
+  rocker = F64(knee.0 - anchor.0).hypot(F64(knee.1 - anchor.1))
+  turn = Turn(leg)
+  reached = turn.jam_angle() else full_turn
+
+  for degrees in 0..=min(reached + 1, full_turn) {
+    angle = F64(degrees).to_radians()
+    span = (9.0 * angle.cos() - F64(anchor.0)).hypot(9.0 * angle.sin() - F64(anchor.1))
+    shortfall = max(span - (coupler + rocker), (coupler - rocker).abs() - span)
+
+    // The crank's pin moves 0.16 cm a degree, which swings the knee far if it's near the anchor.
+    may_snap = coupler * 0.16 > 2.5 * span
+    expect if degrees <= reached { shortfall < 0.01 } else { shortfall > 0.0 or may_snap }
+  }
+}
