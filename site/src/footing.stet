@@ -1,0 +1,123 @@
+// How hooves meet ledges, for one degree of the crank.
+//
+// The body moves only up and down. It drops until some hoof is stopped by a ledge, so a hoof that
+// presses down on one hauls the body up. A hoof may skid along its ledge, and off the end.
+import ./geometry { Point, cm }
+
+// A hoof that rises swings clear of a ledge, unless icicles hang there.
+pub data Ledge { y: Int, left: Int, right: Int, has_icicles: Bool = false }
+
+// `grip` is the position, in the cliff's list, of the ledge that the hoof is standing on.
+pub data Hoof { at: Point, grip: Int? = none }
+
+// `height` is that of the hind axle, and `fall_speed` is how far it dropped in the last degree.
+pub data Stance { height: Int, fall_speed: Size = 0, hooves: List<Hoof> }
+
+// This is close to real gravity, for a crank that turns once in two seconds.
+const gravity = 30
+
+// At this height the ibex is sitting on the ground.
+pub const seated_height = 34 * cm
+
+pub fn Ledge.spans(self, x: Int) -> Bool { @left <= x <= @right }
+
+pub fn Stance.has_grip(self) -> Bool { @hooves.any(hoof => hoof.grip is not none) }
+
+// A hoof that grips is exactly on its ledge. It had that grip already, or has come from above.
+pub spec fn grips_fairly(ledges: [Ledge], before: Hoof, after: Hoof) -> Bool {
+  index = after.grip else return true
+  0 <= index < ledges.size
+    and after.at.y == ledges[index].y
+    and ledges[index].left <= after.at.x <= ledges[index].right
+    and (before.grip == index or before.at.y > after.at.y)
+}
+
+// `reaches` has each hoof's new place, measured from the hind axle.
+pub fn step(ledges: [Ledge], before: Stance, reaches: [Point]) -> Stance {
+  require reaches.size == before.hooves.size
+  claim result.hooves.size == reaches.size
+  claim every leg, hoof in result.hooves { grips_fairly(ledges, before.hooves[leg], hoof) }
+
+  // A ledge moves the whole body, and never pulls a hoof away from where its rods put it.
+  claim every leg, hoof in result.hooves {
+    hoof.at.x == reaches[leg].x and hoof.at.y == reaches[leg].y + result.height
+  }
+
+  // No hoof sinks through a ledge. One that comes down to it stops there, and grips.
+  claim every leg, hoof in result.hooves {
+    every index, ledge in ledges {
+      was_above = before.hooves[leg].at.y > ledge.y or before.hooves[leg].grip == index
+      if was_above and ledge.left <= hoof.at.x <= ledge.right {
+        hoof.at.y > ledge.y or (hoof.at.y == ledge.y and hoof.grip is not none)
+      }
+    }
+  }
+
+  // The ibex can't climb on air.
+  claim result.height <= max(before.height, seated_height) or result.has_grip()
+
+  var height = max(before.height - before.fall_speed - gravity, seated_height)
+  var landings = List<Int?>()
+  for leg, reach in reaches {
+    invariant landings.size == leg
+    invariant every done in 0..leg {
+      is_landing(ledges, before.hooves[done], reaches[done].x, landings[done])
+    }
+
+    invariant every done in 0..leg {
+      if landings[done] is some(index) { height + reaches[done].y >= ledges[index].y }
+    }
+
+    invariant height <= max(before.height, seated_height) or any done in 0..leg {
+      landings[done] is some(index) and height + reaches[done].y == ledges[index].y
+    }
+
+    landing = landing_for(ledges, before.hooves[leg], reach.x)
+    if landing is some(index) { height = max(height, ledges[index].y - reach.y) }
+    landings.push(landing)
+  }
+
+  hooves =
+    List.filled_by(reaches.size, leg => hoof_at(ledges, reaches[leg].raised(height), landings[leg]))
+  Stance { height, fall_speed: max(before.height - height, 0), hooves }
+}
+
+fn hoof_at(ledges: [Ledge], at: Point, landing: Int?) -> Hoof {
+  Hoof { at, grip: if landing is some(index) and ledges[index].y == at.y { index } else { none } }
+}
+
+// The ledge that would stop this hoof, if it moved across to `x` and then down.
+fn landing_for(ledges: [Ledge], hoof: Hoof, x: Int) -> Int? {
+  claim is_landing(ledges, hoof, x, result)
+
+  var highest: Int? = none
+  for index, ledge in ledges {
+    invariant is_landing(ledges[..index], hoof, x, highest)
+
+    if not is_over(hoof, x, index, ledge) { continue }
+    if highest is some(other) and ledges[other].y >= ledge.y { continue }
+    highest = index
+  }
+
+  highest
+}
+
+spec fn is_landing(ledges: [Ledge], hoof: Hoof, x: Int, landing: Int?) -> Bool {
+  found = landing else return every index, ledge in ledges { not is_over(hoof, x, index, ledge) }
+  0 <= found < ledges.size
+    and is_over(hoof, x, found, ledges[found])
+    and every index, ledge in ledges {
+      if is_over(hoof, x, index, ledge) { ledge.y <= ledges[found].y }
+    }
+}
+
+fn is_over(hoof: Hoof, x: Int, index: Int, ledge: Ledge) -> Bool {
+  ledge.spans(x) and (hoof.at.y > ledge.y or hoof.grip == index)
+}
+
+// The ledge whose icicles a hoof has just come up into, if there is one.
+pub fn icicles_struck(ledges: [Ledge], before: Hoof, after: Hoof) -> Int? {
+  ledges.find_where(
+    ledge => ledge.has_icicles and ledge.spans(after.at.x) and before.at.y < ledge.y <= after.at.y
+  )
+}
