@@ -1,0 +1,87 @@
+// Finds the moment that a failed climb came closest to going on, for the replay to stop at.
+import ./climb { Climb, foothold }
+import ./footing { Ledge }
+import ./gait { Limb }
+import ./geometry { Point, distance }
+import ./turn { full_turn }
+
+pub type Fault = too_low | too_near | too_far | too_high | icicles
+
+pub data Miss {
+  limb: Limb,
+  ledge: Int,
+  tick: Size,
+  fault: Fault,
+
+  // Where the hoof was, and the nearest part of the ledge.
+  hoof: Point,
+  target: Point,
+}
+
+pub fn Miss.gap(self) -> Int { distance(@hoof, @target) }
+
+// A climb that's won has no miss, and nor has one that jams.
+pub fn miss_in(climb: Climb) -> Miss? {
+  match climb.ending {
+    :summit | :jammed(_) => none
+    :struck(limb, ledge) => Miss {
+      ..measure(climb, limb, ledge, climb.last_tick()),
+      fault: :icicles,
+    }
+    :fell | :stalled => nearest_miss(climb)
+  }
+}
+
+// Only a ledge that would have been a step up counts, and only in the last turn since the last
+// step. A hoof that's rising can't grip, so it doesn't count however close it comes.
+fn nearest_miss(climb: Climb) -> Miss? {
+  var nearest: Miss? = none
+  first_tick = max(climb.effort.best_tick, climb.last_tick() - full_turn) + 1
+
+  // Of two misses that are as close, the later one says more about the fall.
+  for tick in reverse first_tick..climb.stances.size {
+    for leg, hoof in climb.stances[tick].hooves {
+      if hoof.at.y > climb.stances[tick - 1].hooves[leg].at.y { continue }
+      for index, ledge in climb.ledges {
+        if foothold(Limb.all[leg], ledge.y) <= climb.effort.best_foothold { continue }
+        miss = measure(climb, Limb.all[leg], index, tick)
+        if nearest is some(other) and other.gap() <= miss.gap() { continue }
+        nearest = miss
+      }
+    }
+  }
+
+  nearest
+}
+
+fn measure(climb: Climb, limb: Limb, ledge: Int, tick: Size) -> Miss {
+  Ledge { y, left, right, .. } = climb.ledges[ledge]
+  hoof = climb.stances[tick].hooves[Int(limb)].at
+  target = Point { x: hoof.x.clamp(left, right), y }
+  Miss { limb, ledge, tick, fault: fault_of(hoof.x - target.x, hoof.y - y), hoof, target }
+}
+
+fn fault_of(across: Int, up: Int) -> Fault {
+  if across.abs() > up.abs() {
+    return if across < 0 { :too_near } else { :too_far }
+  }
+
+  if up > 0 { :too_high } else { :too_low }
+}
+
+// The hoof's loop, where the body was holding it at the moment of the miss.
+pub fn Miss.placed_loop(self, climb: Climb) -> List<Point> {
+  axle_height = climb.stances[@tick].height + @limb.axle_height
+  climb.ibex.turn.hoof_loop().map(point => point.raised(axle_height))
+}
+
+// Whether the loop did come down onto the ledge, but the hoof was on another part of it.
+pub fn Miss.is_mistimed(self, climb: Climb) -> Bool {
+  (points, ledge) = (@placed_loop(climb), climb.ledges[@ledge])
+  for degree in 1..points.size {
+    (before, after) = (points[degree - 1], points[degree])
+    if before.y > ledge.y and ledge.y >= after.y and ledge.spans(after.x) { return true }
+  }
+
+  false
+}
