@@ -1,0 +1,23 @@
+.bench {
+  display: flex;
+  flex-direction: column;
+  overflow: hidden;
+  border: 1px solid var(--border);
+  border-radius: var(--radius);
+  background: var(--card);
+}
+
+.sheet {
+  flex: 1;
+  min-height: 0;
+  background: radial-gradient(circle at 45% 45%, #1d4a7a, #12304f);
+}
+
+footer { padding: 0.6rem 0.9rem 0.5rem }
+
+/* Its height is fixed, so that the board never shifts under a pin that's being dragged. */
+#diagnosis { margin: 0; min-height: 1lh }
+
+.handle { display: flex; align-items: center; gap: 0.6rem; margin-top: 0.25rem }
+.handle input { flex: 1; min-width: 0 }
+#crank-angle { width: 4ch; text-align: end }

@@ -1,0 +1,16 @@
+path {
+  stroke-linecap: round;
+  stroke-linejoin: round;
+}
+
+.web { fill: var(--rod); opacity: 0.2 }
+.rod-edge { stroke: var(--outline); stroke-width: 2.5 }
+.rod { stroke: var(--rod); stroke-width: 1.6 }
+.rod.crank { stroke: var(--crank) }
+.rod.strained { stroke: var(--alarm) }
+
+.joint, .anchor { fill: var(--steel); stroke: var(--outline); stroke-width: 0.5 }
+.hoof { fill: var(--outline); stroke: var(--steel); stroke-width: 0.45 }
+
+.loop { fill: none; stroke: var(--trace); stroke-width: 0.6 }
+.loop-arrow { fill: var(--trace) }
