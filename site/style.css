@@ -17,3 +17,6 @@
   --rod: var(--brass);
   --crank: var(--copper);
 }
+
+/* Toasts are about the board, so they appear over it. */
+.toasts { --toasts-inset: auto auto 7rem 1.6rem }

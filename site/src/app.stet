@@ -1,9 +1,13 @@
 // The Clockwork Ibex: build a leg, and see whether four of them can climb a cliff.
+import widgets/toasts
+import widgets/tooltips
 import ./bench { Bench }
 
 view Page() {
   <div class="game dark">
     <header><h1>"The Clockwork Ibex"</h1></header>
     <main><Bench/></main>
+    <toasts.ToastList/>
+    <tooltips.Tooltips/>
   </div>
 }

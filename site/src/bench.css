@@ -13,11 +13,13 @@
   background: radial-gradient(circle at 45% 45%, #1d4a7a, #12304f);
 }
 
+.advice { margin: 0; padding: 0.4rem 0.9rem; background: #10283f; color: #b9d3ee }
+
 footer { padding: 0.6rem 0.9rem 0.5rem }
 
 /* Its height is fixed, so that the board never shifts under a pin that's being dragged. */
 #diagnosis { margin: 0; min-height: 1lh }
 
-.handle { display: flex; align-items: center; gap: 0.6rem; margin-top: 0.25rem }
-.handle input { flex: 1; min-width: 0 }
+.crank-handle { display: flex; align-items: center; gap: 0.6rem; margin-top: 0.25rem }
+.crank-handle input { flex: 1; min-width: 0 }
 #crank-angle { width: 4ch; text-align: end }

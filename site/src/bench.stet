@@ -2,6 +2,8 @@
 import icons { Icon }
 import ./board { Board }
 import ./geometry { Point, in_cm }
+import ./editor
+import ./toolbar { PatternBook, Toolbar }
 import ./turn { full_turn }
 import ./workshop
 
@@ -29,6 +31,8 @@ fn turn_by_hand(to: Int) {
 
 pub view Bench() {
   <section class="bench" aria-label="Workbench">
+    <Toolbar/>
+    <p class="advice">{editor.tool.advice}</p>
     <div class="sheet"><Board degrees={@degrees}/></div>
     <footer>
       <Diagnosis/>
@@ -63,7 +67,7 @@ fn extent(coordinate: fn(Point) -> Int) -> Text {
 }
 
 view CrankHandle() {
-  <div class="handle">
+  <div class="crank-handle">
     <button
       class="ghost icon"
       aria-label={if @is_spinning { "Stop the crank" } else { "Spin the crank" }}
@@ -81,5 +85,6 @@ view CrankHandle() {
       on.input={turn_by_hand(value)}
     />
     <span id="crank-angle" class="number">"{workshop.turn.angle_after(@degrees)}°"</span>
+    <PatternBook/>
   </div>
 }

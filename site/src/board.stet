@@ -1,6 +1,8 @@
 // The drawing board. The leg holds still as it's drawn, while a faint copy shows how it moves.
 import ./blueprint { Blueprint }
-import ./geometry { board_bottom, board_left, board_right, board_top }
+import ./editor
+import ./geometry { Hole, board_bottom, board_left, board_right, board_top, nearest_hole }
+import ./handles { Handles }
 import ./linkage { HoofLoop, Linkage }
 import ./turn { drawn_pose }
 import ./workshop
@@ -11,17 +13,53 @@ const view_top = -board_top - margin
 const view_width = board_right - board_left + 2 * margin
 const view_height = board_top - board_bottom + 2 * margin
 
+// The drawing is as large as fits in its element, and is centered there.
+fn hole_under(event: PointerEvent) -> Hole {
+  scale = min(event.width / F64(view_width), event.height / F64(view_height))
+  x = F64(view_left) + F64(view_width) / 2.0 + (event.x - event.width / 2.0) / scale
+  y = F64(view_top) + F64(view_height) / 2.0 + (event.y - event.height / 2.0) / scale
+  nearest_hole(x.round().to_int_clamped(), (-y).round().to_int_clamped())
+}
+
+// The pointer that's pressed on the board. Other fingers are ignored until it lifts.
+var pressing: Int? = none
+
+fn press(event: PointerEvent) {
+  if event.button != 0 or is_another_pointer(event) { return }
+  @pressing = event.id
+  editor.press(hole_under(event))
+}
+
+fn is_another_pointer(event: PointerEvent) -> Bool { @pressing is some(id) and id != event.id }
+
+fn lift(event: PointerEvent) {
+  if @pressing != event.id { return }
+  @pressing = none
+  editor.release(hole_under(event))
+}
+
+fn interrupt() {
+  @pressing = none
+  editor.cancel()
+}
+
 pub view Board(degrees: Size) {
   <svg
     id="board"
     viewBox="{view_left} {view_top} {view_width} {view_height}"
     role="group"
     aria-label="Drawing board"
+    on.pointerdown={press(event)}
+    on.pointermove={if not is_another_pointer(event) { editor.point_at(hole_under(event)) }}
+    on.pointerup={lift(event)}
+    on.pointercancel={interrupt()}
+    on.pointerleave={editor.point_away()}
   >
     <Blueprint cliff={workshop.cliff}/>
     <MovingCopy degrees={degrees}/>
     <HoofLoop points={workshop.hoof_loop}/>
     <g class="drawn"><Linkage leg={workshop.leg} pose={drawn_pose(workshop.leg)}/></g>
+    <Handles/>
   </svg>
 }
 

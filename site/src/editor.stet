@@ -1,0 +1,113 @@
+// The tool in the player's hand, and what they're in the middle of doing with it.
+import widgets/toasts
+import ./geometry { Hole, nearest_hole }
+import ./leg { Leg, Pin, Refusal, axle }
+import ./patterns { Pattern }
+import ./tools { Tool, erase_at, lay_rod, pin_near, within_limits }
+import ./workshop
+
+// A pin that's dragged keeps its offset from the pointer, so that picking it up doesn't move it.
+pub type Gesture = idle | dragging(pin: Int, offset: (Int, Int)) | laying_rod(from: Int)
+
+pub var tool = Tool.move
+pub var gesture = Gesture.idle
+pub var pointer: Hole? = none
+
+pub fn choose(chosen: Tool) {
+  cancel()
+  @tool = chosen
+}
+
+// A gesture holds a pin by its position in the leg, so this comes before any other change to that.
+pub fn cancel() {
+  workshop.discard_draft()
+  @gesture = :idle
+}
+
+pub fn press(hole: Hole) {
+  @pointer = hole
+  pin = pin_near(workshop.leg, hole)
+  match @tool {
+    :move => pick_up(pin else return, hole)
+    :rod => if @gesture is :laying_rod(from) { finish_rod(from, hole) } else { begin_rod(pin) }
+    :anchor => alter(leg => { _ = leg.add_pin(Pin { at: hole, is_anchor: true }) })
+    :hoof => if pin is some(index) { alter(leg => leg.mark_hoof(index)) }
+    :erase => alter(leg => erase_at(edit leg, hole))
+  }
+}
+
+pub fn point_at(hole: Hole) {
+  if @pointer == hole { return }
+  @pointer = hole
+  :dragging(pin, (dx, dy)) = @gesture else return
+  var leg = copy workshop.leg
+
+  // While the pointer is over another pin, this one waits in the last free hole.
+  leg.move_pin(pin, within_limits(leg, pin, nearest_hole(hole.x + dx, hole.y + dy))) catch _ {
+    return
+  }
+
+  workshop.draft_leg(leg)
+}
+
+pub fn point_away() { @pointer = none }
+
+// A rod that's let go on its own pin stays in hand, so two clicks do as well as a drag.
+pub fn release(hole: Hole) {
+  match @gesture {
+    :idle => {}
+    :dragging(_, _) => {
+      workshop.commit()
+      @gesture = :idle
+    }
+    :laying_rod(from) => if pin_near(workshop.leg, hole) != from { finish_rod(from, hole) }
+  }
+}
+
+fn pick_up(pin: Int, hole: Hole) {
+  if pin == axle { return refuse(:axle_is_fixed) }
+  at = workshop.leg.pins[pin].at
+  @gesture = :dragging(pin, (at.x - hole.x, at.y - hole.y))
+}
+
+fn begin_rod(pin: Int?) {
+  from = pin else return toasts.show("A rod has to start at a pin.", kind: :warning)
+  @gesture = :laying_rod(from)
+}
+
+fn finish_rod(from: Int, hole: Hole) { alter(leg => lay_rod(edit leg, from, hole)) }
+
+pub fn reverse_crank() { alter(leg => leg.reverse_crank()) }
+
+pub fn start_from(pattern: Pattern) { alter(leg => leg = pattern.leg()) }
+
+pub fn undo() {
+  cancel()
+  workshop.step_back()
+}
+
+pub fn redo() {
+  cancel()
+  workshop.step_forward()
+}
+
+fn alter(change: fn(edit Leg) fails Refusal) {
+  cancel()
+  var leg = copy workshop.leg
+  change(edit leg) catch refusal { return refuse(refusal) }
+  workshop.draft_leg(leg)
+  workshop.commit()
+}
+
+fn refuse(refusal: Refusal) { toasts.show(explanation(refusal), kind: :warning) }
+
+table explanation(refusal: Refusal) -> Str {
+  :hole_taken     => "There’s a pin there already."
+  :off_the_plate  => "An anchor has to be on the body."
+  :crank_too_long => "The crank can’t be any longer."
+  :part_of_crank  => "The crank has to stay."
+  :axle_is_fixed  => "The axle doesn’t move."
+  :out_of_pins    => "A leg can have only twelve pins."
+  :already_joined => "Those pins are joined already."
+  :hoof_must_move => "That pin is fixed to the body, so it can’t be the hoof."
+}

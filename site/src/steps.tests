@@ -1,0 +1,36 @@
+// Steps and questions that the page tests share. Places are holes of the board, with y running up.
+import test_tabs { BrowserTab, css, open_tab }
+
+// A few frames a second are enough for a test, and much quicker.
+pub fn open_game(address: Str = "/") -> BrowserTab {
+  tab = open_tab(address)
+  tab.set_frame_rate(10)
+  tab.click("Stop the crank")
+  tab
+}
+
+pub fn point(tab: BrowserTab, x: Int, y: Int) { tab.point_at(css("#board"), F64(x), F64(-y)) }
+
+pub fn hold(tab: BrowserTab, from: (Int, Int), to: (Int, Int)) {
+  point(tab, from.0, from.1)
+  tab.pointer_down()
+  point(tab, to.0, to.1)
+}
+
+pub fn drag(tab: BrowserTab, from: (Int, Int), to: (Int, Int)) {
+  hold(tab, from, to)
+  tab.pointer_up()
+}
+
+pub fn click_at(tab: BrowserTab, x: Int, y: Int) { drag(tab, (x, y), (x, y)) }
+
+pub fn load_pattern(tab: BrowserTab, name: Str) {
+  tab.click("Pattern book")
+  tab.click(name)
+}
+
+pub fn text_of(tab: BrowserTab, selector: Str) -> Text { tab.texts(css(selector)).join(" | ") }
+
+pub fn has_pin_at(tab: BrowserTab, x: Int, y: Int) -> Bool {
+  tab.count(css("#board .handle[cx='{x}'][cy='{-y}']")) == 1
+}

@@ -1,0 +1,11 @@
+.toolbar {
+  display: flex;
+  flex-wrap: wrap;
+  justify-content: space-between;
+  gap: 0.3rem;
+  padding: 0.5rem;
+}
+
+.segmented button { padding-inline: 0.6rem }
+.segmented button[aria-pressed="true"] { color: var(--brass) }
+.actions { display: flex }
