@@ -20,3 +20,18 @@
 
 /* Toasts are about the board, so they appear over it. */
 .toasts { --toasts-inset: auto auto 7rem 1.6rem }
+
+/* Each limb has its color, in the timing chart and on its hoof. */
+.near_fore { --limb: #ffd166 }
+.far_fore { --limb: #ff9aa8 }
+.near_hind { --limb: #6fd3ff }
+.far_hind { --limb: #bda6ff }
+
+.panel {
+  padding: 0.7rem 0.85rem;
+  border: 1px solid var(--border);
+  border-radius: var(--radius);
+  background: var(--card);
+}
+
+.panel h2 { margin: 0 0 0.5rem; font-size: 1.2rem }

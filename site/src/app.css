@@ -18,3 +18,5 @@ main {
   gap: 0.7rem;
   height: 100%;
 }
+
+aside { display: flex; flex-direction: column; gap: 0.7rem; overflow-y: auto }

@@ -2,11 +2,16 @@
 import widgets/toasts
 import widgets/tooltips
 import ./bench { Bench }
+import ./receipt { Receipt }
+import ./timing { Timing }
 
 view Page() {
   <div class="game dark">
     <header><h1>"The Clockwork Ibex"</h1></header>
-    <main><Bench/></main>
+    <main>
+      <Bench/>
+      <aside><Timing/><Receipt/></aside>
+    </main>
     <toasts.ToastList/>
     <tooltips.Tooltips/>
   </div>

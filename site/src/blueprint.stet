@@ -41,8 +41,8 @@ pub view Blueprint(cliff: Cliff) {
 // it, at their true size and spacing.
 view Lane(cliff: Cliff) {
   live ledges = cliff.ledges[1..cliff.ledges.size - 1].list()
-  live left = in_cm(@ledges.map(ledge => ledge.left).min() else 0)
-  live right = in_cm(@ledges.map(ledge => ledge.right).max() else 0)
+  live left = in_cm(cliff.lane().0)
+  live right = in_cm(cliff.lane().1)
 
   <rect class="lane" x={@left} y={-overhang} width={@right - @left} height={2 * overhang}/>
   <text class="lane-name" x={(@left + @right) / 2.0} y={-board_top - 2}>"LEDGES PASS HERE"</text>

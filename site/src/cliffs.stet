@@ -18,6 +18,12 @@ pub data Cliff {
 
 pub fn Cliff.summit(self) -> Ledge { @ledges[@ledges.size - 1] }
 
+// The left and right edges of the strip that holds all the ledges below the summit.
+pub fn Cliff.lane(self) -> (Int, Int) {
+  shelves = @ledges[1..@ledges.size - 1]
+  (shelves.map(shelf => shelf.left).min() else 0, shelves.map(shelf => shelf.right).max() else 0)
+}
+
 fn ledge(y: Int, left: Int, right: Int) -> Ledge {
   Ledge { y: y * cm, left: left * cm, right: right * cm }
 }

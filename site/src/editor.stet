@@ -1,5 +1,6 @@
 // The tool in the player's hand, and what they're in the middle of doing with it.
 import widgets/toasts
+import ./gait { Gait }
 import ./geometry { Hole, nearest_hole }
 import ./leg { Leg, Pin, Refusal, axle }
 import ./patterns { Pattern }
@@ -80,6 +81,12 @@ fn finish_rod(from: Int, hole: Hole) { alter(leg => lay_rod(edit leg, from, hole
 pub fn reverse_crank() { alter(leg => leg.reverse_crank()) }
 
 pub fn start_from(pattern: Pattern) { alter(leg => leg = pattern.leg()) }
+
+pub fn choose_gait(gait: Gait) {
+  cancel()
+  workshop.draft_gait(gait)
+  workshop.commit()
+}
 
 pub fn undo() {
   cancel()

@@ -3,6 +3,7 @@ import extra/undo
 import ./assembly { Assembly, driven_part }
 import ./cliffs { cliffs }
 import ./notebook { Design }
+import ./gait { Delay, Gait, Limb }
 import ./leg { Leg }
 import ./turn { Turn }
 
@@ -22,6 +23,14 @@ pub live turn = Turn(driven_part(@leg))
 pub live hoof_loop = @turn.hoof_loop()
 
 pub fn draft_leg(changed: Leg) { @draft = Design { ..@design, leg: changed } }
+
+pub fn draft_gait(gait: Gait) { @draft = Design { ..@design, gait } }
+
+pub fn draft_delay(limb: Limb, delay: Delay) {
+  var gait = copy @design.gait
+  gait.delays[Int(limb)] = delay
+  draft_gait(gait)
+}
 
 pub fn discard_draft() { @draft = none }
 

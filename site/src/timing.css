@@ -1,0 +1,32 @@
+.segmented { display: flex; width: 100% }
+.segmented button { flex: 1; padding-inline: 0 }
+
+.limb { display: grid; grid-template-columns: 1fr auto; align-items: center; margin-top: 0.55rem }
+
+/* The slider lies over its chart, which stands in for its track. */
+.limb svg, .limb input { grid-area: 2 / 1 / 3 / 3 }
+svg { display: block; width: 100%; height: 0.65rem; border-radius: 3px; background: #ffffff14 }
+path { stroke: var(--limb) }
+
+input { appearance: none; width: 100%; height: 1.5rem; margin: 0; background: none; cursor: ew-resize }
+
+input::-webkit-slider-thumb {
+  appearance: none;
+  width: 0.8rem;
+  height: 1.4rem;
+  border: 2px solid var(--card);
+  border-radius: 5px;
+  background: var(--steel);
+}
+
+input::-moz-range-thumb {
+  width: 0.55rem;
+  height: 1.15rem;
+  border: 2px solid var(--card);
+  border-radius: 5px;
+  background: var(--steel);
+}
+
+#lulls { --limb: var(--alarm); margin-top: 0.7rem }
+#lulls svg { height: 0.3rem }
+#lulls p { min-height: 3lh; margin: 0.4rem 0 0; font-size: 0.9rem }

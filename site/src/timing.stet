@@ -1,0 +1,69 @@
+// The four limbs' delays, each over a chart of when its hoof comes down.
+import ./editor
+import ./gait { Limb, Preset }
+import ./rhythm { delayed, downstroke, lulls, runs }
+import ./turn { full_turn }
+import ./workshop
+
+const notch = 5
+
+live gait = workshop.design.gait
+live lane = workshop.cliff.lane()
+live stroke = downstroke(workshop.hoof_loop, @lane.0, @lane.1)
+live gaps = lulls(@stroke, @gait)
+
+pub view Timing() {
+  live idle_degrees = @gaps.count(is_idle => is_idle)
+
+  <section class="panel">
+    <h2>"Timing"</h2>
+    <div class="segmented" role="group" aria-label="Gaits">
+      for preset in Preset.all {
+        <button
+          class="small"
+          aria-pressed={@gait == preset.gait}
+          on.click={editor.choose_gait(preset.gait)}
+        >
+          {preset.label}
+        </button>
+      }
+    </div>
+    for limb in Limb.all { <LimbDelay limb={limb}/> }
+    <div id="lulls">
+      <Chart flags={@gaps}/>
+      <p class="muted">
+        if @idle_degrees == 0 {
+          "Some hoof is always coming down in the ledges’ lane."
+        } else {
+          "For {@idle_degrees}° of each turn, no hoof is coming down in the ledges’ lane."
+        }
+      </p>
+    </div>
+  </section>
+}
+
+view LimbDelay(limb: Limb) {
+  live delay = @gait.delays[Int(limb)]
+
+  <div class="limb {limb.name}">
+    <span>{limb.label}</span>
+    <span class="number muted">"{@delay}° late"</span>
+    <Chart flags={delayed(@stroke, @gait, limb)}/>
+    <input
+      type="range"
+      aria-label="{limb.label} delay"
+      min="0"
+      max={full_turn - notch}
+      step={notch}
+      value={@delay}
+      on.input={workshop.draft_delay(limb, value)}
+      on.change={workshop.commit()}
+    />
+  </div>
+}
+
+view Chart(flags: [Bool]) {
+  <svg viewBox="0 0 {full_turn} 1" preserveAspectRatio="none" aria-hidden="true">
+    <path d={runs(flags).map(((from, to)) => "M {from} 0.5 H {to}").join(" ")}/>
+  </svg>
+}

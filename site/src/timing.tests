@@ -1,0 +1,30 @@
+import test_tabs { BrowserTab, css }
+import ./steps { load_pattern, open_game, text_of }
+
+with test_tabs
+
+fn chart(tab: BrowserTab, selector: Str) -> Text? { tab.attribute(css("{selector} path"), "d") }
+
+test "a gait sets all four delays, and a slider sets one" {
+  tab = open_game()
+  tab.click("Trot")
+  expect text_of(tab, ".limb .number") == "180° late | 0° late | 0° late | 180° late"
+  tab.type("Far fore delay", "45")
+  expect text_of(tab, ".limb .number") == "180° late | 45° late | 0° late | 180° late"
+  expect tab.attribute("Trot", "aria-pressed") == "false"
+  tab.click("Undo")
+  expect tab.attribute("Trot", "aria-pressed") == "true"
+}
+
+test "the charts show each hoof's downstroke, and when there's none" {
+  // Chebyshev's hoof rises only from 124° to 236°.
+  tab = open_game()
+  load_pattern(tab, "Chebyshev’s lambda")
+  expect chart(tab, ".limb.near_hind") == "M 0 0.5 H 124 M 236 0.5 H 360"
+  expect chart(tab, ".limb.near_fore") == "M 0 0.5 H 214 M 326 0.5 H 360"
+  expect text_of(tab, "#lulls") == "Some hoof is always coming down in the ledges’ lane."
+
+  tab.click("Pronk")
+  expect chart(tab, "#lulls") == "M 124 0.5 H 236"
+  expect text_of(tab, "#lulls").starts_with("For 112° of each turn")
+}
