@@ -3,6 +3,7 @@ import widgets/toasts
 import widgets/tooltips
 import ./bench { Bench }
 import ./receipt { Receipt }
+import ./scene { Scene }
 import ./timing { Timing }
 
 view Page() {
@@ -11,6 +12,7 @@ view Page() {
     <main>
       <Bench/>
       <aside><Timing/><Receipt/></aside>
+      <Scene/>
     </main>
     <toasts.ToastList/>
     <tooltips.Tooltips/>

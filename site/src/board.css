@@ -10,6 +10,7 @@ svg {
   --rod: #9cc7f2;
   --crank: #9cc7f2;
   --steel: #cfe4fa;
+  --limb: #cfe4fa;
   --outline: #163a61;
   opacity: 0.45;
 }

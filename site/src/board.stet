@@ -64,13 +64,9 @@ pub view Board(degrees: Size) {
 }
 
 view MovingCopy(degrees: Size) {
-  live is_stuck = workshop.turn.jam_angle() is some(jam) and degrees >= jam
+  live strained = workshop.turn.strained_after(degrees)
 
-  <g class="moving" class.stuck={@is_stuck}>
-    <Linkage
-      leg={workshop.turn.leg}
-      pose={workshop.turn.pose_after(degrees)}
-      strained={if @is_stuck { workshop.turn.strained_rods } else { [] }}
-    />
+  <g class="moving" class.stuck={not @strained.is_empty()}>
+    <Linkage leg={workshop.turn.leg} pose={workshop.turn.pose_after(degrees)} strained={@strained}/>
   </g>
 }

@@ -2,9 +2,13 @@
 import ./footing { Ledge }
 import ./geometry { cm }
 
+// The weather only sets the colors.
+pub type Weather = morning | desert | sunset | mist | frost | dawn | night
+
 pub data Cliff {
   name: Text,
   hint: Text,
+  weather: Weather,
 
   // A leg that costs no more than this earns a medal.
   budget: Int,
@@ -40,6 +44,7 @@ pub const cliffs: List<Cliff> = [
   Cliff {
     name: "Kid’s Steps",
     hint: "Wide ledges, close together. A longer crank makes a taller loop.",
+    weather: :morning,
     budget: 32,
     climber_ticks: 990,
     ledges: [
@@ -50,6 +55,7 @@ pub const cliffs: List<Cliff> = [
   Cliff {
     name: "Giant’s Stair",
     hint: "The gaps are huge. Bring the anchor nearer the axle, and the leg swings further.",
+    weather: :desert,
     budget: 36,
     climber_ticks: 1800,
     ledges: [
@@ -61,6 +67,7 @@ pub const cliffs: List<Cliff> = [
   Cliff {
     name: "Long Reach",
     hint: "The rock is a long way off, and long rods cost more.",
+    weather: :sunset,
     budget: 48,
     climber_ticks: 1170,
     ledges: [
@@ -72,6 +79,7 @@ pub const cliffs: List<Cliff> = [
   Cliff {
     name: "The Needle",
     hint: "These ledges are barely a hoof wide, so the downstroke has to be almost straight.",
+    weather: :mist,
     budget: 42,
     climber_ticks: 1800,
     ledges: [
@@ -83,6 +91,7 @@ pub const cliffs: List<Cliff> = [
   Cliff {
     name: "Frozen Falls",
     hint: "A hoof that rises into icicles knocks the ibex off. Swing out, up, and in again.",
+    weather: :frost,
     budget: 40,
     climber_ticks: 1800,
     ledges: [
@@ -94,6 +103,7 @@ pub const cliffs: List<Cliff> = [
   Cliff {
     name: "The Zigzag",
     hint: "The ledges are near, then far, then near. Use both sides, or stride past one.",
+    weather: :dawn,
     budget: 46,
     climber_ticks: 1620,
     ledges: [
@@ -105,6 +115,7 @@ pub const cliffs: List<Cliff> = [
   Cliff {
     name: "North Face",
     hint: "It’s narrow, icy and very tall. This is the one that they’ll ask you about.",
+    weather: :night,
     budget: 45,
     climber_ticks: 2340,
     ledges: [

@@ -10,7 +10,7 @@ path {
 .rod.strained { stroke: var(--alarm) }
 
 .joint, .anchor { fill: var(--steel); stroke: var(--outline); stroke-width: 0.5 }
-.hoof { fill: var(--outline); stroke: var(--steel); stroke-width: 0.45 }
+.hoof { fill: var(--limb, var(--trace)); stroke: var(--outline); stroke-width: 0.55 }
 
 .loop { fill: none; stroke: var(--trace); stroke-width: 0.6 }
 .loop-arrow { fill: var(--trace) }

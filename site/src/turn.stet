@@ -21,7 +21,7 @@ pub type Turn {
   poses: List<Pose>,
 
   // The rods that would have to give, for the crank to pass its jam.
-  pub readonly strained_rods: List<Rod>,
+  strained_rods: List<Rod>,
 }
   claim 1 <= @poses.size <= full_turn + 1
   // Rods never stretch.
@@ -120,6 +120,10 @@ pub fn Turn.pose_after(self, degrees: Size) -> read Pose {
   claim if @jam_angle() is some(jam) and degrees >= jam { result == @poses[jam] }
 
   @poses[@angle_after(degrees)]
+}
+
+pub fn Turn.strained_after(self, degrees: Size) -> List<Rod> {
+  if @jam_angle() is some(jam) and degrees >= jam { @strained_rods } else { [] }
 }
 
 // The hoof's place at each degree, which is empty if no pin is the hoof.

@@ -3,6 +3,7 @@ import extra/undo
 import ./assembly { Assembly, driven_part }
 import ./cliffs { cliffs }
 import ./notebook { Design }
+import ./climb { Ibex }
 import ./gait { Delay, Gait, Limb }
 import ./leg { Leg }
 import ./turn { Turn }
@@ -20,6 +21,7 @@ pub live loose_pins = Assembly(@leg).loose_pins
 
 // A half-built leg still turns, as far as it's built.
 pub live turn = Turn(driven_part(@leg))
+pub live ibex = Ibex { turn: @turn, gait: @design.gait }
 pub live hoof_loop = @turn.hoof_loop()
 
 pub fn draft_leg(changed: Leg) { @draft = Design { ..@design, leg: changed } }
