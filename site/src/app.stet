@@ -3,7 +3,7 @@ import widgets/toasts
 import widgets/tooltips
 import ./bench { Bench }
 import ./receipt { Receipt }
-import ./scene { Scene }
+import ./stage { Stage }
 import ./timing { Timing }
 
 view Page() {
@@ -12,7 +12,7 @@ view Page() {
     <main>
       <Bench/>
       <aside><Timing/><Receipt/></aside>
-      <Scene/>
+      <Stage/>
     </main>
     <toasts.ToastList/>
     <tooltips.Tooltips/>

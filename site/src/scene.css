@@ -12,3 +12,5 @@ svg {
 .frost { --zenith: #6f9fd8; --horizon: #eef7ff; --hills: #7d9cc6; --rock: #465874; --turf: #f2f8ff }
 .dawn { --zenith: #7c8fd0; --horizon: #ffd9d6; --hills: #7b6fa6; --rock: #5f5668; --turf: #8fb36a }
 .night { --zenith: #0c1433; --horizon: #4b6fa5; --hills: #16224a; --rock: #2c3550; --turf: #d3e0f5 }
+
+.grip { fill: #ffffff30; stroke: white; stroke-width: 0.6 }

@@ -1,22 +1,41 @@
 // The picture of the ibex at its cliff.
 import ./beast { Beast }
-import ./geometry { in_cm }
+import ./camera
 import ./landscape { Distance, Meadow, Rock }
+import ./playback
+import ./plot { across, down }
 import ./workshop
 
 pub view Scene() {
   <svg
     id="scene"
     class={workshop.cliff.weather.name}
-    viewBox="-80 -270 240 300"
+    viewBox={camera.shot.view_box()}
     role="img"
     aria-label="The ibex at the cliff"
   >
-    <Distance altitude={120.0}/>
+    <Distance altitude={camera.shot.y}/>
     <Rock cliff={workshop.cliff}/>
-    <g id="ibex" transform="translate(0 {in_cm(-workshop.ibex.first_stance().height)})">
-      <Beast ibex={workshop.ibex} tick={0}/>
-    </g>
+    <PlacedIbex/>
+    if playback.finale == 0.0 { <Grips/> }
     <Meadow/>
   </svg>
+}
+
+view PlacedIbex() {
+  live ibex = playback.climb?.ibex else workshop.ibex
+  live place = camera.placement
+
+  // It looks at the rock as it climbs, and lifts its head as it comes onto all fours.
+  <g id="ibex" transform="translate({@place.x} {-@place.y}) rotate({@place.tilt})">
+    <Beast ibex={@ibex} tick={playback.tick} nod={52.0 - @place.tilt * 0.42}/>
+  </g>
+}
+
+view Grips() {
+  for leg, hoof in playback.stance.hooves key leg {
+    if hoof.grip is not none {
+      <circle class="grip" cx={across(hoof.at)} cy={down(hoof.at)} r="5.5"/>
+    }
+  }
 }

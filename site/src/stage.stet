@@ -1,0 +1,75 @@
+// The cliff's side of the page: the picture, and the buttons and words beneath it.
+import icons { Icon }
+import ./climb { Climb }
+import ./editor
+import ./playback { seconds }
+import ./scene { Scene }
+import ./verdict
+import ./workshop
+
+pub fn begin_climb() {
+  editor.cancel()
+  playback.start()
+  Window.scroll_into_view("stage")
+}
+
+pub view Stage() {
+  <section id="stage" aria-label="Cliff">
+    <div class="picture">
+      <Scene/>
+      if playback.climb is some(climb) { <Progress climb={climb}/> }
+    </div>
+    <footer tabindex="-1">
+      <div id="report" role="status"><Report/></div>
+      <div class="buttons"><Buttons/></div>
+    </footer>
+  </section>
+}
+
+view Progress(climb: Climb) {
+  live ledge = climb.highest_ledge(playback.tick)
+  live shelves = climb.ledges.size - 2
+
+  <p id="progress">
+    if @ledge == 0 {
+      "Ground"
+    } else if @ledge > @shelves {
+      "Summit"
+    } else {
+      "Ledge {@ledge} of {@shelves}"
+    }
+    " · {seconds(playback.tick)}"
+  </p>
+}
+
+view Report() {
+  if playback.phase != :climbing and playback.climb is some(climb) {
+    <h2>{verdict.headline(climb)}</h2>
+    if climb.ending is :jammed(_) {
+      <p>"Rods never stretch. Try a shorter crank, or move the pin where the red rods meet."</p>
+    }
+  } else {
+    <h2>{workshop.cliff.name}</h2>
+    <p>{workshop.cliff.hint}</p>
+    if not playback.can_start {
+      <p class="warning">"To climb, the leg needs a hoof and no loose pins."</p>
+    }
+  }
+}
+
+view Buttons() {
+  live is_climbing = playback.phase == :climbing
+
+  if @is_climbing {
+    <button on.click={playback.finish()}><Icon name={icons.fast_forward}/>"Skip to the end"</button>
+  }
+  <button
+    class="go"
+    class.primary={not @is_climbing}
+    disabled={not playback.can_start}
+    on.click={begin_climb()}
+  >
+    <Icon name={icons.mountain}/>
+    if playback.phase == :waiting { "Climb" } else { "Climb again" }
+  </button>
+}

@@ -1,0 +1,49 @@
+import test_tabs { css, wait }
+import ./steps { drag, load_pattern, open_game, text_of }
+
+with test_tabs
+
+test "the ibex is seen to climb, with its hooves on the ledges that are drawn" {
+  tab = open_game()
+  load_pattern(tab, "Chebyshev’s lambda")
+  tab.click("Climb")
+  expect text_of(tab, "#progress") == "Ground · 0.0 s"
+
+  var gripped = Set<Text>()
+  while text_of(tab, "#report h2") == "Kid’s Steps" {
+    wait(100ms)
+    if tab.count(css(".grip")) == 1 { gripped.add(tab.attribute(css(".grip"), "cy") else "") }
+  }
+
+  expect gripped == Set.of(["-66", "-100", "-133", "-165", "-202"].map(y => Text(y)))
+  expect text_of(tab, "#report h2").starts_with("Summit in ")
+}
+
+test "the first cliff's hint is good advice" {
+  tab = open_game()
+  tab.click("Climb")
+  tab.click("Skip to the end")
+  expect text_of(tab, "#report h2") == "It lost its footing"
+
+  drag(tab, (7, 0), (11, 0))
+  tab.click(css(".go"))
+  tab.click("Skip to the end")
+  expect text_of(tab, "#report h2") == "Summit in 4.7 s!"
+}
+
+test "an unfinished leg can't climb" {
+  tab = open_game()
+  load_pattern(tab, "A bare crank")
+  expect tab.is_disabled("Climb")
+  expect tab.is_visible("To climb, the leg needs a hoof and no loose pins.")
+}
+
+test "changing the design calls off a climb" {
+  tab = open_game()
+  tab.click("Climb")
+  wait(1s)
+  expect tab.count(css("#progress")) == 1
+  tab.click("Trot")
+  wait(10s)
+  expect tab.count(css("#progress")) == 0 and text_of(tab, "#report h2") == "Kid’s Steps"
+}

@@ -1,0 +1,60 @@
+// Where the ibex and the camera go. This is only for show, and nothing here affects a climb.
+import ./cliffs { Cliff }
+import ./climb { Climb }
+import ./geometry { in_cm }
+
+// Where the hind axle is, in centimeters, and how far the body has tipped toward the rock.
+pub data Placement { x: F64 = 0.0, y: F64, tilt: F64 = 0.0 }
+
+// `finale` goes from 0 to 1 once the climb has ended.
+pub fn place_ibex(climb: Climb, tick: Size, finale: F64) -> Placement {
+  stance = climb.stances[tick]
+  height = in_cm(stance.height)
+  match climb.ending {
+    :jammed(_) => Placement { y: height }
+    :summit => {
+      top = climb.ledges[climb.ledges.size - 1]
+      standing = in_cm(top.y + (stance.hooves.map(hoof => hoof.at.x).max() else 0))
+      y = mix(height, standing, finale) + 260.0 * finale * (1.0 - finale)
+      Placement { x: (in_cm(top.left) + 42.0) * finale * finale, y, tilt: 90.0 * finale * finale }
+    }
+    else => Placement {
+      x: -22.0 * finale,
+      y: mix(height, 19.0, finale * finale),
+      tilt: -90.0 * finale,
+    }
+  }
+}
+
+fn mix(from: F64, to: F64, share: F64) -> F64 { from + (to - from) * share }
+
+// The middle of the picture and its width, in centimeters.
+pub data Shot { x: F64, y: F64, width: F64 }
+pub Shot is vector
+
+const height_per_width = 1.3
+
+pub fn Shot.view_box(self) -> Text {
+  height = @width * height_per_width
+  [@x - @width / 2.0, -@y - height / 2.0, @width, height].map(side => side.to_fixed(2)).join(" ")
+}
+
+pub fn Shot.is_near(self, other: Shot) -> Bool {
+  (@x - other.x).abs() + (@y - other.y).abs() + (@width - other.width).abs() < 0.2
+}
+
+// There's nothing to see underground.
+fn Shot.above_ground(self) -> Shot {
+  Shot { ..self, y: max(@y, @width * (height_per_width / 2.0 - 0.08)) }
+}
+
+pub fn whole_cliff(cliff: Cliff) -> Shot {
+  width = max((in_cm(cliff.summit().y) + 55.0) / (height_per_width - 0.12), 245.0)
+  Shot { x: 40.0, y: 0.0, width }.above_ground()
+}
+
+pub fn following(ibex: Placement) -> Shot {
+  tilt = ibex.tilt.to_radians()
+  x = ibex.x + 38.0 * (tilt.cos() + tilt.sin())
+  Shot { x, y: ibex.y + 55.0 * tilt.cos(), width: 235.0 }.above_ground()
+}
