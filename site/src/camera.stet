@@ -1,7 +1,9 @@
 // The camera glides toward whatever there is to look at.
-import ./geometry { in_cm }
+import ./climb { Climb }
+import ./geometry { cm, in_cm }
+import ./miss { Miss }
 import ./playback
-import ./staging { Placement, Shot, following, place_ibex, whole_cliff }
+import ./staging { Placement, Shot, close_up, following, place_ibex, whole_cliff }
 import ./workshop
 
 // The camera covers about two thirds of the way that's left in this time.
@@ -15,8 +17,17 @@ pub live placement = if playback.climb is some(climb) {
 
 live target = if playback.phase == :waiting {
   whole_cliff(workshop.cliff)
+} else if playback.climb is some(climb)
+    and playback.miss is some(miss)
+    and is_close_to(climb, miss) {
+  close_up(climb, miss)
 } else {
   following(@placement)
+}
+
+// The player may have scrubbed to a moment when the ibex was somewhere else altogether.
+fn is_close_to(climb: Climb, miss: Miss) -> Bool {
+  (playback.stance.height - climb.stances[miss.tick].height).abs() < 50 * cm
 }
 
 pub var shot: Shot = whole_cliff(workshop.cliff)

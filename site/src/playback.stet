@@ -1,5 +1,6 @@
 // The climb that's being shown, and how far it has got.
 import ./climb { Climb }
+import ./miss { miss_in }
 import ./notebook { Design }
 import ./workshop
 
@@ -8,11 +9,18 @@ pub const ticks_per_second = 180.0
 // After its last tick, the ibex takes this long to hop onto the summit or tumble to the ground.
 const finale_ticks = 190
 
-pub type Phase = waiting | climbing | finished
+// A replay starts this long before the miss, and runs in slow motion.
+const lead_in_ticks = 140
+const replay_speed = 0.35
+
+pub type Phase = waiting | climbing | replaying | paused
 
 pub var phase = Phase.waiting
 pub var climb: Climb? = none
 var clock = 0.0
+
+// The miss is kept back until the fall has been seen.
+pub live miss = if @phase != :climbing and @climb is some(climb) { miss_in(climb) } else { none }
 
 live last_tick = @climb?.last_tick() else 0
 pub live tick = @clock.to_int_clamped(0, @last_tick)
@@ -29,8 +37,12 @@ pub live stance = if @climb is some(climb) {
 pub live can_start = workshop.loose_pins.is_empty() and workshop.leg.hoof is not none
 
 // Whether the design on the board has changed since this climb began.
-pub live is_outdated = @climb is some(climb)
+live is_outdated = @climb is some(climb)
   and Design { leg: climb.ibex.turn.leg, gait: climb.ibex.gait } != workshop.design
+
+pub live has_new_loop = @climb is some(climb)
+  and climb.ibex.turn.leg != workshop.leg
+  and not workshop.hoof_loop.is_empty()
 
 pub fn seconds(ticks: Int) -> Text { "{(F64(ticks) / ticks_per_second).to_fixed(1)} s" }
 
@@ -48,17 +60,37 @@ pub fn reset() {
 }
 
 pub fn finish() {
-  @clock = F64(@last_tick + finale_ticks)
-  @phase = :finished
+  @phase = :paused
+  @clock = F64(@miss?.tick else (@last_tick + finale_ticks))
+}
+
+pub fn replay() {
+  moment = @miss?.tick else return
+  @clock = F64(max(moment - lead_in_ticks, 0))
+  @phase = :replaying
+}
+
+pub fn scrub_to(moment: Int) {
+  @clock = F64(moment)
+  @phase = :paused
 }
 
 fn advance(ticks: F64) {
+  if @miss is some(miss) {
+    @clock += ticks * replay_speed
+    if @tick >= miss.tick { scrub_to(miss.tick) }
+    return
+  }
+
   @clock += ticks
-  if @finale == 1.0 { finish() }
+  if @finale == 1.0 {
+    finish()
+    replay()
+  }
 }
 
 task play {
-  run while @phase == :climbing
+  run while @phase == :climbing or @phase == :replaying
 
   var last_frame = await Window.next_frame()
   loop {
@@ -70,8 +102,9 @@ task play {
   }
 }
 
+// A miss stays up, so that the player can fit the loop to the ledge as they edit.
 task drop_outdated_climb {
-  run while @is_outdated
+  run while @is_outdated and @miss is none
 
   reset()
 }

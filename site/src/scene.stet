@@ -1,6 +1,7 @@
 // The picture of the ibex at its cliff.
 import ./beast { Beast }
 import ./camera
+import ./evidence { Evidence }
 import ./landscape { Distance, Meadow, Rock }
 import ./playback
 import ./plot { across, down }
@@ -19,6 +20,9 @@ pub view Scene() {
     <PlacedIbex/>
     if playback.finale == 0.0 { <Grips/> }
     <Meadow/>
+    if playback.climb is some(climb) and playback.miss is some(miss) {
+      <Evidence climb={climb} miss={miss}/>
+    }
   </svg>
 }
 
@@ -28,7 +32,12 @@ view PlacedIbex() {
 
   // It looks at the rock as it climbs, and lifts its head as it comes onto all fours.
   <g id="ibex" transform="translate({@place.x} {-@place.y}) rotate({@place.tilt})">
-    <Beast ibex={@ibex} tick={playback.tick} nod={52.0 - @place.tilt * 0.42}/>
+    <Beast
+      ibex={@ibex}
+      tick={playback.tick}
+      spotlight={playback.miss?.limb}
+      nod={52.0 - @place.tilt * 0.42}
+    />
   </g>
 }
 

@@ -22,7 +22,6 @@
 footer {
   display: flex;
   flex-direction: column;
-  justify-content: space-between;
   gap: 0.5rem;
   min-height: 12.4rem;
   padding: 0.7rem 0.9rem 0.8rem;
@@ -30,7 +29,10 @@ footer {
 }
 
 h2 { margin: 0 0 0.2rem; font-size: 1.35rem }
+#report { flex: 1 }
 #report p { margin: 0 }
+
+input { width: 100%; min-height: 0; margin: 0 }
 
 .buttons { display: flex; gap: 0.5rem }
 .buttons button { flex: 1; min-height: 2.8rem }

@@ -21,6 +21,16 @@ pub view Stage() {
     </div>
     <footer tabindex="-1">
       <div id="report" role="status"><Report/></div>
+      if playback.phase != :climbing and playback.climb is some(climb) {
+        <input
+          type="range"
+          aria-label="Moment of the climb"
+          min="0"
+          max={climb.last_tick()}
+          value={playback.tick}
+          on.input={playback.scrub_to(value)}
+        />
+      }
       <div class="buttons"><Buttons/></div>
     </footer>
   </section>
@@ -45,7 +55,18 @@ view Progress(climb: Climb) {
 view Report() {
   if playback.phase != :climbing and playback.climb is some(climb) {
     <h2>{verdict.headline(climb)}</h2>
-    if climb.ending is :jammed(_) {
+    if playback.miss is some(miss) {
+      <p>
+        "{verdict.account(climb, miss)} "
+        <span class="muted">
+          if playback.has_new_loop {
+            "The dashed loop is your new one."
+          } else {
+            {verdict.advice(climb, miss)}
+          }
+        </span>
+      </p>
+    } else if climb.ending is :jammed(_) {
       <p>"Rods never stretch. Try a shorter crank, or move the pin where the red rods meet."</p>
     }
   } else {
@@ -62,6 +83,8 @@ view Buttons() {
 
   if @is_climbing {
     <button on.click={playback.finish()}><Icon name={icons.fast_forward}/>"Skip to the end"</button>
+  } else if playback.miss is not none {
+    <button on.click={playback.replay()}><Icon name={icons.rotate_ccw}/>"Replay"</button>
   }
   <button
     class="go"

@@ -1,7 +1,8 @@
 // Where the ibex and the camera go. This is only for show, and nothing here affects a climb.
 import ./cliffs { Cliff }
 import ./climb { Climb }
-import ./geometry { in_cm }
+import ./geometry { Point, in_cm }
+import ./miss { Miss }
 
 // Where the hind axle is, in centimeters, and how far the body has tipped toward the rock.
 pub data Placement { x: F64 = 0.0, y: F64, tilt: F64 = 0.0 }
@@ -57,4 +58,17 @@ pub fn following(ibex: Placement) -> Shot {
   tilt = ibex.tilt.to_radians()
   x = ibex.x + 38.0 * (tilt.cos() + tilt.sin())
   Shot { x, y: ibex.y + 55.0 * tilt.cos(), width: 235.0 }.above_ground()
+}
+
+// This takes in the leg's axle, its whole loop and the ledge.
+pub fn close_up(climb: Climb, miss: Miss) -> Shot {
+  points = miss.placed_loop(climb) + [miss.target, Point { x: 0, y: miss.hoof.y }]
+  (x, width) = middle_and_extent(points.map(point => point.x))
+  (y, height) = middle_and_extent(points.map(point => point.y))
+  Shot { x, y, width: max(width, height / height_per_width) + 60.0 }
+}
+
+fn middle_and_extent(values: [Int]) -> (F64, F64) {
+  (low, high) = (in_cm(values.min() else 0), in_cm(values.max() else 0))
+  ((low + high) / 2.0, high - low)
 }

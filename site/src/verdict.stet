@@ -1,5 +1,7 @@
 // Puts the end of a climb into words.
 import ./climb { Climb }
+import ./geometry { cm, in_cm }
+import ./miss { Fault, Miss }
 import ./playback { seconds }
 
 pub fn headline(climb: Climb) -> Text {
@@ -10,4 +12,33 @@ pub fn headline(climb: Climb) -> Text {
     :jammed(angle) => "It jammed at {angle}°"
     :struck(_, _) => "It hit the icicles"
   }
+}
+
+pub fn gap_text(miss: Miss) -> Text {
+  if miss.gap() < cm / 10 { "under 1 mm" } else { "{in_cm(miss.gap()).to_fixed(1)} cm" }
+}
+
+pub fn account(climb: Climb, miss: Miss) -> Text {
+  ledge = if miss.ledge == climb.ledges.size - 1 { "the summit" } else { "ledge {miss.ledge}" }
+  event = match miss.fault {
+    :too_low => "was {gap_text(miss)} too low for {ledge}"
+    :too_near => "came down {gap_text(miss)} short of {ledge}"
+    :too_far => "came down {gap_text(miss)} beyond {ledge}"
+    :too_high => "got no closer than {gap_text(miss)} above {ledge}"
+    :icicles => "came up under {ledge}"
+  }
+
+  "The {miss.limb.label.lower_ascii()} hoof {event}."
+}
+
+pub fn advice(climb: Climb, miss: Miss) -> Text { remedy(miss.fault, miss.is_mistimed(climb)) }
+
+table remedy(fault: Fault, is_mistimed: Bool) -> Str {
+  :icicles  | _    => "Keep the upstroke out of the lane, or shift that leg’s timing."
+  :too_low  | true => "Its loop clears the ledge, but at the wrong moment. Make it taller, or change the timing."
+  _         | true => "Its loop crosses the ledge, but at the wrong moment. Try other timing."
+  :too_low  | _    => "Make the loop taller."
+  :too_near | _    => "Push the downstroke further out."
+  :too_far  | _    => "Bring the downstroke closer in."
+  :too_high | _    => "Make the loop reach lower."
 }
