@@ -10,7 +10,14 @@ path {
 .rod.strained { stroke: var(--alarm) }
 
 .joint, .anchor { fill: var(--steel); stroke: var(--outline); stroke-width: 0.5 }
-.hoof { fill: var(--limb, var(--trace)); stroke: var(--outline); stroke-width: 0.55 }
+
+/* A hoof swivels on its pin, so its sole stays level however the body tilts. */
+.hoof {
+  fill: var(--limb, var(--trace));
+  stroke: var(--outline);
+  stroke-width: 0.55;
+  rotate: calc(-1 * var(--tilt, 0deg));
+}
 
 .loop { fill: none; stroke: var(--trace); stroke-width: 0.6 }
 .loop-arrow { fill: var(--trace) }

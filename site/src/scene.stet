@@ -1,6 +1,7 @@
 // The picture of the ibex at its cliff.
 import ./beast { Beast }
 import ./camera
+import ./climber { Climber }
 import ./evidence { Evidence }
 import ./landscape { Distance, Meadow, Rock }
 import ./playback
@@ -18,6 +19,7 @@ pub view Scene() {
     <Distance altitude={camera.shot.y}/>
     <Rock cliff={workshop.cliff}/>
     <PlacedIbex/>
+    <Climber/>
     if playback.finale == 0.0 { <Grips/> }
     <Meadow/>
     if playback.climb is some(climb) and playback.miss is some(miss) {
@@ -31,7 +33,11 @@ view PlacedIbex() {
   live place = camera.placement
 
   // It looks at the rock as it climbs, and lifts its head as it comes onto all fours.
-  <g id="ibex" transform="translate({@place.x} {-@place.y}) rotate({@place.tilt})">
+  <g
+    id="ibex"
+    style.--tilt="{@place.tilt}deg"
+    transform="translate({@place.x} {-@place.y}) rotate({@place.tilt})"
+  >
     <Beast
       ibex={@ibex}
       tick={playback.tick}
