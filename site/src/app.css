@@ -12,11 +12,13 @@
 header { display: flex; align-items: center; gap: 0.25rem 1rem }
 h1 { margin: 0; color: var(--brass); font-size: 1.55rem; white-space: nowrap }
 
-main {
+.desk {
   display: grid;
   grid-template: minmax(0, 1fr) / minmax(0, 3fr) 14rem minmax(0, 2.15fr);
   gap: 0.7rem;
   height: 100%;
+  margin: 0;
+  padding: 0;
 }
 
 aside { display: flex; flex-direction: column; gap: 0.7rem; overflow-y: auto }

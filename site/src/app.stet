@@ -1,18 +1,22 @@
 // The Clockwork Ibex: build a leg, and see whether four of them can climb a cliff.
+import widgets/tabs
 import widgets/toasts
 import widgets/tooltips
 import ./bench { Bench }
 import ./receipt { Receipt }
 import ./stage { Stage }
 import ./timing { Timing }
+import ./trophies { CliffTabs, Medals }
 
 view Page() {
   <div class="game dark">
-    <header><h1>"The Clockwork Ibex"</h1></header>
+    <header><h1>"The Clockwork Ibex"</h1><CliffTabs/></header>
     <main>
-      <Bench/>
-      <aside><Timing/><Receipt/></aside>
-      <Stage/>
+      <tabs.Panel id="cliffs" class="desk">
+        <Bench/>
+        <aside><Timing/><Receipt/><Medals/></aside>
+        <Stage/>
+      </tabs.Panel>
     </main>
     <toasts.ToastList/>
     <tooltips.Tooltips/>

@@ -4,20 +4,21 @@ import ./cliffs { Cliff }
 import ./climb { Climb }
 import ./cost { bill_for }
 
-pub table Medal | label: Str {
-  summit        | "Summit"
-  swift         | "Swift"
-  thrifty       | "Thrifty"
+pub type Medal = summit | swift | thrifty
+
+pub data Score { ticks: Int, cost: Int }
+pub Score is Json
+
+// Only a climb that gets to the summit has a score.
+pub fn score_of(climb: Climb) -> Score? {
+  if climb.ending != :summit { return none }
+  Score { ticks: climb.last_tick(), cost: bill_for(climb.ibex.turn.leg).total }
 }
 
-pub Medal is Json
-
-pub fn medals_for(cliff: Cliff, climb: Climb) -> List<Medal> {
-  claim result.is_empty() == (climb.ending != :summit)
-
-  if climb.ending != :summit { return [] }
+pub fn medals_for(cliff: Cliff, score: Score?) -> List<Medal> {
+  Score { ticks, cost } = score else return []
   var medals: List<Medal> = [:summit]
-  if climb.last_tick() < cliff.climber_ticks { medals.push(:swift) }
-  if bill_for(climb.ibex.turn.leg).total <= cliff.budget { medals.push(:thrifty) }
+  if ticks < cliff.climber_ticks { medals.push(:swift) }
+  if cost <= cliff.budget { medals.push(:thrifty) }
   medals
 }

@@ -21,7 +21,7 @@ test "every medal on every cliff can be won" {
   index = each(0..cliffs.size)
   (leg, gait) = solutions[index]
   climb = Climb(Ibex { turn: Turn(known_leg(leg)), gait }, cliffs[index].ledges)
-  expect medals_for(cliffs[index], climb) == [:summit, :swift, :thrifty]
+  expect medals_for(cliffs[index], score_of(climb)) == [:summit, :swift, :thrifty]
 }
 
 test "every pattern turns freely, and none gets up any cliff but the first as it stands" {
@@ -41,8 +41,8 @@ test "each cliff's ledges go up, by uneven steps" {
 test "a tie with the budget earns its medal, but a tie with the climber doesn't" {
   // This leg costs 18 cogs, and takes 60 ticks.
   climb = attempt(wheel, :pronk, ladder([99]))
-  expect medals_for(Cliff { ..cliffs[0], budget: 18, climber_ticks: 60 }, climb)
+  expect medals_for(Cliff { ..cliffs[0], budget: 18, climber_ticks: 60 }, score_of(climb))
     == [:summit, :thrifty]
-  expect medals_for(Cliff { ..cliffs[0], budget: 17, climber_ticks: 61 }, climb)
+  expect medals_for(Cliff { ..cliffs[0], budget: 17, climber_ticks: 61 }, score_of(climb))
     == [:summit, :swift]
 }

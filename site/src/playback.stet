@@ -1,5 +1,6 @@
 // The climb that's being shown, and how far it has got.
 import ./climb { Climb }
+import ./medals { score_of }
 import ./miss { miss_in }
 import ./notebook { Design }
 import ./workshop
@@ -62,6 +63,7 @@ pub fn reset() {
 pub fn finish() {
   @phase = :paused
   @clock = F64(@miss?.tick else (@last_tick + finale_ticks))
+  if @climb is some(climb) and score_of(climb) is some(score) { workshop.add_score(score) }
 }
 
 pub fn replay() {

@@ -1,9 +1,12 @@
 // The cliff's side of the page: the picture, and the buttons and words beneath it.
 import icons { Icon }
+import ./cliffs { cliffs }
 import ./climb { Climb }
 import ./editor
+import ./medals { score_of }
 import ./playback { seconds }
 import ./scene { Scene }
+import ./trophies { go_to_cliff }
 import ./verdict
 import ./workshop
 
@@ -66,6 +69,11 @@ view Report() {
           }
         </span>
       </p>
+    } else if score_of(climb) is some(score) {
+      <p>
+        "{verdict.race_result(workshop.cliff, score)} "
+        {verdict.budget_result(workshop.cliff, score)}
+      </p>
     } else if climb.ending is :jammed(_) {
       <p>"Rods never stretch. Try a shorter crank, or move the pin where the red rods meet."</p>
     }
@@ -80,6 +88,8 @@ view Report() {
 
 view Buttons() {
   live is_climbing = playback.phase == :climbing
+  live next = workshop.cliff_index + 1
+  live can_move_on = not @is_climbing and playback.climb?.ending == :summit and @next < cliffs.size
 
   if @is_climbing {
     <button on.click={playback.finish()}><Icon name={icons.fast_forward}/>"Skip to the end"</button>
@@ -88,11 +98,16 @@ view Buttons() {
   }
   <button
     class="go"
-    class.primary={not @is_climbing}
+    class.primary={not @is_climbing and not @can_move_on}
     disabled={not playback.can_start}
     on.click={begin_climb()}
   >
     <Icon name={icons.mountain}/>
     if playback.phase == :waiting { "Climb" } else { "Climb again" }
   </button>
+  if @can_move_on {
+    <button class="primary" on.click={go_to_cliff(@next)}>
+      "Next cliff"<Icon name={icons.arrow_right}/>
+    </button>
+  }
 }

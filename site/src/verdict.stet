@@ -1,6 +1,8 @@
 // Puts the end of a climb into words.
+import ./cliffs { Cliff }
 import ./climb { Climb }
 import ./geometry { cm, in_cm }
+import ./medals { Score }
 import ./miss { Fault, Miss }
 import ./playback { seconds }
 
@@ -12,6 +14,21 @@ pub fn headline(climb: Climb) -> Text {
     :jammed(angle) => "It jammed at {angle}°"
     :struck(_, _) => "It hit the icicles"
   }
+}
+
+pub fn race_result(cliff: Cliff, score: Score) -> Text {
+  lead = seconds((cliff.climber_ticks - score.ticks).abs())
+  margin = if lead == seconds(0) { "a whisker" } else { lead }
+  if score.ticks < cliff.climber_ticks {
+    "You beat Gerald by {margin}."
+  } else {
+    "Gerald beat you by {margin}."
+  }
+}
+
+pub fn budget_result(cliff: Cliff, score: Score) -> Text {
+  standing = if score.cost <= cliff.budget { "within" } else { "{score.cost - cliff.budget} over" }
+  "At {score.cost} cogs, the leg is {standing} budget."
 }
 
 pub fn gap_text(miss: Miss) -> Text {

@@ -1,21 +1,28 @@
 // The design that's on the board, and all that follows from it.
+import storage
 import extra/undo
 import ./assembly { Assembly, driven_part }
 import ./cliffs { cliffs }
-import ./notebook { Design }
+import ./medals { Score }
+import ./notebook { Design, Notebook }
 import ./climb { Ibex }
 import ./gait { Delay, Gait, Limb }
 import ./leg { Leg }
 import ./turn { Turn }
 
-var committed = Design()
+live saved = storage.slot("notebook", Notebook {})
+pub live records = @saved.value.records
+
+// These are read from the notebook and don't follow it, so another tab can't disturb an edit.
+pub var cliff_index = @saved.value.open_cliff.clamp(0, cliffs.size - 1)
+var committed = @saved.value.design_for(@cliff_index)
 pub var history = undo.History<Design>.new()
 
 // A change that's still being made, such as a drag. It becomes one step of history when it ends.
 var draft: Design? = none
 pub live design = @draft else @committed
 
-pub live cliff = cliffs[0]
+pub live cliff = cliffs[@cliff_index]
 pub live leg = @design.leg
 pub live loose_pins = Assembly(@leg).loose_pins
 
@@ -40,7 +47,34 @@ pub fn commit() {
   finished = @draft.take() else return
   if finished == @committed { return }
   @history.record(replace(edit @committed, finished))
+  save()
 }
 
-pub fn step_back() { @history.undo(edit @committed) }
-pub fn step_forward() { @history.redo(edit @committed) }
+pub fn step_back() {
+  if @history.undo(edit @committed) { save() }
+}
+
+pub fn step_forward() {
+  if @history.redo(edit @committed) { save() }
+}
+
+fn save() {
+  (index, latest) = (@cliff_index, @committed)
+  @saved.change(notebook => notebook.designs[index] = copy latest)
+}
+
+pub fn open_cliff(index: Int) {
+  @cliff_index = index
+  @committed = @saved.value.design_for(index)
+  @history.clear()
+  @saved.change(notebook => notebook.open_cliff = index)
+}
+
+// A winning design that was carried over from an earlier cliff now belongs to this one too.
+pub fn add_score(score: Score) {
+  (index, winner) = (@cliff_index, @committed)
+  @saved.change(notebook => {
+    notebook.add_score(index, score)
+    if not notebook.designs.has(index) { notebook.designs[index] = copy winner }
+  })
+}

@@ -1,0 +1,37 @@
+.cliffs { flex: 1; min-width: 0; gap: 0; border: none; box-shadow: none; overflow-x: auto }
+
+.cliffs :global([role="tab"]) {
+  flex: 1 0 auto;
+  flex-direction: column;
+  gap: 0.2rem;
+  height: auto;
+  padding: 0.2rem 0.6rem 0.45rem;
+}
+
+.pips { display: flex; gap: 0.25rem }
+.pips span { width: 0.5rem; height: 0.5rem; border-radius: 50%; background: #ffffff26 }
+.pips .won { background: var(--brass) }
+
+#medals { flex: 1 }
+h2 { display: flex; align-items: baseline; justify-content: space-between }
+h2 small { color: var(--muted-foreground); font: 0.82rem var(--font-sans) }
+
+ul { display: grid; gap: 0.4rem; margin: 0; padding: 0; list-style: none }
+li { display: flex; align-items: center; gap: 0.55rem; margin: 0; color: var(--muted-foreground) }
+li.won { color: inherit }
+
+.medal {
+  display: grid;
+  flex: none;
+  place-items: center;
+  width: 2rem;
+  height: 2rem;
+  border: 1px dashed #ffffff50;
+  border-radius: 50%;
+}
+
+.won .medal {
+  border: 1px solid #ffe9b3;
+  background: radial-gradient(circle at 35% 30%, #ffe39a, #cf9330);
+  color: var(--outline);
+}

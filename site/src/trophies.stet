@@ -1,0 +1,80 @@
+// The row of cliffs, and the medals that have been won on them.
+import icons { Icon }
+import widgets/tabs
+import ./cliffs { cliffs }
+import ./editor
+import ./medals { Medal, medals_for }
+import ./playback { seconds }
+import ./workshop
+
+const positions = List.filled_by(cliffs.size, index => Int(index))
+
+pub fn go_to_cliff(index: Int) {
+  if index == workshop.cliff_index { return }
+  editor.cancel()
+  playback.reset()
+  workshop.open_cliff(index)
+}
+
+pub view CliffTabs() {
+  <tabs.Tabs
+    id="cliffs"
+    class="cliffs"
+    aria-label="Cliffs"
+    items={positions}
+    selected={workshop.cliff_index}
+    on.select={go_to_cliff(value)}
+  >
+    view label(index) { {cliffs[index].name} <Pips index={index}/> }
+  </tabs.Tabs>
+}
+
+view Pips(index: Int) {
+  live won = medals_for(cliffs[index], workshop.records.get(index))
+
+  <span class="pips" role="img" aria-label={@won.size.with_noun("medal")}>
+    for medal in Medal.all { <span class.won={@won.has(medal)}></span> }
+  </span>
+}
+
+table icon_for(medal: Medal) -> icons.Drawing {
+  :summit  => icons.mountain
+  :swift   => icons.timer
+  :thrifty => icons.cog
+}
+
+fn goal(medal: Medal) -> Text {
+  match medal {
+    :summit => "Get a hoof on top"
+    :swift => "Beat Gerald’s {seconds(workshop.cliff.climber_ticks)}"
+    :thrifty => "Use {workshop.cliff.budget} cogs or fewer"
+  }
+}
+
+pub view Medals() {
+  live record = workshop.records.get(workshop.cliff_index)
+  live won = medals_for(workshop.cliff, @record)
+
+  <section class="panel" id="medals">
+    <h2>
+      "Medals"
+      if @record is some(best) {
+        <small>"Best {seconds(best.ticks)}, {best.cost} cogs"</small>
+      }
+    </h2>
+    <ul>
+      for medal in Medal.all {
+        <li class.won={@won.has(medal)}>
+          <span
+            class="medal"
+            role="img"
+            aria-label={if @won.has(medal) { "Won" } else { "Not won" }}
+          >
+            <Icon name={icon_for(medal)}/>
+          </span>
+          {goal(medal)}
+        </li>
+      }
+    </ul>
+  </section>
+}

@@ -1,0 +1,73 @@
+import test_tabs { BrowserTab, css, wait }
+import ./steps { drag, has_pin_at, load_pattern, open_game, text_of }
+
+with test_tabs
+
+fn climb_at_once(tab: BrowserTab) {
+  tab.click(css(".go"))
+  tab.click("Skip to the end")
+}
+
+fn choose_cliff(tab: BrowserTab, name: Str) { tab.click(css("[role=tab]", text: name)) }
+
+test "medals come only from the summit, and outlast a worse climb and a reload" {
+  tab = open_game()
+  climb_at_once(tab)
+  expect tab.count(css(".won")) == 0
+
+  drag(tab, (7, 0), (11, 0))
+  climb_at_once(tab)
+  expect text_of(tab, "#report p")
+    == "You beat Gerald by 0.8 s. At 40 cogs, the leg is 8 over budget."
+
+  load_pattern(tab, "Chebyshev’s lambda")
+  climb_at_once(tab)
+  expect text_of(tab, "#report p")
+    == "Gerald beat you by 0.3 s. At 37 cogs, the leg is 5 over budget."
+
+  tab.reload()
+  expect text_of(tab, "#medals .won") == "Get a hoof on top | Beat Gerald’s 5.5 s"
+  expect text_of(tab, "#medals small") == "Best 4.7 s, 37 cogs"
+  expect tab.count(css(".pips .won")) == 2 and has_pin_at(tab, 40, 20)
+}
+
+test "a leg goes on to the next cliff, and after that each cliff keeps its own" {
+  tab = open_game()
+  load_pattern(tab, "Chebyshev’s lambda")
+  climb_at_once(tab)
+  tab.click("Next cliff")
+  expect text_of(tab, "#report h2") == "Giant’s Stair" and has_pin_at(tab, 40, 20)
+  expect tab.is_disabled("Undo") and tab.count(css("#medals .won")) == 0
+
+  load_pattern(tab, "The rocker")
+  choose_cliff(tab, "Kid’s Steps")
+  expect has_pin_at(tab, 40, 20)
+  choose_cliff(tab, "Giant’s Stair")
+  tab.reload()
+  expect has_pin_at(tab, 44, -20)
+}
+
+test "leaving in the middle of a climb wins nothing on either cliff" {
+  tab = open_game()
+  load_pattern(tab, "Chebyshev’s lambda")
+  tab.click("Climb")
+  choose_cliff(tab, "North Face")
+  wait(10s)
+  expect tab.count(css(".won")) == 0 and tab.count(css(".shelf")) == 12
+}
+
+test "an edit in a second tab doesn't wipe out a medal from the first" {
+  (first, second) = (open_game(), open_game())
+  load_pattern(first, "Chebyshev’s lambda")
+  climb_at_once(first)
+  second.click("Trot")
+  first.reload()
+  expect text_of(first, "#medals .won") == "Get a hoof on top"
+}
+
+test "a notebook that's damaged gives a fresh start" {
+  tab = open_game()
+  tab.store(:local, "notebook", each("[", `{"open_cliff":99}`))
+  tab.reload()
+  expect has_pin_at(tab, 46, 6)
+}
