@@ -11,6 +11,7 @@
 
 header { display: flex; align-items: center; gap: 0.25rem 1rem }
 h1 { margin: 0; color: var(--brass); font-size: 1.55rem; white-space: nowrap }
+.extras { display: flex; margin-inline-start: auto }
 
 .desk {
   display: grid;

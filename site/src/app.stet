@@ -3,14 +3,20 @@ import widgets/tabs
 import widgets/toasts
 import widgets/tooltips
 import ./bench { Bench }
+import ./commands
+import ./help { Help }
 import ./receipt { Receipt }
 import ./stage { Stage }
 import ./timing { Timing }
 import ./trophies { CliffTabs, Medals }
 
 view Page() {
-  <div class="game dark">
-    <header><h1>"The Clockwork Ibex"</h1><CliffTabs/></header>
+  <div class="game dark" on.keydown={commands.hear(event)}>
+    <header>
+      <h1>"The Clockwork Ibex"</h1>
+      <CliffTabs/>
+      <div class="extras"><Help/></div>
+    </header>
     <main>
       <tabs.Panel id="cliffs" class="desk">
         <Bench/>

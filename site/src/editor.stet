@@ -17,6 +17,7 @@ pub var pointer: Hole? = none
 pub fn choose(chosen: Tool) {
   cancel()
   @tool = chosen
+  @pointer = none
 }
 
 // A gesture holds a pin by its position in the leg, so this comes before any other change to that.
@@ -62,6 +63,17 @@ pub fn release(hole: Hole) {
       @gesture = :idle
     }
     :laying_rod(from) => if pin_near(workshop.leg, hole) != from { finish_rod(from, hole) }
+  }
+}
+
+// An arrow key moves the pin that has the focus. With any other tool, it moves the pointer.
+pub fn nudge(pin: Int, dx: Int, dy: Int) {
+  at = workshop.leg.pins[pin].at
+  if @tool == :move {
+    alter(leg => leg.move_pin(pin, within_limits(leg, pin, nearest_hole(at.x + dx, at.y + dy))))
+  } else {
+    from = @pointer else at
+    point_at(nearest_hole(from.x + dx, from.y + dy))
   }
 }
 

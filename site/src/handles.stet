@@ -2,6 +2,7 @@
 // laid.
 import ./editor
 import ./geometry { Hole, Point, distance, in_cm }
+import ./leg { axle, crank_pin }
 import ./plot { across, down, path_through }
 import ./tools { grasp, pin_near, rod_near }
 import ./workshop
@@ -14,6 +15,27 @@ live pin_under_pointer = if editor.pointer is some(hole) {
 
 fn hole_of(pin: Int) -> Hole { workshop.leg.pins[pin].at }
 
+fn name_of(pin: Int) -> Str {
+  if workshop.leg.hoof == pin { return "Hoof" }
+  if pin == axle { return "Axle" }
+  if pin == crank_pin { return "Crank pin" }
+  if workshop.leg.pins[pin].is_anchor { "Anchor" } else { "Joint" }
+}
+
+fn steer(event: KeyEvent, pin: Int) {
+  step = if event.shift { 5 } else { 1 }
+  match event.key {
+    "ArrowLeft" => editor.nudge(pin, -step, 0)
+    "ArrowRight" => editor.nudge(pin, step, 0)
+    "ArrowUp" => editor.nudge(pin, 0, step)
+    "ArrowDown" => editor.nudge(pin, 0, -step)
+    "Enter" | " " if editor.tool != :move => editor.press(editor.pointer else hole_of(pin))
+    else => return
+  }
+
+  event.prevent_default()
+}
+
 pub view Handles() {
   for index, pin in workshop.leg.pins key index {
     <circle
@@ -23,7 +45,15 @@ pub view Handles() {
       cx={pin.at.x}
       cy={-pin.at.y}
       r={in_cm(grasp)}
+      role="button"
+      tabindex="0"
+      aria-label="{name_of(index)} at {pin.at.x}, {pin.at.y}"
+      on.focus={if editor.tool != :move { editor.point_at(pin.at) }}
+      on.keydown={steer(event, index)}
     />
+  }
+  if editor.tool != :move and editor.pointer is some(hole) {
+    <path class="crosshair" d="M {hole.x - 2} {-hole.y} h 4 m -2 -2 v 4"/>
   }
   match editor.gesture {
     :idle => if editor.tool == :erase { <DoomedRod/> }
