@@ -6,6 +6,7 @@ import ./bench { Bench }
 import ./commands
 import ./help { Help }
 import ./receipt { Receipt }
+import ./sharing { ShareButton }
 import ./stage { Stage }
 import ./timing { Timing }
 import ./trophies { CliffTabs, Medals }
@@ -15,7 +16,7 @@ view Page() {
     <header>
       <h1>"The Clockwork Ibex"</h1>
       <CliffTabs/>
-      <div class="extras"><Help/></div>
+      <div class="extras"><ShareButton/><Help/></div>
     </header>
     <main>
       <tabs.Panel id="cliffs" class="desk">

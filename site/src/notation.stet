@@ -5,6 +5,7 @@
 // the hoof (`h`). The axle is pin 0 and the crank's pin is pin 1. Here's a leg of four bars:
 //
 //     c10.0_a0.20_j25.15_r1.3_r2.3_h3
+import ./gait { Delay, Gait }
 import ./geometry { Hole, nearest_hole }
 import ./leg { Leg, Pin, crank, crank_pin }
 
@@ -68,3 +69,12 @@ fn hole_at(x: Int, y: Int) -> Hole {
 
 // For the legs that are written in this program.
 pub fn known_leg(text: Str) -> Leg { read_leg(text) else panic("a built-in leg is mistyped") }
+
+pub fn write_gait(gait: Gait) -> Text { gait.delays.map(delay => "{delay}").join(".") }
+
+pub fn read_gait(text: Str) -> Gait? {
+  var delays = List<Delay>()
+  for part in text.split('.') { delays.push(try Delay.of(try part.to_int())) }
+  [a, b, c, d] = delays else return none
+  Gait { delays: [a, b, c, d] }
+}

@@ -70,6 +70,9 @@ pub fn open_cliff(index: Int) {
   @saved.change(notebook => notebook.open_cliff = index)
 }
 
+// Someone else's design isn't saved over the player's own until they change it.
+pub fn borrow(other: Design) { @history.record(replace(edit @committed, other)) }
+
 // A winning design that was carried over from an earlier cliff now belongs to this one too.
 pub fn add_score(score: Score) {
   (index, winner) = (@cliff_index, @committed)

@@ -1,0 +1,39 @@
+import test_tabs { css, open_tab }
+import ./steps { has_pin_at, load_pattern, open_game, text_of }
+
+with test_tabs
+
+test "a link gives a friend the same cliff, leg and timing" {
+  tab = open_game()
+  tab.click(css("[role=tab]", text: "The Needle"))
+  load_pattern(tab, "The rocker")
+  tab.click("Trot")
+  tab.click("Copy a link")
+  copied = tab.copied() else ""
+  expect copied.starts_with("http")
+
+  friend = open_tab("/?{copied.cut('?').1 else ""}", browser: "friend")
+  expect text_of(friend, "#report h2") == "The Needle" and has_pin_at(friend, 44, -20)
+  expect friend.attribute("Trot", "aria-pressed") == "true"
+}
+
+test "opening a link doesn't cost you your own leg" {
+  tab = open_game()
+  load_pattern(tab, "The rocker")
+  tab.visit("/?cliff=1&leg=c5.5_h1&timing=0.0.0.0")
+  expect has_pin_at(tab, 5, 5)
+  if each(true, false) { tab.click("Undo") } else { tab.reload() }
+  expect has_pin_at(tab, 44, -20)
+}
+
+test "a damaged link says so, and changes nothing" {
+  tab = open_game(
+    each(
+      "/?cliff=8&leg=c5.5&timing=0.0.0.0",
+      "/?cliff=1&leg=c5.5_r1&timing=0.0.0.0",
+      "/?cliff=1&leg=c5.5&timing=0.0.0.360",
+      "/?cliff=1&leg=c5.5",
+    )
+  )
+  expect tab.is_visible("The ibex in that link is damaged.") and has_pin_at(tab, 46, 6)
+}
