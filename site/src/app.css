@@ -23,3 +23,24 @@ h1 { margin: 0; color: var(--brass); font-size: 1.55rem; white-space: nowrap }
 }
 
 aside { display: flex; flex-direction: column; gap: 0.7rem; overflow-y: auto }
+
+/* The row of cliffs gets a line of its own. */
+@media (width < 1180px) {
+  header { flex-wrap: wrap }
+  header :global([role="tablist"]) { flex-basis: 100%; order: 1 }
+}
+
+/* The panels go beneath the board and the cliff. */
+@media (width < 1060px) {
+  .game { height: auto }
+  .desk { grid-template: 40rem auto / minmax(0, 4fr) minmax(0, 3fr) }
+  aside { flex-flow: row wrap; grid-area: 2 / 1 / 3 / 3 }
+  aside :global(.panel) { flex: 1 1 14rem }
+}
+
+/* On a phone, it's all one column. */
+@media (width < 700px) {
+  .game { padding-inline: 0.5rem }
+  .desk { grid-template: auto min(42rem, 96svh) auto / minmax(0, 1fr) }
+  aside { grid-area: 3 / 1 }
+}

@@ -1,4 +1,5 @@
 import test_tabs { css, open_tab, wait }
+import ./steps { drag, has_pin_at, open_game }
 
 with test_tabs
 
@@ -18,4 +19,23 @@ test "the crank spins until it's turned by hand" {
   wait(500ms)
   expect tab.texts(css("#crank-angle")) == ["90°"]
   expect tab.attribute(css(".moving .crank"), "d") == "M 0 0 L 0 7"
+}
+
+test "the page fits a phone, a tablet and a laptop" {
+  tab = open_game()
+  for width in [360, 800, 1100, 1280] {
+    tab.resize(width, 800)
+    expect not tab.overflows_horizontally(css("html, .toolbar"))
+    expect not tab.bounding_box(css("#board")).overlaps(tab.bounding_box(css("#stage")))
+
+    // The board's shape changes with the window, and a pin still goes where it's dragged.
+    drag(tab, (46, 6), (90, -50))
+    expect has_pin_at(tab, 90, -50)
+    tab.click("Undo")
+  }
+}
+
+test "nothing that's pressed at random breaks the page" {
+  set_time_limit(120s)
+  open_game().run_random_steps(60)
 }

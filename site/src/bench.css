@@ -1,4 +1,5 @@
 .bench {
+  container-type: inline-size;
   display: flex;
   flex-direction: column;
   overflow: hidden;
@@ -17,9 +18,17 @@
 
 footer { padding: 0.6rem 0.9rem 0.5rem }
 
-/* Its height is fixed, so that the board never shifts under a pin that's being dragged. */
-#diagnosis { margin: 0; min-height: 1lh }
+#diagnosis { margin: 0 }
 
 .crank-handle { display: flex; align-items: center; gap: 0.6rem; margin-top: 0.25rem }
 .crank-handle input { flex: 1; min-width: 0 }
 #crank-angle { width: 4ch; text-align: end }
+
+/* These lines may wrap on a narrow bench, and the board mustn't shift under a drag when they do. */
+@container (width < 34rem) {
+  #diagnosis, .advice { box-sizing: content-box; min-height: 2lh }
+}
+
+@media (width < 700px) {
+  .sheet { flex: none; aspect-ratio: 142 / 124 }
+}

@@ -27,7 +27,7 @@ var pressing: Int? = none
 fn press(event: PointerEvent) {
   if event.button != 0 or is_another_pointer(event) { return }
   @pressing = event.id
-  editor.press(hole_under(event))
+  editor.press(hole_under(event), is_finger: event.touch)
 }
 
 fn is_another_pointer(event: PointerEvent) -> Bool { @pressing is some(id) and id != event.id }

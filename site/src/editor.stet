@@ -4,7 +4,7 @@ import ./gait { Gait }
 import ./geometry { Hole, nearest_hole }
 import ./leg { Leg, Pin, Refusal, axle }
 import ./patterns { Pattern }
-import ./tools { Tool, erase_at, lay_rod, pin_near, within_limits }
+import ./tools { Tool, erase_at, finger_grasp, grasp, lay_rod, pin_near, within_limits }
 import ./workshop
 
 // A pin that's dragged keeps its offset from the pointer, so that picking it up doesn't move it.
@@ -26,9 +26,12 @@ pub fn cancel() {
   @gesture = :idle
 }
 
-pub fn press(hole: Hole) {
+pub fn press(hole: Hole, is_finger: Bool = false) {
   @pointer = hole
-  pin = pin_near(workshop.leg, hole)
+
+  // Only moving gets a finger's wide grasp, since other tools have work to do close beside a pin.
+  within = if is_finger and @tool == :move { finger_grasp } else { grasp }
+  pin = pin_near(workshop.leg, hole, within: within)
   match @tool {
     :move => pick_up(pin else return, hole)
     :rod => if @gesture is :laying_rod(from) { finish_rod(from, hole) } else { begin_rod(pin) }

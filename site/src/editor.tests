@@ -119,3 +119,13 @@ test "the crank can be reversed" {
   tab.type("Crank angle", "90")
   expect tab.attribute(css(".moving .crank"), "d") == "M 0 0 L 0 -7"
 }
+
+test "a finger can take hold of a pin from further off than a mouse can" {
+  tab = open_game()
+  drag(tab, (54, 6), (64, 6))
+  expect has_pin_at(tab, 46, 6)
+  tab.finger_down(css("#board"), 54.0, -6.0)
+  tab.finger_move(css("#board"), 64.0, -6.0)
+  tab.finger_up()
+  expect has_pin_at(tab, 56, 6)
+}

@@ -29,4 +29,9 @@ input::-moz-range-thumb {
 
 #lulls { --limb: var(--alarm); margin-top: 0.7rem }
 #lulls svg { height: 0.3rem }
-#lulls p { min-height: 3lh; margin: 0.4rem 0 0; font-size: 0.9rem }
+#lulls p { margin: 0.4rem 0 0; font-size: 0.9rem }
+
+/* This keeps the panels below from jumping as the sentence changes. */
+@media (width >= 1060px) {
+  #lulls p { min-height: 3lh }
+}

@@ -9,3 +9,7 @@
 .segmented button { padding-inline: 0.6rem }
 .segmented button[aria-pressed="true"] { color: var(--brass) }
 .actions { display: flex }
+
+@container (width < 34rem) {
+  .segmented button { flex-direction: column; gap: 0; height: auto; padding: 0.25rem 0.45rem; font-size: 0.75rem }
+}

@@ -13,18 +13,19 @@ pub table Tool | label: Str | advice: Str {
 
 // A press this close to a part counts as a press on it.
 pub const grasp = 5 * cm
+pub const finger_grasp = 10 * cm
 
-pub fn pin_near(leg: Leg, hole: Hole) -> Int? {
-  nearest(leg.pins.map(pin => distance(pin.at.point(), hole.point())))
+pub fn pin_near(leg: Leg, hole: Hole, within: Int = grasp) -> Int? {
+  nearest(leg.pins.map(pin => distance(pin.at.point(), hole.point())), within)
 }
 
 pub fn rod_near(leg: Leg, hole: Hole) -> Int? {
-  nearest(leg.rods.map(rod => distance_to_rod(leg, rod, hole)))
+  nearest(leg.rods.map(rod => distance_to_rod(leg, rod, hole)), grasp)
 }
 
-fn nearest(distances: [Int]) -> Int? {
+fn nearest(distances: [Int], within: Int) -> Int? {
   least = try distances.min()
-  if least <= grasp { distances.find(least) } else { none }
+  if least <= within { distances.find(least) } else { none }
 }
 
 fn distance_to_rod(leg: Leg, rod: Rod, hole: Hole) -> Int {

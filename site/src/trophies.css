@@ -12,7 +12,7 @@
 .pips span { width: 0.5rem; height: 0.5rem; border-radius: 50%; background: #ffffff26 }
 .pips .won { background: var(--brass) }
 
-#medals { flex: 1 }
+#medals { flex-grow: 1 }
 h2 { display: flex; align-items: baseline; justify-content: space-between }
 h2 small { color: var(--muted-foreground); font: 0.82rem var(--font-sans) }
 
