@@ -8,12 +8,12 @@ import ./plot { cogwheel }
 const axle_cog = cogwheel(12.0, 14)
 const middle_cog = cogwheel(14.2, 16)
 
-// With a `spotlight`, the other three limbs are faded.
+// A limb in the `spotlight` is drawn in front of the body, and the other three are faded.
 pub view Beast(ibex: Ibex, tick: Size, spotlight: Limb? = none, nod: F64 = 52.0) {
   live spin = if ibex.turn.leg.is_clockwise { tick } else { -tick }
 
   for limb in Limb.all {
-    if not limb.is_near {
+    if not limb.is_near and spotlight != limb {
       <Copy ibex={ibex} limb={limb} tick={tick} spotlight={spotlight}/>
     }
   }
@@ -25,7 +25,7 @@ pub view Beast(ibex: Ibex, tick: Size, spotlight: Limb? = none, nod: F64 = 52.0)
     <g transform="translate(92 -19) rotate({nod})"><Head/></g>
   </g>
   for limb in Limb.all {
-    if limb.is_near {
+    if limb.is_near or spotlight == limb {
       <Copy ibex={ibex} limb={limb} tick={tick} spotlight={spotlight}/>
     }
   }

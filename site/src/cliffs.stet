@@ -43,7 +43,8 @@ const ground = ledge(0, -2000, 2000)
 pub const cliffs: List<Cliff> = [
   Cliff {
     name: "Kid’s Steps",
-    hint: "Wide ledges, close together. A longer crank makes a taller loop.",
+    hint: "The ibex gets four copies of the leg on the board, and each hoof has to come down onto "
+      + "the ledges. Try it as it is. Then lengthen the crank, for a taller loop.",
     weather: :morning,
     budget: 32,
     climber_ticks: 990,

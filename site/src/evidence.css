@@ -14,5 +14,4 @@ text {
   paint-order: stroke;
   font-size: 5.5px;
   font-weight: 700;
-  text-anchor: middle;
 }

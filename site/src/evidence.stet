@@ -13,6 +13,7 @@ const trail_ticks = 180
 pub view Evidence(climb: Climb, miss: Miss) {
   live ledge = climb.ledges[miss.ledge]
   live axle = Point { x: 0, y: playback.stance.height + miss.limb.axle_height }
+  live label_x = (miss.placed_loop(climb) + [miss.target]).map(point => point.x).max() else 0
 
   // This is the way that the hoof really went across the rock, while the body moved too.
   live trail = climb.stances[max(playback.tick - trail_ticks, 0)..=playback.tick].map(
@@ -36,7 +37,7 @@ pub view Evidence(climb: Climb, miss: Miss) {
   if playback.tick == miss.tick {
     <path id="gap" d={path_through([miss.hoof, miss.target])}/>
     <circle cx={across(miss.hoof)} cy={down(miss.hoof)} r="0.9"/>
-    <text id="gap-label" x={across(miss.target)} y={min(down(miss.hoof), down(miss.target)) - 7.0}>
+    <text id="gap-label" x={in_cm(@label_x) + 3.5} y={down(miss.target) - 3.5}>
       if miss.fault == :icicles { "Clink!" } else { {gap_text(miss)} }
     </text>
   }

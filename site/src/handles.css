@@ -8,7 +8,7 @@ path, text { pointer-events: none; stroke-linecap: round }
 .crosshair { stroke: white; stroke-width: 0.35 }
 .doomed { stroke: var(--alarm); stroke-width: 1.8 }
 
-.length {
+text {
   fill: white;
   stroke: #12304f;
   stroke-width: 1.2;
@@ -19,3 +19,5 @@ path, text { pointer-events: none; stroke-linecap: round }
   text-anchor: middle;
   dominant-baseline: middle;
 }
+
+.caption { font-size: 3px; font-style: italic; font-weight: 400; stroke-width: 0.7 }

@@ -56,11 +56,18 @@ pub view Handles() {
     <path class="crosshair" d="M {hole.x - 2} {-hole.y} h 4 m -2 -2 v 4"/>
   }
   match editor.gesture {
-    :idle => if editor.tool == :erase { <DoomedRod/> }
+    :idle => if editor.tool == :erase { <DoomedRod/> } else { <Captions/> }
     :dragging(pin, _) => for index, rod in workshop.leg.rods key index {
       if rod.touches(pin) { <Length from={hole_of(rod.from)} to={hole_of(rod.to)}/> }
     }
     :laying_rod(from) => <NewRod from={hole_of(from)}/>
+  }
+}
+
+view Captions() {
+  <text class="caption" x={hole_of(crank_pin).x} y={8 - hole_of(crank_pin).y}>"crank"</text>
+  if workshop.leg.hoof is some(hoof) {
+    <text class="caption" x={hole_of(hoof).x + 9} y={-hole_of(hoof).y}>"hoof"</text>
   }
 }
 

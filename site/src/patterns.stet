@@ -2,7 +2,7 @@
 import ./leg { Leg }
 import ./notation { known_leg }
 
-const strandbeest = "c3.-10_a5.26_j-21.15_j32.21_j-7.51_j19.43_j63.34"
+const strandbeest = "c3.10_a5.-26_j-21.-15_j32.-21_j-7.-51_j19.-43_j63.-34"
   + "_r1.3_r2.3_r1.4_r2.4_r2.5_r3.5_r5.6_r4.6_r4.7_r6.7_h7"
 
 pub table Pattern | label: Str             | notation: Str {

@@ -7,8 +7,10 @@ import ./workshop
 
 pub const ticks_per_second = 180.0
 
-// After its last tick, the ibex takes this long to hop onto the summit or tumble to the ground.
+// After its last tick, the ibex takes this long to hop onto the summit or tumble to the ground. It
+// then rests there for a moment.
 const finale_ticks = 190
+const resting_ticks = 80
 
 // A replay starts this long before the miss, and runs in slow motion.
 const lead_in_ticks = 140
@@ -85,7 +87,7 @@ fn advance(ticks: F64) {
   }
 
   @clock += ticks
-  if @finale == 1.0 {
+  if @clock >= F64(@last_tick + finale_ticks + resting_ticks) {
     finish()
     replay()
   }

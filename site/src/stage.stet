@@ -80,9 +80,9 @@ view Report() {
   } else {
     <h2>{workshop.cliff.name}</h2>
     <p>{workshop.cliff.hint}</p>
-    if not playback.can_start {
-      <p class="warning">"To climb, the leg needs a hoof and no loose pins."</p>
-    }
+  }
+  if not playback.can_start {
+    <p class="warning">"To climb, the leg needs a hoof and no loose pins."</p>
   }
 }
 

@@ -60,12 +60,12 @@ pub fn following(ibex: Placement) -> Shot {
   Shot { x, y: ibex.y + 55.0 * tilt.cos(), width: 235.0 }.above_ground()
 }
 
-// This takes in the leg's axle, its whole loop and the ledge.
+// This takes in the leg's axle, its whole loop, the ledge, and a label to their right.
 pub fn close_up(climb: Climb, miss: Miss) -> Shot {
   points = miss.placed_loop(climb) + [miss.target, Point { x: 0, y: miss.hoof.y }]
   (x, width) = middle_and_extent(points.map(point => point.x))
   (y, height) = middle_and_extent(points.map(point => point.y))
-  Shot { x, y, width: max(width, height / height_per_width) + 60.0 }
+  Shot { x: x + 8.0, y, width: max(width, height / height_per_width) + 60.0 }
 }
 
 fn middle_and_extent(values: [Int]) -> (F64, F64) {
