@@ -7,6 +7,7 @@ import ./commands
 import ./help { Help }
 import ./receipt { Receipt }
 import ./sharing { ShareButton }
+import ./sound { SoundButton }
 import ./stage { Stage }
 import ./timing { Timing }
 import ./trophies { CliffTabs, Medals }
@@ -16,7 +17,7 @@ view Page() {
     <header>
       <h1>"The Clockwork Ibex"</h1>
       <CliffTabs/>
-      <div class="extras"><ShareButton/><Help/></div>
+      <div class="extras"><SoundButton/><ShareButton/><Help/></div>
     </header>
     <main>
       <tabs.Panel id="cliffs" class="desk">

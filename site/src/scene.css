@@ -14,3 +14,14 @@ svg {
 .night { --zenith: #0c1433; --horizon: #4b6fa5; --hills: #16224a; --rock: #2c3550; --turf: #d3e0f5 }
 
 .grip { fill: #ffffff30; stroke: white; stroke-width: 0.6 }
+
+.confetti { fill: var(--brass); stroke: var(--outline); stroke-width: 0.4; opacity: 0 }
+
+@media (prefers-reduced-motion: no-preference) {
+  .confetti { animation: burst 1.6s ease-out }
+}
+
+@keyframes burst {
+  from, 60% { opacity: 1 }
+  to { translate: 0 -125px; rotate: 500deg }
+}

@@ -5,7 +5,7 @@ import ./climber { Climber }
 import ./evidence { Evidence }
 import ./landscape { Distance, Meadow, Rock }
 import ./playback
-import ./plot { across, down }
+import ./plot { across, cogwheel, down }
 import ./workshop
 
 pub view Scene() {
@@ -18,6 +18,7 @@ pub view Scene() {
   >
     <Distance altitude={camera.shot.y}/>
     <Rock cliff={workshop.cliff}/>
+    if playback.finale == 1.0 and playback.climb?.ending == :summit { <Confetti/> }
     <PlacedIbex/>
     <Climber/>
     if playback.finale == 0.0 { <Grips/> }
@@ -44,6 +45,16 @@ view PlacedIbex() {
       spotlight={playback.miss?.limb}
       nod={52.0 - @place.tilt * 0.42}
     />
+  </g>
+}
+
+view Confetti() {
+  <g transform="translate({camera.placement.x + 25.0} {-camera.placement.y})">
+    for index in 0..21 {
+      <g transform="rotate({index * 8 - 80}) scale({0.6 + 0.2 * F64(index * 2 % 3)})">
+        <path class="confetti" d={cogwheel(5.0, 7)}/>
+      </g>
+    }
   </g>
 }
 
