@@ -1,7 +1,10 @@
 import ./cliffs { cliffs }
-import ./gait { Preset }
+import ./gait { Gait, Preset }
 import ./ladders { attempt, ladder, wheel }
+import ./climb { Ibex }
+import ./notation { known_leg }
 import ./patterns { Pattern }
+import ./turn { Turn }
 
 fn miss_of(climb: Climb) -> Miss { miss_in(climb) else panic("there's no miss") }
 
@@ -45,4 +48,23 @@ test "every failed climb has a miss, whose hoof is on the loop that's drawn" {
     attempt(pattern.notation, each(Preset.walk, Preset.pronk), cliffs[each(1..cliffs.size)].ledges)
   miss = miss_of(climb)
   expect miss.placed_loop(climb).has(miss.hoof)
+}
+
+type Nudge = Int where -7 <= it <= 7
+
+test "any four-bar leg and timing gets an explanation" (
+  crank: Nudge,
+  anchor: Nudge,
+  hoof: (Nudge, Nudge),
+  gait: Gait,
+  cliff: u8,
+) {
+  pins = "c7.{crank}_a{anchor}.22_j28.28_j{50 + 3 * hoof.0}.{5 * hoof.1}"
+  turn = Turn(known_leg("{pins}_r1.3_r2.3_r1.4_r3.4_h4"))
+  climb = Climb(Ibex { turn, gait }, cliffs[Int(cliff) % cliffs.size].ledges)
+  if climb.ending is :summit | :jammed(_) { return }
+
+  miss = miss_of(climb)
+  expect miss.ledge > 0 and miss.placed_loop(climb).has(miss.hoof)
+  expect climb.stances[miss.tick].hooves[Int(miss.limb)].grip != miss.ledge
 }
