@@ -57,29 +57,29 @@ pub const cliffs: List<Cliff> = [
     name: "Giant’s Stair",
     hint: "The gaps are huge. Bring the anchor nearer the axle, and the leg swings further.",
     weather: :desert,
-    budget: 36,
-    climber_ticks: 1800,
+    budget: 34,
+    climber_ticks: 1260,
     ledges: [
-      ground, ledge(30, 36, 52), ledge(118, 39, 54), ledge(165, 35, 50),
-      ledge(206, 38, 55), ledge(258, 36, 51), ledge(304, 40, 56), ledge(356, 36, 52),
-      top(412, 35),
+      ground, ledge(32, 28, 50), ledge(73, 25, 53), ledge(112, 27, 50),
+      ledge(175, 22, 54), ledge(217, 27, 49), ledge(283, 24, 54), top(324, 28),
     ],
   },
   Cliff {
     name: "Long Reach",
-    hint: "The rock is a long way off, and long rods cost more.",
+    hint: "The rock is a long way off, and long rods cost more. The pattern book’s rocker needs only two.",
     weather: :sunset,
-    budget: 48,
-    climber_ticks: 1170,
+    budget: 44,
+    climber_ticks: 1260,
     ledges: [
-      ground, ledge(30, 68, 80), ledge(64, 71, 82), ledge(106, 69, 79),
-      ledge(138, 72, 84), ledge(184, 70, 80), ledge(222, 73, 83), ledge(268, 69, 80),
-      ledge(305, 71, 82), top(350, 70),
+      ground, ledge(30, 60, 80), ledge(64, 63, 82), ledge(106, 61, 79),
+      ledge(138, 64, 84), ledge(184, 62, 80), ledge(222, 64, 83), ledge(268, 60, 80),
+      ledge(305, 63, 82), top(350, 62),
     ],
   },
   Cliff {
     name: "The Needle",
-    hint: "These ledges are barely a hoof wide, so the downstroke has to be almost straight.",
+    hint: "These ledges are barely a hoof wide, so the downstroke has to be almost straight. "
+      + "Chebyshev knew how.",
     weather: :mist,
     budget: 42,
     climber_ticks: 1800,

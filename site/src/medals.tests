@@ -9,8 +9,8 @@ import ./turn { Turn }
 // These are spoilers. There's one for each cliff.
 const solutions: List<(Text, Gait)> = [
   ("w3.1_a10.9_j32.20_r1.3_r2.3_h3", Gait { delays: [5, 185, 250, 95] }),
-  ("c10.0_a9.1_j41.24_r1.3_r2.3_h3", Gait { delays: [75, 265, 10, 155] }),
-  ("w4.-3_a12.11_j76.18_r1.3_r2.3_h3", Gait { delays: [250, 115, 185, 320] }),
+  ("c10.3_a9.3_j22.30_r1.3_r2.3_h3", Gait { delays: [280, 200, 30, 145] }),
+  ("w4.2_a14.14_j63.38_r1.3_r2.3_h3", Gait { delays: [70, 295, 200, 100] }),
   ("c10.0_a8.-14_j52.-23_r1.3_r2.3_h3", Gait { delays: [90, 255, 5, 150] }),
   ("w0.5_a7.-6_j7.-1_j45.-13_r1.3_r2.3_r1.4_r3.4_h4", Gait { delays: [70, 235, 310, 120] }),
   ("w-3.4_a4.11_j54.-9_r1.3_r2.3_h3", Gait { delays: [350, 195, 130, 285] }),
@@ -22,6 +22,15 @@ test "every medal on every cliff can be won" {
   (leg, gait) = solutions[index]
   climb = Climb(Ibex { turn: Turn(known_leg(leg)), gait }, cliffs[index].ledges)
   expect medals_for(cliffs[index], score_of(climb)) == [:summit, :swift, :thrifty]
+}
+
+test "each of the early cliffs is won by taking its hint and moving one pin" {
+  (index, leg) = each(
+    (1, "c11.0_a2.16_j28.28_j46.6_r1.3_r2.3_r1.4_r3.4_h4"),
+    (2, "c7.0_a6.-24_j74.-35_r1.3_r2.3_h3"),
+    (3, "c0.-10_a0.20_j20.5_j52.22_r1.3_r2.3_r1.4_r3.4_h4"),
+  )
+  expect attempt(leg, :walk, cliffs[index].ledges).ending == :summit
 }
 
 test "every pattern turns freely, and none gets up any cliff but the first as it stands" {
