@@ -4,34 +4,42 @@ import ./gait { Limb }
 import ./geometry { in_cm }
 import ./linkage { Linkage }
 import ./plot { cogwheel }
+import ./turn { Turn, full_turn }
 
 const axle_cog = cogwheel(12.0, 14)
 const middle_cog = cogwheel(14.2, 16)
 
 // A limb in the `spotlight` is drawn in front of the body, and the other three are faded.
-pub view Beast(ibex: Ibex, tick: Size, spotlight: Limb? = none, nod: F64 = 52.0) {
+// `standing` goes from 0 to 1 as the ibex comes onto all fours at the summit.
+pub view Beast(ibex: Ibex, tick: Size, spotlight: Limb?, standing: F64) {
   live spin = if ibex.turn.leg.is_clockwise { tick } else { -tick }
+
+  // To stand squarely, each crank runs on to the end of its turn.
+  fn degrees_of(limb: Limb) -> Size {
+    driven = ibex.gait.driven(limb, tick)
+    driven + (F64(full_turn - driven % full_turn) * standing).to_int_clamped(0, full_turn)
+  }
 
   for limb in Limb.all {
     if not limb.is_near and spotlight != limb {
-      <Copy ibex={ibex} limb={limb} tick={tick} spotlight={spotlight}/>
+      <LegCopy turn={ibex.turn} limb={limb} degrees={degrees_of(limb)} spotlight={spotlight}/>
     }
   }
 
-  // The body is drawn on all fours, facing right, and then stood on end.
+  // The body is drawn on all fours, facing right, and then stood on end, looking at the rock.
   <g transform="rotate(-90)">
     <Key spin={@spin}/>
     <Body spin={@spin}/>
-    <g transform="translate(92 -19) rotate({nod})"><Head/></g>
+    <g transform="translate(92 -19) rotate({52.0 - 44.0 * standing})"><Head/></g>
   </g>
   for limb in Limb.all {
     if limb.is_near or spotlight == limb {
-      <Copy ibex={ibex} limb={limb} tick={tick} spotlight={spotlight}/>
+      <LegCopy turn={ibex.turn} limb={limb} degrees={degrees_of(limb)} spotlight={spotlight}/>
     }
   }
 }
 
-view Copy(ibex: Ibex, limb: Limb, tick: Size, spotlight: Limb?) {
+view LegCopy(turn: Turn, limb: Limb, degrees: Size, spotlight: Limb?) {
   <g
     class="leg {limb.name}"
     class.far={not limb.is_near}
@@ -39,9 +47,9 @@ view Copy(ibex: Ibex, limb: Limb, tick: Size, spotlight: Limb?) {
     transform="translate(0 {in_cm(-limb.axle_height)})"
   >
     <Linkage
-      leg={ibex.turn.leg}
-      pose={ibex.pose(limb, tick)}
-      strained={ibex.turn.strained_after(ibex.gait.driven(limb, tick))}
+      leg={turn.leg}
+      pose={turn.pose_after(degrees)}
+      strained={turn.strained_after(degrees)}
     />
   </g>
 }

@@ -6,14 +6,14 @@ import ./geometry { Point, cm }
 import ./turn { Pose, Turn, full_turn }
 
 // The ibex can catch itself after a short slip, but beyond this it has left the rock.
-pub const longest_slip = 12 * cm
+const longest_slip = 12 * cm
 
 // The spring runs down after this many ticks without a higher foothold.
-pub const patience = 2 * full_turn
+const patience = 2 * full_turn
 
 pub data Ibex { turn: Turn, gait: Gait }
 
-pub fn Ibex.pose(self, limb: Limb, tick: Size) -> read Pose {
+fn Ibex.pose(self, limb: Limb, tick: Size) -> read Pose {
   @turn.pose_after(@gait.driven(limb, tick))
 }
 

@@ -33,7 +33,6 @@ view PlacedIbex() {
   live ibex = playback.climb?.ibex else workshop.ibex
   live place = camera.placement
 
-  // It looks at the rock as it climbs, and lifts its head as it comes onto all fours.
   <g
     id="ibex"
     style.--tilt="{@place.tilt}deg"
@@ -43,7 +42,7 @@ view PlacedIbex() {
       ibex={@ibex}
       tick={playback.tick}
       spotlight={playback.miss?.limb}
-      nod={52.0 - @place.tilt * 0.42}
+      standing={max(@place.tilt, 0.0) / 90.0}
     />
   </g>
 }

@@ -7,21 +7,23 @@ import ./miss { Miss }
 // Where the hind axle is, in centimeters, and how far the body has tipped toward the rock.
 pub data Placement { x: F64 = 0.0, y: F64, tilt: F64 = 0.0 }
 
+const half_girth = 19.0
+
 // `finale` goes from 0 to 1 once the climb has ended.
 pub fn place_ibex(climb: Climb, tick: Size, finale: F64) -> Placement {
-  stance = climb.stances[tick]
-  height = in_cm(stance.height)
+  height = in_cm(climb.stances[tick].height)
   match climb.ending {
     :jammed(_) => Placement { y: height }
     :summit => {
       top = climb.ledges[climb.ledges.size - 1]
-      standing = in_cm(top.y + (stance.hooves.map(hoof => hoof.at.x).max() else 0))
+      leg_length = in_cm(climb.ibex.turn.hoof_loop()[0].x)
+      standing = in_cm(top.y) + max(leg_length, half_girth)
       y = mix(height, standing, finale) + 260.0 * finale * (1.0 - finale)
       Placement { x: (in_cm(top.left) + 42.0) * finale * finale, y, tilt: 90.0 * finale * finale }
     }
     else => Placement {
       x: -22.0 * finale,
-      y: mix(height, 19.0, finale * finale),
+      y: mix(height, half_girth, finale * finale),
       tilt: -90.0 * finale,
     }
   }
