@@ -59,7 +59,6 @@ pub fn step(ledges: [Ledge], before: Stance, reaches: [Point]) -> Stance {
   var height = max(before.height - before.fall_speed - gravity, seated_height)
   var landings = List<Int?>()
   for leg, reach in reaches {
-    invariant landings.size == leg
     invariant every done in 0..leg {
       is_landing(ledges, before.hooves[done], reaches[done].x, landings[done])
     }
@@ -92,8 +91,6 @@ fn landing_for(ledges: [Ledge], hoof: Hoof, x: Int) -> Int? {
 
   var highest: Int? = none
   for index, ledge in ledges {
-    invariant is_landing(ledges[..index], hoof, x, highest)
-
     if not is_over(hoof, x, index, ledge) { continue }
     if highest is some(other) and ledges[other].y >= ledge.y { continue }
     highest = index

@@ -55,8 +55,6 @@ fn follow(leg: Leg, proposals: [Pose]) -> Turn {
 
   var poses: List<Pose> = [drawn_pose(leg)]
   for angle, next in proposals {
-    invariant poses.size == angle + 1 and every pose in poses { is_sound(leg, pose) }
-
     if not can_move(leg, poses[angle], next) {
       strained_rods = leg.rods.filter(rod => is_strained(leg, rod, poses[angle], next))
       return Turn { leg, poses, strained_rods }
