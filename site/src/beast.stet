@@ -20,11 +20,14 @@ pub view Beast(ibex: Ibex, tick: Size, spotlight: Limb?, standing: F64) {
     driven + (F64(full_turn - driven % full_turn) * standing).to_int_clamped(0, full_turn)
   }
 
-  for limb in Limb.all {
-    if not limb.is_near and spotlight != limb {
-      <LegCopy turn={ibex.turn} limb={limb} degrees={degrees_of(limb)} spotlight={spotlight}/>
+  // The far legs step forward as it stands, or the near ones would hide them.
+  <g transform="translate(0 {-9.0 * standing})">
+    for limb in Limb.all {
+      if not limb.is_near and spotlight != limb {
+        <LegCopy turn={ibex.turn} limb={limb} degrees={degrees_of(limb)} spotlight={spotlight}/>
+      }
     }
-  }
+  </g>
 
   // The body is drawn on all fours, facing right, and then stood on end, looking at the rock.
   <g transform="rotate(-90)">

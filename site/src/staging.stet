@@ -16,10 +16,11 @@ pub fn place_ibex(climb: Climb, tick: Size, finale: F64) -> Placement {
     :jammed(_) => Placement { y: height }
     :summit => {
       top = climb.ledges[climb.ledges.size - 1]
-      leg_length = in_cm(climb.ibex.turn.hoof_loop()[0].x)
-      standing = in_cm(top.y) + max(leg_length, half_girth)
+      hoof = climb.ibex.turn.hoof_loop()[0]
+      inland = in_cm(top.left) + max(12.0 - in_cm(hoof.y), 42.0)
+      standing = in_cm(top.y) + max(in_cm(hoof.x), half_girth)
       y = mix(height, standing, finale) + 260.0 * finale * (1.0 - finale)
-      Placement { x: (in_cm(top.left) + 42.0) * finale * finale, y, tilt: 90.0 * finale * finale }
+      Placement { x: inland * finale * finale, y, tilt: 90.0 * finale * finale }
     }
     else => Placement {
       x: -22.0 * finale,
