@@ -46,6 +46,7 @@ test "a fall is replayed without being asked for, and can be played again or scr
   expect tab.count(css("#missed-ledge")) == 0
   expect becomes_true(10s, () => tab.count(css("#gap")) == 1)
   at_the_miss = text_of(tab, "#progress")
+  expect at_the_miss.starts_with("Ledge 5 of 6") and tab.attribute(css(".grip"), "cy") == "-165"
 
   tab.click("Replay")
   expect tab.count(css("#gap")) == 0 and tab.count(css("#missed-ledge")) == 1
@@ -67,4 +68,14 @@ test "a leg that jams stops the ibex at the angle that the board gives, and miss
   expect text_of(tab, "#report h2") == "It jammed at 21°" and tab.count(css("#missed-ledge")) == 0
   expect tab.attribute(css("#ibex .near_hind .crank"), "d") == "M 0 0 L 9.336 3.584"
   expect tab.count(css("#ibex .strained")) == 2
+}
+
+test "a fore hoof's loop is drawn at the fore axle" {
+  // That's 84 cm up, and the corner of ledge 2 is at (25, 73), which is 27.3 cm away.
+  tab = open_game("/?cliff=2&leg=c10.0_h1&timing=0.0.0.0")
+  tab.click("Climb")
+  tab.click("Skip to the end")
+  expect tab.has_text(css("#report"), "The near fore hoof came down 17.3 cm short of ledge 2.")
+  expect tab.attribute(css("#loops"), "transform") == "translate(0 -84)"
+  expect tab.attribute(css("#missed-ledge"), "y") == "-73"
 }

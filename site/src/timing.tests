@@ -28,3 +28,13 @@ test "the charts show each hoof's downstroke, and when there's none" {
   expect chart(tab, "#lulls") == "M 124 0.5 H 236"
   expect text_of(tab, "#lulls").starts_with("For 112° of each turn")
 }
+
+test "a downstroke outside the ledges' lane doesn't count" {
+  // This hoof never gets past 49 cm, and the lane runs from 60 to 84.
+  tab = open_game()
+  load_pattern(tab, "Chebyshev’s lambda")
+  tab.click(css("[role=tab]", text: "Long Reach"))
+  expect tab.count(css("#board .lane[x='60'][width='24']")) == 1
+  expect tab.count(css("#board .sample[x='61'][width='18']")) == 1
+  expect chart(tab, "#lulls") == "M 0 0.5 H 360"
+}
