@@ -60,8 +60,8 @@ listened to the sounds.
 - The ibex falls once it has dropped 12 cm with no grip, or made two turns with no higher foothold.
 - A timing offset is a delay, so all four legs start as they're drawn.
 - The crank moves in whole degrees, and the jamming angle is the last one that it reaches.
-- A knee keeps bending the way that it's drawn. One that would have to snap more than 10 cm in a
-  degree counts as a jam.
+- A knee keeps bending the way that it's drawn. If it would have to snap across, swinging a rod by
+  more than 60° in one degree of the crank, that counts as a jam.
 - Each joint needs rods to two pins that are already held. Joints that only hold each other up are
   reported as loose, even where a real linkage of that shape would work.
 - Dragging a pin cuts its rods anew, and changes the cost to match.

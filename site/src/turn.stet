@@ -1,15 +1,12 @@
 // One turn of the crank, a degree at a time. All that moves on the page is drawn from a Turn.
 import ./assembly { Assembly }
-import ./geometry { Point, cm, squared_distance }
+import ./geometry { Point, squared_distance }
 import ./leg { Leg, Rod }
 
 pub const full_turn = 360
 
 // Places are rounded, so a rod's ends may be off its length by this much, which is 0.03 mm.
 const play = 3
-
-// A pin that would go further than this in one degree has to snap across, which counts as a jam.
-const longest_move = 10 * cm
 
 // Where each of the leg's pins is.
 pub data Pose { pins: List<Point> }
@@ -79,7 +76,7 @@ fn can_move(leg: Leg, from: Pose, to: Pose) -> Bool {
 }
 
 fn is_strained(leg: Leg, rod: Rod, from: Pose, to: Pose) -> Bool {
-  not keeps_length(leg, rod, to) or snaps(rod.from, from, to) or snaps(rod.to, from, to)
+  not keeps_length(leg, rod, to) or snaps(rod, from, to)
 }
 
 fn keeps_length(leg: Leg, rod: Rod, pose: Pose) -> Bool {
@@ -91,8 +88,16 @@ fn keeps_length(leg: Leg, rod: Rod, pose: Pose) -> Bool {
   shortest * shortest <= squared_span <= longest * longest
 }
 
-fn snaps(pin: Int, from: Pose, to: Pose) -> Bool {
-  squared_distance(from.pins[pin], to.pins[pin]) > longest_move * longest_move
+// If the two pins that hold a knee pass over each other, the knee would have to flip to their other
+// side at once. So a rod may not swing by more than 60° in one degree, which is when its end moves
+// further than its own length.
+fn snaps(rod: Rod, from: Pose, to: Pose) -> Bool {
+  swing = squared_distance(from.span_of(rod), to.span_of(rod))
+  swing > squared_distance(from.pins[rod.from], from.pins[rod.to])
+}
+
+fn Pose.span_of(self, rod: Rod) -> Point {
+  Point { x: @pins[rod.to].x - @pins[rod.from].x, y: @pins[rod.to].y - @pins[rod.from].y }
 }
 
 // The last whole degree that the crank gets to, if it can't finish its turn.

@@ -22,6 +22,11 @@ test "a linkage stops where its rods come into line" {
   expect turn.strained_rods == [Rod { from: 1, to: 3 }, Rod { from: 2, to: 3 }]
 }
 
+test "a long knee that whips round just before its jam isn't stopped a degree early" {
+  // These rods differ by 6.284 cm. Their ends are 6.285 cm apart at 11°, and 6.132 cm at 12°.
+  expect Turn(known_leg("w9.0_a9.8_j-24.-38_r1.3_r2.3")).jam_angle() == 11
+}
+
 test "a crank that's braced to the body doesn't move at all" {
   expect Turn(known_leg("c10.0_a0.20_r1.2")).jam_angle() == 0
 }
@@ -63,8 +68,8 @@ test "four bars jam just where the triangle inequality says" (
     span = (9.0 * angle.cos() - F64(anchor.0)).hypot(9.0 * angle.sin() - F64(anchor.1))
     shortfall = max(span - (coupler + rocker), (coupler - rocker).abs() - span)
 
-    // The crank's pin moves 0.16 cm a degree, which swings the knee far if it's near the anchor.
-    may_snap = coupler * 0.16 > 2.5 * span
+    // The crank's pin moves 0.16 cm a degree, which can flip the knee as it passes the anchor.
+    may_snap = span < 0.6
     expect if degrees <= reached { shortfall < 0.01 } else { shortfall > 0.0 or may_snap }
   }
 }
