@@ -38,8 +38,9 @@ inequality on generated four-bar legs. So is the fact that one leg's jam ends th
 **A hoof grips only when it comes down onto a ledge.** It's proved for every climb that a hoof with
 a grip is exactly on its ledge, and a moment before was higher up or had that same grip. For each
 step, it's also proved that a hoof that comes down onto a ledge does grip and never sinks through,
-and that the body never rises without a grip. A climb is proved to be won only with a hoof on the
-summit. Giving each step the right places for the four hooves is only tested.
+and that above its seat on the ground, the body never rises without a grip. A climb is proved to be
+won only with a hoof on the summit. Giving each step the right places for the four hooves is only
+tested.
 
 **The cost is exactly the whole-number sum of rods and pins.** This is proved. A pin costs 2 cogs,
 and a rod costs 1 for each 5 cm or part of that. The crank and its axle count, and the three copies
