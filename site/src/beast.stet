@@ -1,10 +1,10 @@
 // Draws the ibex, reared up with its hind axle at the origin.
 import ./climb { Ibex }
 import ./gait { Limb }
-import ./geometry { in_cm }
+import ./geometry { full_turn, in_cm }
 import ./linkage { Linkage }
 import ./plot { cogwheel }
-import ./turn { Turn, full_turn }
+import ./turn { Turn }
 
 const axle_cog = cogwheel(12.0, 14)
 const middle_cog = cogwheel(14.2, 16)

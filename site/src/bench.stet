@@ -1,10 +1,9 @@
 // The workbench: the board, with its tools above it and its crank below.
 import icons { Icon }
 import ./board { Board }
-import ./geometry { Point, in_cm }
 import ./editor
+import ./geometry { Point, full_turn, in_cm }
 import ./toolbar { PatternBook, Toolbar }
-import ./turn { full_turn }
 import ./workshop
 
 const degrees_per_ms = 0.12

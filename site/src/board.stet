@@ -4,7 +4,7 @@ import ./editor
 import ./geometry { Hole, board_bottom, board_left, board_right, board_top, nearest_hole }
 import ./handles { Handles }
 import ./linkage { HoofLoop, Linkage }
-import ./turn { drawn_pose }
+import ./pose { drawn_pose }
 import ./workshop
 
 const margin = 6

@@ -5,6 +5,8 @@ import json { Json }
 // Moving parts are placed to a hundredth of a millimeter. This is how many of those make 1 cm.
 pub const cm = 1000
 
+pub const full_turn = 360
+
 pub const board_left = -30
 pub const board_right = 100
 pub const board_top = 56

@@ -2,7 +2,7 @@
 import ./geometry { Point }
 import ./leg { Leg, Rod, crank }
 import ./plot { across, down, heading, moved_to, path_through }
-import ./turn { Pose }
+import ./pose { Pose }
 
 pub view Linkage(leg: Leg, pose: Pose, strained: [Rod] = []) {
   live webs = triangles(leg)

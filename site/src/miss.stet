@@ -2,8 +2,7 @@
 import ./climb { Climb, foothold }
 import ./footing { Ledge }
 import ./gait { Limb }
-import ./geometry { Point, distance }
-import ./turn { full_turn }
+import ./geometry { Point, distance, full_turn }
 
 pub type Fault = too_low | too_near | too_far | too_high | icicles
 

@@ -1,7 +1,6 @@
 // When each hoof is ready to bear weight, for the timing chart. Each list has a Bool per degree.
 import ./gait { Gait, Limb }
-import ./geometry { Point }
-import ./turn { full_turn }
+import ./geometry { Point, full_turn }
 
 // A hoof is ready while it's moving down, between `left` and `right`. One that jams never is.
 pub fn downstroke(hoof_loop: [Point], left: Int, right: Int) -> List<Bool> {

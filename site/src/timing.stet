@@ -1,8 +1,8 @@
 // The four limbs' delays, each over a chart of when its hoof comes down.
 import ./editor
 import ./gait { Limb, Preset }
+import ./geometry { full_turn }
 import ./rhythm { delayed, downstroke, lulls, runs }
-import ./turn { full_turn }
 import ./workshop
 
 const notch = 5
