@@ -3,9 +3,17 @@
 import vectors { Vec2, vec2 }
 import ./geometry { Hole, Point, cm }
 import ./leg { Leg, crank_pin }
+import ./triangle { RodLength, are_apart, can_meet, meeting_place }
 
 // A pin that's held by two rods, whose other ends are placed before it is.
-data Knee { pin: Int, first: Int, second: Int }
+data Knee {
+  pin: Int,
+  first: Int,
+  second: Int,
+  first_rod: RodLength,
+  second_rod: RodLength,
+  is_drawn_on_left: Bool,
+}
 
 pub type Assembly {
   drawn: List<Vec2<F64>>,
@@ -15,6 +23,42 @@ pub type Assembly {
   // The pins that no two placed pins hold, in order.
   pub readonly loose_pins: List<Int>,
 }
+  claim every knee in @knees { is_cut_from(@drawn, knee) }
+  // Placing a knee never disturbs an earlier one.
+  claim are_in_order(@knees)
+
+spec fn is_cut_from(drawn: [Vec2<F64>], knee: Knee) -> Bool {
+  Knee { pin, first, second, .. } = knee
+  0 <= pin < drawn.size
+    and 0 <= first < drawn.size
+    and 0 <= second < drawn.size
+    and pin != first
+    and pin != second
+    and knee.first_rod == (drawn[pin] - drawn[first]).length()
+    and knee.second_rod == (drawn[pin] - drawn[second]).length()
+}
+
+spec fn Knee.touches(self, pin: Int) -> Bool { pin == @pin or pin == @first or pin == @second }
+
+spec fn are_in_order(knees: [Knee]) -> Bool {
+  every later in 0..knees.size {
+    every earlier in 0..later { not knees[earlier].touches(knees[later].pin) }
+  }
+}
+
+// Wherever a knee's two rods can meet, they do.
+pub spec fn Assembly.is_fair(self, places: [Vec2<F64>]) -> Bool {
+  places.size == @drawn.size and every knee in @knees { knee.is_fairly_placed(places) }
+}
+
+spec fn Knee.is_fairly_placed(self, places: [Vec2<F64>]) -> Bool {
+  opaque
+  knee = places.get(@pin) else return false
+  first = places.get(@first) else return false
+  second = places.get(@second) else return false
+  not can_meet(first, second, @first_rod, @second_rod)
+    or (are_apart(first, knee, @first_rod) and are_apart(second, knee, @second_rod))
+}
 
 pub fn Assembly.new(leg: Leg) -> Assembly {
   var loose_pins = List<Int>()
@@ -22,23 +66,46 @@ pub fn Assembly.new(leg: Leg) -> Assembly {
     if not pin.is_anchor and index != crank_pin { loose_pins.push(index) }
   }
 
+  drawn = leg.pins.map(pin => position(pin.at))
   var knees = List<Knee>()
-  while next_knee(leg, loose_pins) is some(knee) {
+  while next_knee(leg, drawn, loose_pins) is some(knee) {
+    invariant every pin in loose_pins { 0 <= pin < drawn.size }
+    invariant every placed in knees { is_cut_from(drawn, placed) }
+    invariant every placed in knees {
+      every pin in loose_pins { not placed.touches(pin) }
+    }
+
+    invariant are_in_order(knees)
+
     knees.push(knee)
     loose_pins.retain(pin => pin != knee.pin)
   }
 
-  drawn = leg.pins.map(pin => position(pin.at))
   Assembly { drawn, is_clockwise: leg.is_clockwise, knees, loose_pins }
 }
 
-fn next_knee(leg: Leg, loose_pins: [Int]) -> Knee? {
+fn next_knee(leg: Leg, drawn: [Vec2<F64>], loose_pins: [Int]) -> Knee? {
+  claim if result is some(knee) {
+    is_cut_from(drawn, knee)
+      and loose_pins.has(knee.pin)
+      and not loose_pins.has(knee.first)
+      and not loose_pins.has(knee.second)
+  }
+
   for pin in loose_pins {
     holders = leg.rods
       .filter(rod => rod.touches(pin))
       .map(rod => if rod.from == pin { rod.to } else { rod.from })
       .filter(other => not loose_pins.has(other))
-    if holders is [first, second, ..] { return Knee { pin, first, second } }
+    [first, second, ..] = holders else continue
+    return Knee {
+      pin,
+      first,
+      second,
+      first_rod: (drawn[pin] - drawn[first]).length(),
+      second_rod: (drawn[pin] - drawn[second]).length(),
+      is_drawn_on_left: (drawn[second] - drawn[first]).cross(drawn[pin] - drawn[first]) >= 0.0,
+    }
   }
 
   none
@@ -56,35 +123,43 @@ pub fn driven_part(leg: Leg) -> Leg {
 
 // Where each pin should be, once the crank has turned this far from how it's drawn.
 pub fn Assembly.propose(self, degrees: Int) -> List<Point> {
+  @places_at(degrees).map(place => Point { x: whole(place.x), y: whole(place.y) })
+}
+
+fn Assembly.places_at(self, degrees: Int) -> List<Vec2<F64>> {
+  claim @is_fair(result)
+
   angle = F64(if @is_clockwise { -degrees } else { degrees }).to_radians()
-  arm = @drawn[crank_pin]
   var places = copy @drawn
-  places[crank_pin] = arm * angle.cos() + quarter_turned(arm) * angle.sin()
-  for knee in @knees {
-    places[knee.pin] = @bend(knee, places[knee.first], places[knee.second])
+  places[crank_pin] = @drawn[crank_pin].rotate(vec2(angle.cos(), angle.sin()))
+  @bend_knees(edit places)
+  places
+}
+
+fn Assembly.bend_knees(self, edit places: List<Vec2<F64>>) {
+  require places.size == @drawn.size
+  claim @is_fair(places)
+
+  for index, knee in @knees {
+    invariant places.size == @drawn.size
+    invariant every done in 0..index { @knees[done].is_fairly_placed(places) }
+
+    knee.bend(edit places, knee.is_drawn_on_left)
   }
-
-  places.map(place => Point { x: whole(place.x), y: whole(place.y) })
 }
 
-// Two rods can meet on either side of the line between their ends, and a knee keeps to the side
-// that it's drawn on. If they can't meet at all, this gives a place on that line.
-fn Assembly.bend(self, knee: Knee, first: Vec2<F64>, second: Vec2<F64>) -> Vec2<F64> {
-  first_rod = @drawn[knee.pin] - @drawn[knee.first]
-  second_rod = @drawn[knee.pin] - @drawn[knee.second]
-  is_on_left = (@drawn[knee.second] - @drawn[knee.first]).cross(first_rod) >= 0.0
+fn Knee.bend(self, edit places: List<Vec2<F64>>, is_on_left: Bool) {
+  require 0 <= @pin < places.size and 0 <= @first < places.size and 0 <= @second < places.size
+  require @pin != @first and @pin != @second
+  claim places.size == old places.size and @is_fairly_placed(places)
+  claim every pin, place in old places { pin == @pin or identical(places[pin], place) }
 
-  span = (second - first).length()
-  if span == 0.0 { return first }
-  heading = (second - first) / span
-  along = (span * span + first_rod.dot(first_rod) - second_rod.dot(second_rod)) / (2.0 * span)
-  aside = max(first_rod.dot(first_rod) - along * along, 0.0).sqrt()
-  first + heading * along + quarter_turned(heading) * (if is_on_left { aside } else { -aside })
+  places[@pin] = meeting_place(places[@first], places[@second], @first_rod, @second_rod, is_on_left)
 }
 
-fn position(hole: Hole) -> Vec2<F64> { vec2(F64(hole.x * cm), F64(hole.y * cm)) }
-
-fn quarter_turned(vector: Vec2<F64>) -> Vec2<F64> { vec2(-vector.y, vector.x) }
+fn position(hole: Hole) -> Vec2<F64> { vec2(F64(hole.x), F64(hole.y)) }
 
 // The limit is far beyond any rod's reach, and keeps a wild proposal from overflowing when squared.
-fn whole(coordinate: F64) -> Int { coordinate.round().to_int_clamped(-10_000 * cm, 10_000 * cm) }
+fn whole(coordinate: F64) -> Int {
+  (coordinate * F64(cm)).round().to_int_clamped(-10_000 * cm, 10_000 * cm)
+}
