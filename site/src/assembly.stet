@@ -1,7 +1,6 @@
 // Works out where a leg's pins go as its crank turns. This uses floats and only proposes an answer.
 // turn.stet measures every rod in that answer before anything uses it.
 import vectors { Vec2, vec2 }
-import ./geometry { Hole, Point, cm }
 import ./leg { Leg, crank_pin }
 import ./triangle { RodLength, are_apart, can_meet, meeting_place }
 
@@ -61,12 +60,18 @@ spec fn Knee.is_fairly_placed(self, places: [Vec2<F64>]) -> Bool {
 }
 
 pub fn Assembly.new(leg: Leg) -> Assembly {
+  claim identical(result.drawn, leg.pins.map(pin => pin.at.place()))
+  claim result.is_clockwise == leg.is_clockwise
+
+  // No joint is forgotten.
+  claim accounts_for_joints(leg, result.knees, result.loose_pins)
+
   var loose_pins = List<Int>()
   for index, pin in leg.pins {
     if not pin.is_anchor and index != crank_pin { loose_pins.push(index) }
   }
 
-  drawn = leg.pins.map(pin => position(pin.at))
+  drawn = leg.pins.map(pin => pin.at.place())
   var knees = List<Knee>()
   while next_knee(leg, drawn, loose_pins) is some(knee) {
     invariant every pin in loose_pins { 0 <= pin < drawn.size }
@@ -75,13 +80,22 @@ pub fn Assembly.new(leg: Leg) -> Assembly {
       every pin in loose_pins { not placed.touches(pin) }
     }
 
-    invariant are_in_order(knees)
+    invariant are_in_order(knees) and accounts_for_joints(leg, knees, loose_pins)
 
     knees.push(knee)
     loose_pins.retain(pin => pin != knee.pin)
   }
 
   Assembly { drawn, is_clockwise: leg.is_clockwise, knees, loose_pins }
+}
+
+spec fn accounts_for_joints(leg: Leg, knees: [Knee], loose_pins: [Int]) -> Bool {
+  every index, pin in leg.pins {
+    pin.is_anchor
+      or index == crank_pin
+      or loose_pins.has(index)
+      or any knee in knees { knee.pin == index }
+  }
 }
 
 fn next_knee(leg: Leg, drawn: [Vec2<F64>], loose_pins: [Int]) -> Knee? {
@@ -113,6 +127,8 @@ fn next_knee(leg: Leg, drawn: [Vec2<F64>], loose_pins: [Int]) -> Knee? {
 
 // The part of a half-built leg that the crank already drives.
 pub fn driven_part(leg: Leg) -> Leg {
+  claim if Assembly(leg).loose_pins.is_empty() { result == leg }
+
   var part = leg
   for pin in Assembly(leg).loose_pins.reversed() {
     part.remove_pin(pin) catch _ { panic("a pin of the crank is never loose") }
@@ -122,11 +138,7 @@ pub fn driven_part(leg: Leg) -> Leg {
 }
 
 // Where each pin should be, once the crank has turned this far from how it's drawn.
-pub fn Assembly.propose(self, degrees: Int) -> List<Point> {
-  @places_at(degrees).map(place => Point { x: whole(place.x), y: whole(place.y) })
-}
-
-fn Assembly.places_at(self, degrees: Int) -> List<Vec2<F64>> {
+pub fn Assembly.propose(self, degrees: Int) -> List<Vec2<F64>> {
   claim @is_fair(result)
 
   angle = F64(if @is_clockwise { -degrees } else { degrees }).to_radians()
@@ -155,11 +167,4 @@ fn Knee.bend(self, edit places: List<Vec2<F64>>, is_on_left: Bool) {
   claim every pin, place in old places { pin == @pin or identical(places[pin], place) }
 
   places[@pin] = meeting_place(places[@first], places[@second], @first_rod, @second_rod, is_on_left)
-}
-
-fn position(hole: Hole) -> Vec2<F64> { vec2(F64(hole.x), F64(hole.y)) }
-
-// The limit is far beyond any rod's reach, and keeps a wild proposal from overflowing when squared.
-fn whole(coordinate: F64) -> Int {
-  (coordinate * F64(cm)).round().to_int_clamped(-10_000 * cm, 10_000 * cm)
 }

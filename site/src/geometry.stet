@@ -1,6 +1,7 @@
-// Places and distances. They're whole numbers, so the rules about them can be proved exactly.
+// Holes and points. They're whole numbers, so the rules about them can be proved exactly.
 // Everywhere, x runs from the ibex toward the rock, and y runs up.
 import json { Json }
+import vectors { Vec2, vec2 }
 
 // Moving parts are placed to a hundredth of a millimeter. This is how many of those make 1 cm.
 pub const cm = 1000
@@ -26,6 +27,31 @@ pub fn nearest_hole(x: Int, y: Int) -> Hole {
 }
 
 pub fn Hole.point(self) -> Point { Point { x: @x * cm, y: @y * cm } }
+
+// A linkage is worked out in floats, which count centimeters, and is then rounded to points.
+pub fn Hole.place(self) -> Vec2<F64> { vec2(F64(@x), F64(@y)) }
+
+pub fn nearest_point(place: Vec2<F64>) -> Point {
+  claim is_nearest_point(place, result)
+
+  Point { x: whole(place.x), y: whole(place.y) }
+}
+
+pub spec fn is_nearest_point(place: Vec2<F64>, point: Point) -> Bool {
+  opaque
+  is_rounded(place.x, point.x) and is_rounded(place.y, point.y)
+}
+
+spec fn is_rounded(coordinate: F64, rounded: Int) -> Bool {
+  not (coordinate.abs() <= 2000.0) or (F64(rounded) - coordinate * 1000.0).abs() <= 0.501
+}
+
+// The limit is far beyond any rod's reach, and keeps a wild place from overflowing when squared.
+fn whole(coordinate: F64) -> Int {
+  claim is_rounded(coordinate, result)
+
+  (coordinate * F64(cm)).round().to_int_clamped(-10_000 * cm, 10_000 * cm)
+}
 
 pub fn Point.raised(self, height: Int) -> Point { Point { x: @x, y: @y + height } }
 

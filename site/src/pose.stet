@@ -1,10 +1,16 @@
 // Where a leg's pins are at one degree of the crank, and the check that every pose has to pass.
+import vectors { Vec2 }
 import ./dial { Angle, is_turned, turned }
-import ./geometry { Point, full_turn, squared_distance }
+import ./geometry { Point, is_nearest_point, nearest_point, squared_distance }
 import ./leg { Leg, Rod, crank_pin }
+import ./triangle { are_apart }
 
 // Places are rounded, so a rod's ends may be off its length by this much, which is 0.03 mm.
 const play = 3
+
+// Before rounding, they may be off by only this many centimeters. A leg that's a hair short of
+// finishing its turn would get through on the play.
+const tolerance = 1e-8
 
 pub data Pose { pins: List<Point> }
 
@@ -38,21 +44,84 @@ pub fn drawn_pose(leg: Leg) -> Pose {
 }
 
 // Only the joints' places come from the proposal, so no proposal can move an anchor or the crank.
-pub fn pose_from(leg: Leg, degrees: Angle, proposal: [Point]) -> Pose {
+pub fn pose_from(leg: Leg, degrees: Angle, proposal: [Vec2<F64>]) -> Pose {
   require proposal.size == leg.pins.size
-  claim is_driven_to(leg, degrees, result)
+  claim is_driven_to(leg, degrees, result) and has_joints_of(leg, proposal, result)
 
   Pose {
     pins: List.filled_by(leg.pins.size, index => {
       pin = leg.pins[index]
       if index == crank_pin { return turned(pin.at, degrees, leg.is_clockwise) }
-      if pin.is_anchor { pin.at.point() } else { proposal[index] }
+      if pin.is_anchor { pin.at.point() } else { nearest_point(proposal[index]) }
     }),
   }
 }
 
-pub fn is_strained(leg: Leg, rod: Rod, from: Pose, to: Pose) -> Bool {
-  not keeps_length(leg, rod, to) or snaps(rod, from, to)
+pub spec fn has_joints_of(leg: Leg, proposal: [Vec2<F64>], pose: Pose) -> Bool {
+  proposal.size == leg.pins.size
+    and pose.pins.size == leg.pins.size
+    and every index, pin in leg.pins {
+      pin.is_anchor or index == crank_pin or is_nearest_point(proposal[index], pose.pins[index])
+    }
+}
+
+// To get from one pose to the next, the rod would have to change its length or snap across. `to` is
+// what the proposal rounds to, which means nothing unless all the rods fit the proposal.
+pub spec fn would_give(leg: Leg, rod: Rod, from: Pose, proposal: [Vec2<F64>], to: Pose) -> Bool {
+  if any other in leg.rods { not is_exact(leg, other, proposal) } {
+    not is_exact(leg, rod, proposal)
+  } else {
+    is_wrenched(leg, rod, from, to)
+  }
+}
+
+spec fn is_wrenched(leg: Leg, rod: Rod, from: Pose, to: Pose) -> Bool {
+  opaque
+
+  not is_true_to_length(leg, rod, to) or is_snap(rod, from, to)
+}
+
+pub fn strained_rods(leg: Leg, from: Pose, proposal: [Vec2<F64>], to: Pose) -> List<Rod> {
+  require from.pins.size == leg.pins.size and to.pins.size == leg.pins.size
+  require proposal.size == leg.pins.size
+  claim every rod in leg.rods { result.has(rod) == would_give(leg, rod, from, proposal, to) }
+  claim every rod in result { leg.rods.has(rod) }
+
+  misfits = misfits_in(leg, proposal)
+  if misfits.is_empty() { wrenched_rods(leg, from, to) } else { misfits }
+}
+
+fn misfits_in(leg: Leg, proposal: [Vec2<F64>]) -> List<Rod> {
+  claim every rod in leg.rods { result.has(rod) != is_exact(leg, rod, proposal) }
+  claim every rod in result { leg.rods.has(rod) }
+
+  leg.rods.filter(rod => not fits(leg, rod, proposal))
+}
+
+fn wrenched_rods(leg: Leg, from: Pose, to: Pose) -> List<Rod> {
+  claim every rod in leg.rods { result.has(rod) == is_wrenched(leg, rod, from, to) }
+  claim every rod in result { leg.rods.has(rod) }
+
+  leg.rods.filter(rod => not can_move(leg, rod, from, to))
+}
+
+fn can_move(leg: Leg, rod: Rod, from: Pose, to: Pose) -> Bool {
+  claim result != is_wrenched(leg, rod, from, to)
+
+  keeps_length(leg, rod, to) and not snaps(rod, from, to)
+}
+
+spec fn is_exact(leg: Leg, rod: Rod, proposal: [Vec2<F64>]) -> Bool {
+  opaque
+  drawn = leg.pins[rod.to].at.place() - leg.pins[rod.from].at.place()
+  are_apart(proposal[rod.from], proposal[rod.to], drawn.length())
+}
+
+fn fits(leg: Leg, rod: Rod, proposal: [Vec2<F64>]) -> Bool {
+  claim result == is_exact(leg, rod, proposal)
+
+  drawn = leg.pins[rod.to].at.place() - leg.pins[rod.from].at.place()
+  ((proposal[rod.to] - proposal[rod.from]).length() - drawn.length()).abs() <= tolerance
 }
 
 fn keeps_length(leg: Leg, rod: Rod, pose: Pose) -> Bool {
@@ -68,8 +137,16 @@ fn keeps_length(leg: Leg, rod: Rod, pose: Pose) -> Bool {
 // side at once. So a rod may not swing by more than 60° in one degree, which is when its end moves
 // further than its own length.
 fn snaps(rod: Rod, from: Pose, to: Pose) -> Bool {
+  claim result == is_snap(rod, from, to)
+
   swing = squared_distance(from.span_of(rod), to.span_of(rod))
   swing > squared_distance(from.pins[rod.from], from.pins[rod.to])
+}
+
+pub spec fn is_snap(rod: Rod, from: Pose, to: Pose) -> Bool {
+  (a, b, c, d) = (from.pins[rod.from], from.pins[rod.to], to.pins[rod.from], to.pins[rod.to])
+  (x, y, next_x, next_y) = (b.x - a.x, b.y - a.y, d.x - c.x, d.y - c.y)
+  (x - next_x) * (x - next_x) + (y - next_y) * (y - next_y) > x * x + y * y
 }
 
 fn Pose.span_of(self, rod: Rod) -> Point {

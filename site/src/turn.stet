@@ -1,64 +1,88 @@
 // One turn of the crank, a degree at a time. All that moves on the page is drawn from a Turn.
+import vectors { Vec2 }
 import ./assembly { Assembly }
 import ./geometry { Point, full_turn }
 import ./leg { Leg, Rod }
-import ./pose { Pose, drawn_pose, is_driven_to, is_sound, is_strained, pose_from }
+import ./pose {
+  Pose, drawn_pose, has_joints_of, is_driven_to, is_snap, is_sound, pose_from, strained_rods,
+  would_give,
+}
+
+// What was refused for the degree after a jam, and the rods that it would have strained.
+data Jam { proposal: List<Vec2<F64>>, pose: Pose, rods: List<Rod> }
 
 pub type Turn {
   pub readonly leg: Leg,
 
   // There's a pose for each degree that the crank gets to, from 0 up to 360 or to the jam.
   poses: List<Pose>,
-
-  // The rods that would have to give, for the crank to pass its jam.
-  strained_rods: List<Rod>,
+  jam: Jam?,
 }
-  claim 1 <= @poses.size <= full_turn + 1
-  claim @poses[0] == drawn_pose(@leg)
-  // Rods never stretch, anchors never move, and each pose has the crank at its own degree.
-  claim every degrees, pose in @poses { is_sound(@leg, degrees, pose) }
+  claim is_motion(@leg, @poses)
+  // The crank stops early only if some rod would have to give, and just those rods are named.
+  claim if @jam is some(jam) { is_stopped_by(@leg, @poses, jam) } else { @poses.size == 361 }
+
+// The leg starts as it's drawn. Rods never stretch or snap across, anchors never move, and each
+// pose has the crank at its own degree.
+spec fn is_motion(leg: Leg, poses: [Pose]) -> Bool {
+  1 <= poses.size <= 361
+    and (every degrees, pose in poses { is_sound(leg, degrees, pose) })
+    and (every index, pin in leg.pins { poses[0].pins[index] == pin.at.point() })
+    and every degrees in 1..poses.size {
+      every rod in leg.rods { not is_snap(rod, poses[degrees - 1], poses[degrees]) }
+    }
+}
+
+spec fn is_stopped_by(leg: Leg, poses: [Pose], jam: Jam) -> Bool {
+  Jam { proposal, pose, rods } = jam
+  poses.size <= 360
+    and is_driven_to(leg, poses.size, pose)
+    and has_joints_of(leg, proposal, pose)
+    and rods.size >= 1
+    and (every rod in rods { leg.rods.has(rod) })
+    and every rod in leg.rods {
+      rods.has(rod) == would_give(leg, rod, poses[poses.size - 1], proposal, pose)
+    }
+}
 
 pub fn Turn.new(leg: Leg) -> Turn {
   claim result.leg == leg
 
+  // A knee that was put in the wrong place is never the reason for a jam.
+  claim if result.jam is some(jam) { Assembly(leg).is_fair(jam.proposal) }
+
   assembly = Assembly(leg)
-  follow(
-    leg,
-    List.filled_by(
-      full_turn,
-      degrees => pose_from(leg, degrees + 1, assembly.propose(degrees + 1)),
-    ),
-  )
-}
-
-// Moves the leg from how it's drawn through each of the proposed poses, for as long as it can.
-fn follow(leg: Leg, proposals: [Pose]) -> Turn {
-  require proposals.size == full_turn
-  proved require every angle, next in proposals { is_driven_to(leg, angle + 1, next) }
-  claim result.leg == leg
-
-  // The crank stops early only if the next degree would strain a rod.
-  claim if result.jam_angle() is some(jam) { not can_move(leg, result.poses[jam], proposals[jam]) }
-
   var poses: List<Pose> = [drawn_pose(leg)]
-  for angle, next in proposals {
-    if not can_move(leg, poses[angle], next) {
-      strained_rods = leg.rods.filter(rod => is_strained(leg, rod, poses[angle], next))
-      return Turn { leg, poses, strained_rods }
-    }
+  while poses.size <= full_turn {
+    invariant is_motion(leg, poses)
 
-    poses.push(next)
+    if advance(leg, edit poses, assembly.propose(poses.size)) is some(jam) {
+      return Turn { leg, poses, jam }
+    }
   }
 
-  Turn { leg, poses, strained_rods: [] }
+  Turn { leg, poses, jam: none }
 }
 
-fn can_move(leg: Leg, from: Pose, to: Pose) -> Bool {
-  not leg.rods.any(rod => is_strained(leg, rod, from, to))
+// Adds the next degree's pose, or says what's in its way.
+fn advance(leg: Leg, edit poses: List<Pose>, proposal: [Vec2<F64>]) -> Jam? {
+  proved require is_motion(leg, poses) and poses.size <= full_turn
+  claim is_motion(leg, poses)
+  claim if result is some(jam) {
+    is_stopped_by(leg, poses, jam) and identical(jam.proposal[..], proposal)
+  }
+
+  pose = pose_from(leg, poses.size, proposal)
+  rods = strained_rods(leg, poses[poses.size - 1], proposal, pose)
+  if not rods.is_empty() { return Jam { proposal, pose, rods } }
+  poses.push(pose)
+  none
 }
 
 // The last whole degree that the crank gets to, if it can't finish its turn.
 pub fn Turn.jam_angle(self) -> Int? {
+  claim if @jam is none { result is none } else { result == @poses.size - 1 }
+
   if @poses.size > full_turn { none } else { @poses.size - 1 }
 }
 
@@ -83,7 +107,7 @@ pub fn Turn.pose_after(self, degrees: Size) -> read Pose {
 }
 
 pub fn Turn.strained_after(self, degrees: Size) -> List<Rod> {
-  if @jam_angle() is some(jam) and degrees >= jam { @strained_rods } else { [] }
+  if @jam is some(jam) and degrees >= @poses.size - 1 { jam.rods } else { [] }
 }
 
 // The hoof's place at each degree, which is empty if no pin is the hoof.

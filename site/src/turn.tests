@@ -19,12 +19,19 @@ test "a linkage stops where its rods come into line" {
   turn = Turn(known_leg("c10.0_a0.16_j5.0_r1.3_r2.3"))
   expect turn.jam_angle() == 21
   expect turn.angle_after(500) == 21 and turn.pose_after(500) == turn.pose_after(21)
-  expect turn.strained_rods == [Rod { from: 1, to: 3 }, Rod { from: 2, to: 3 }]
+  expect turn.strained_after(20).is_empty()
+  expect turn.strained_after(21) == [Rod { from: 1, to: 3 }, Rod { from: 2, to: 3 }]
 }
 
 test "a long knee that whips round just before its jam isn't stopped a degree early" {
   // These rods differ by 6.284 cm. Their ends are 6.285 cm apart at 11°, and 6.132 cm at 12°.
   expect Turn(known_leg("w9.0_a9.8_j-24.-38_r1.3_r2.3")).jam_angle() == 11
+}
+
+test "rounding doesn't let a leg through a jam" {
+  // At 349°, and at 78°, these rods would have to give by less than the 0.03 mm of play.
+  expect Turn(known_leg("w0.-5_a-3.-15_j2.17_r1.3_r2.3_h3")).jam_angle() == 348
+  expect Turn(known_leg("c7.3_a-11.-7_j33.-9_r1.3_r2.3_h3")).jam_angle() == 77
 }
 
 test "a crank that's braced to the body doesn't move at all" {
