@@ -2,10 +2,10 @@
 // turn.stet measures every rod in that answer before anything uses it.
 import vectors { Vec2, vec2 }
 import ./leg { Leg, crank_pin }
-import ./triangle { RodLength, are_apart, can_meet, meeting_place }
+import ./triangle { RodLength, are_apart, can_meet, leeway, meeting_place }
 
 // A pin that's held by two rods, whose other ends are placed before it is.
-data Knee {
+pub data Knee {
   pin: Int,
   first: Int,
   second: Int,
@@ -17,7 +17,7 @@ data Knee {
 pub type Assembly {
   drawn: List<Vec2<F64>>,
   is_clockwise: Bool,
-  knees: List<Knee>,
+  pub readonly knees: List<Knee>,
 
   // The pins that no two placed pins hold, in order.
   pub readonly loose_pins: List<Int>,
@@ -138,10 +138,10 @@ pub fn driven_part(leg: Leg) -> Leg {
 }
 
 // Where each pin should be, once the crank has turned this far from how it's drawn.
-pub fn Assembly.propose(self, degrees: Int) -> List<Vec2<F64>> {
+pub fn Assembly.propose(self, degrees: F64) -> List<Vec2<F64>> {
   claim @is_fair(result)
 
-  angle = F64(if @is_clockwise { -degrees } else { degrees }).to_radians()
+  angle = (if @is_clockwise { -degrees } else { degrees }).to_radians()
   var places = copy @drawn
   places[crank_pin] = @drawn[crank_pin].rotate(vec2(angle.cos(), angle.sin()))
   @bend_knees(edit places)
@@ -167,4 +167,9 @@ fn Knee.bend(self, edit places: List<Vec2<F64>>, is_on_left: Bool) {
   claim every pin, place in old places { pin == @pin or identical(places[pin], place) }
 
   places[@pin] = meeting_place(places[@first], places[@second], @first_rod, @second_rod, is_on_left)
+}
+
+// How far the knee is from being straight or folded flat, which is negative past that.
+pub fn Knee.leeway(self, places: [Vec2<F64>]) -> F64 {
+  leeway(@first_rod, @second_rod, (places[@second] - places[@first]).length())
 }

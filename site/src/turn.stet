@@ -7,6 +7,7 @@ import ./pose {
   Pose, drawn_pose, has_joints_of, is_driven_to, is_snap, is_sound, pose_from, strained_rods,
   would_give,
 }
+import ./route
 
 // What was refused for the degree after a jam, and the rods that it would have strained.
 data Jam { proposal: List<Vec2<F64>>, pose: Pose, rods: List<Rod> }
@@ -53,12 +54,12 @@ pub fn Turn.new(leg: Leg) -> Turn {
 
   assembly = Assembly(leg)
   var poses: List<Pose> = [drawn_pose(leg)]
+  var move = route.start(assembly)
   while poses.size <= full_turn {
     invariant is_motion(leg, poses)
 
-    if advance(leg, edit poses, assembly.propose(poses.size)) is some(jam) {
-      return Turn { leg, poses, jam }
-    }
+    move = route.move_after(assembly, move)
+    if advance(leg, edit poses, move.proposal) is some(jam) { return Turn { leg, poses, jam } }
   }
 
   Turn { leg, poses, jam: none }

@@ -34,6 +34,14 @@ test "rounding doesn't let a leg through a jam" {
   expect Turn(known_leg("c7.3_a-11.-7_j33.-9_r1.3_r2.3_h3")).jam_angle() == 77
 }
 
+test "a leg doesn't skip a jam that lies between two whole degrees" {
+  // These rods can't fold far enough from 115.07° to 115.85°, and from 119.56° to 119.93°.
+  expect Turn(known_leg("w10.0_a-10.21_j95.38_r1.3_r2.3")).jam_angle() == 115
+  turn = Turn(known_leg("w10.0_a-12.21_j-18.-52_j40.0_r1.3_r2.3_r1.4_r3.4"))
+  expect turn.jam_angle() == 119
+  expect turn.strained_after(119) == [Rod { from: 1, to: 3 }, Rod { from: 2, to: 3 }]
+}
+
 test "a crank that's braced to the body doesn't move at all" {
   expect Turn(known_leg("c10.0_a0.20_r1.2")).jam_angle() == 0
 }
