@@ -1,5 +1,5 @@
 // Works out where a leg's pins go as its crank turns. This uses floats and only proposes an answer.
-// turn.stet measures every rod in that answer before anything uses it.
+// pose.stet measures every rod in that answer before anything uses it.
 import vectors { Vec2, vec2 }
 import ./leg { Leg, crank_pin }
 import ./triangle { RodLength, are_apart, can_meet, leeway, meeting_place }
@@ -14,8 +14,15 @@ pub data Knee {
   is_drawn_on_left: Bool,
 }
 
+// The moment at which a knee's rods are in line, and it goes on to bend the other way.
+pub data Crossing { pin: Int, degrees: F64 }
+
+pub fn has_crossed(knee: Knee, crossings: [Crossing], degrees: F64) -> Bool {
+  crossings.count(crossing => crossing.pin == knee.pin and crossing.degrees < degrees) % 2 == 1
+}
+
 pub type Assembly {
-  drawn: List<Vec2<F64>>,
+  pub readonly drawn: List<Vec2<F64>>,
   is_clockwise: Bool,
   pub readonly knees: List<Knee>,
 
@@ -138,17 +145,17 @@ pub fn driven_part(leg: Leg) -> Leg {
 }
 
 // Where each pin should be, once the crank has turned this far from how it's drawn.
-pub fn Assembly.propose(self, degrees: F64) -> List<Vec2<F64>> {
+pub fn Assembly.propose(self, degrees: F64, crossings: [Crossing]) -> List<Vec2<F64>> {
   claim @is_fair(result)
 
   angle = (if @is_clockwise { -degrees } else { degrees }).to_radians()
   var places = copy @drawn
   places[crank_pin] = @drawn[crank_pin].rotate(vec2(angle.cos(), angle.sin()))
-  @bend_knees(edit places)
+  @bend_knees(edit places, degrees, crossings)
   places
 }
 
-fn Assembly.bend_knees(self, edit places: List<Vec2<F64>>) {
+fn Assembly.bend_knees(self, edit places: List<Vec2<F64>>, degrees: F64, crossings: [Crossing]) {
   require places.size == @drawn.size
   claim @is_fair(places)
 
@@ -156,7 +163,7 @@ fn Assembly.bend_knees(self, edit places: List<Vec2<F64>>) {
     invariant places.size == @drawn.size
     invariant every done in 0..index { @knees[done].is_fairly_placed(places) }
 
-    knee.bend(edit places, knee.is_drawn_on_left)
+    knee.bend(edit places, knee.is_drawn_on_left != has_crossed(knee, crossings, degrees))
   }
 }
 
@@ -171,5 +178,8 @@ fn Knee.bend(self, edit places: List<Vec2<F64>>, is_on_left: Bool) {
 
 // How far the knee is from being straight or folded flat, which is negative past that.
 pub fn Knee.leeway(self, places: [Vec2<F64>]) -> F64 {
-  leeway(@first_rod, @second_rod, (places[@second] - places[@first]).length())
+  leeway(@first_rod, @second_rod, @span(places))
 }
+
+// The distance between the two pins that hold the knee.
+pub fn Knee.span(self, places: [Vec2<F64>]) -> F64 { (places[@second] - places[@first]).length() }

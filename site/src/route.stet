@@ -1,44 +1,128 @@
-// Follows a leg through each degree of the crank. A knee's rods can fall short of each other for
-// less than a degree, so it isn't enough to look at the whole ones.
+// Looks for a way for a leg to get through its turn, a degree at a time.
+//
+// A knee whose rods come exactly into line can go on bending either way, so there the route forks.
+// The knee keeps to its side, unless that ends in a jam.
 import vectors { Vec2 }
-import ./assembly { Assembly }
+import ./assembly { Assembly, Crossing, Knee, has_crossed }
+import ./geometry { full_turn }
 
-// Two rods that are this many centimeters short are each off by more than pose.stet allows.
-const shortfall = 4e-8
+// Two rods that are this many centimeters short are each off by more than pose.stet allows. Within
+// it, they count as being in line.
+const hair = 4e-8
 
-// What's proposed for a whole degree. If the leg can't get there, it's the moment that stops it.
-pub data Move { degrees: Int, proposal: List<Vec2<F64>> }
+// Each knee that forks doubles the routes. So that no leg can freeze the page, forks are given up
+// once the leg has been placed this many times. A turn with no fork takes 720.
+const most_placings = 100_000
 
-pub fn start(assembly: Assembly) -> Move { Move { degrees: 0, proposal: assembly.propose(0.0) } }
+// Each of these narrows a search by a third, so together they find a billionth of a degree.
+const narrowings = 52
 
-pub fn move_after(assembly: Assembly, last: Move) -> Move {
-  claim assembly.is_fair(result.proposal)
+// A way to get to a whole degree.
+pub data Route {
+  degrees: Size,
+  crossings: List<Crossing>,
 
-  from = F64(last.degrees)
-  (middle, end) = (assembly.propose(from + 0.5), assembly.propose(from + 1.0))
-  for knee in assembly.knees {
-    if not may_run_out(knee.leeway(last.proposal), knee.leeway(middle), knee.leeway(end)) { continue }
-    tightest = assembly.propose(lowest_point(from, degrees => knee.leeway(assembly.propose(degrees))))
-    if knee.leeway(tightest) < -shortfall {
-      return Move { degrees: last.degrees + 1, proposal: tightest }
+  // Where the pins are there. If they can't get that far, it's the moment that stops them.
+  proposal: List<Vec2<F64>>,
+
+  // At a fork, this many knees already have their sides chosen for the coming degree.
+  settled_knees: Int = 0,
+}
+
+pub type Search {
+  pending: List<Route>,
+
+  // Each degree that's been got to, with which knees had crossed by then.
+  visited: Set<(Int, List<Bool>)> = Set(),
+  placings: Int = 0,
+}
+
+pub fn Search.new(assembly: Assembly) -> Search {
+  Search { pending: [Route { degrees: 0, crossings: [], proposal: assembly.drawn }] }
+}
+
+// The next route to try, which is a degree longer than one that was accepted.
+pub fn Search.next(edit self, assembly: Assembly) -> Route? {
+  claim if result is some(route) { route.degrees >= 1 and assembly.is_fair(route.proposal) }
+
+  while @pending.pop() is some(last) {
+    if last.settled_knees > 0 and @placings > most_placings { continue }
+    proposal = @follow(assembly, last) else continue
+    return Route { degrees: last.degrees + 1, crossings: last.crossings, proposal }
+  }
+
+  none
+}
+
+pub fn Search.accept(edit self, assembly: Assembly, take route: Route) {
+  // With no fork waiting, no other route can come this way.
+  if not @pending.is_empty() {
+    sides = assembly.knees.map(knee => has_crossed(knee, route.crossings, F64(route.degrees)))
+    if not @visited.add((route.degrees, sides)) { return }
+  }
+
+  @pending.push(route)
+}
+
+// Goes on for one degree, and notes the forks on the way.
+fn Search.follow(edit self, assembly: Assembly, route: Route) -> List<Vec2<F64>>? {
+  claim if result is some(proposal) { assembly.is_fair(proposal) }
+
+  from = F64(route.degrees)
+  middle = assembly.propose(from + 0.5, route.crossings)
+  end = proposal_at(assembly, from + 1.0, route.crossings)
+  @placings += 2
+  for index in route.settled_knees..assembly.knees.size {
+    knee = assembly.knees[index]
+    if not may_run_out(knee.leeway(route.proposal), knee.leeway(middle), knee.leeway(end)) {
+      continue
+    }
+
+    moment = lowest_point(from, degrees => knee.leeway(assembly.propose(degrees, route.crossings)))
+    @placings += 2 * narrowings
+    tightest = assembly.propose(moment, route.crossings)
+    if knee.leeway(tightest) < -hair { return tightest }
+    if knee.leeway(tightest) <= hair {
+      crossings = route.crossings + [Crossing { pin: knee.pin, degrees: moment }]
+      @pending.push(Route { ..route, crossings, settled_knees: index + 1 })
     }
   }
 
-  Move { degrees: last.degrees + 1, proposal: end }
+  // Every turn is the same, so a route is dropped if it would begin the next in another shape.
+  is_last_degree = route.degrees + 1 == full_turn
+  if is_last_degree and not route.crossings.is_empty() and not is_as_drawn(assembly, end) {
+    return none
+  }
+
+  end
 }
 
-// A curve that bends upward can dip below three evenly spaced samples by no more than their sag. This
-// allows twice that. A straight bar has no leeway at any time, and doesn't count.
+// While a knee's two holders are in the same place, they don't say where it is. So it's put where
+// it was an instant before, which is too short a time to show in a pose.
+fn proposal_at(assembly: Assembly, degrees: F64, crossings: [Crossing]) -> List<Vec2<F64>> {
+  claim assembly.is_fair(result)
+
+  proposal = assembly.propose(degrees, crossings)
+  if assembly.knees.all(knee => knee.span(proposal) >= 1e-6) { return proposal }
+  assembly.propose(degrees - 0.001, crossings)
+}
+
+fn is_as_drawn(assembly: Assembly, proposal: [Vec2<F64>]) -> Bool {
+  assembly.knees.all(knee => (proposal[knee.pin] - assembly.drawn[knee.pin]).length() <= 1e-4)
+}
+
+// A curve that bends upward can dip below three evenly spaced samples by no more than their sag.
+// This allows twice that. A straight bar has no leeway at any time, and doesn't count.
 fn may_run_out(first: F64, middle: F64, last: F64) -> Bool {
-  if max(max(first.abs(), middle.abs()), last.abs()) < 1e-11 { return false }
+  if max(max(first.abs(), middle.abs()), last.abs()) <= hair { return false }
   sag = max(first + last - 2.0 * middle, 0.0)
-  min(min(first, middle), last) <= 2.0 * sag + shortfall
+  min(min(first, middle), last) <= 2.0 * sag + hair
 }
 
 // Where a curve with one dip is lowest, in the degree that begins at `from`.
 fn lowest_point(from: F64, curve: fn(F64) -> F64) -> F64 {
   var low = from, high = from + 1.0
-  while high - low > 1e-9 {
+  for _ in 0..narrowings {
     third = (high - low) / 3.0
     if curve(low + third) < curve(high - third) { high -= third } else { low += third }
   }

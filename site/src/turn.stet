@@ -7,7 +7,7 @@ import ./pose {
   Pose, drawn_pose, has_joints_of, is_driven_to, is_snap, is_sound, pose_from, strained_rods,
   would_give,
 }
-import ./route
+import ./route { Search }
 
 // What was refused for the degree after a jam, and the rods that it would have strained.
 data Jam { proposal: List<Vec2<F64>>, pose: Pose, rods: List<Rod> }
@@ -46,6 +46,7 @@ spec fn is_stopped_by(leg: Leg, poses: [Pose], jam: Jam) -> Bool {
     }
 }
 
+// Takes the first route that finishes the turn, or else the one that gets furthest.
 pub fn Turn.new(leg: Leg) -> Turn {
   claim result.leg == leg
 
@@ -54,15 +55,26 @@ pub fn Turn.new(leg: Leg) -> Turn {
 
   assembly = Assembly(leg)
   var poses: List<Pose> = [drawn_pose(leg)]
-  var move = route.start(assembly)
-  while poses.size <= full_turn {
-    invariant is_motion(leg, poses)
+  var search = Search(assembly)
+  var furthest: Turn? = none
+  while search.next(assembly) is some(route) {
+    invariant is_motion(leg, poses) and poses.size <= full_turn
+    invariant if furthest is some(turn) {
+      turn.leg == leg and turn.jam is some(jam) and assembly.is_fair(jam.proposal)
+    }
 
-    move = route.move_after(assembly, move)
-    if advance(leg, edit poses, move.proposal) is some(jam) { return Turn { leg, poses, jam } }
+    // After a jam, the search goes back to a fork.
+    poses.truncate(route.degrees)
+    if advance(leg, edit poses, route.proposal) is some(jam) {
+      if poses.size > (furthest?.poses.size else 0) { furthest = Turn { leg, poses, jam } }
+    } else if poses.size > full_turn {
+      return Turn { leg, poses, jam: none }
+    } else {
+      search.accept(assembly, route)
+    }
   }
 
-  Turn { leg, poses, jam: none }
+  furthest else panic("the route with no crossings either finishes or jams")
 }
 
 // Adds the next degree's pose, or says what's in its way.

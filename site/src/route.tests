@@ -1,0 +1,67 @@
+import ./four_bars { Anchor, Crank }
+import ./geometry { Point, cm }
+import ./notation { known_leg, read_leg }
+import ./turn { Turn }
+
+// Whether the hoof goes right round, always this many centimeters from the crank's pin.
+fn keeps_pace(turn: Turn, x: Int, y: Int) -> Bool {
+  for degrees, hoof in turn.hoof_loop() {
+    pin = turn.pose_after(degrees).pins[1]
+    if (hoof.x - pin.x - x * cm).abs() > 1 or (hoof.y - pin.y - y * cm).abs() > 1 { return false }
+  }
+
+  turn.jam_angle() is none
+}
+
+test "three parallel cranks carry each other through their dead points" {
+  turn = Turn(known_leg("c10.0_a0.20_j10.20_a-10.10_j0.10_r1.3_r2.3_r1.5_r3.5_r4.5_h3"))
+  expect keeps_pace(turn, 0, 20)
+}
+
+test "so do cranks that pass right over each other's anchors" {
+  turn = Turn(known_leg("w10.0_a0.10_j10.10_a-6.8_j4.8_r1.3_r2.3_r1.5_r3.5_r4.5_h3"))
+  expect keeps_pace(turn, 0, 10)
+}
+
+test "so do five cranks, when three knees have to cross at once" {
+  pins = "c10.0_a0.7_j10.7_a0.16_j10.16_a0.-12_j10.-12_a-9.5_j1.5"
+  turn = Turn(known_leg("{pins}_r1.3_r2.3_r1.5_r4.5_r1.7_r6.7_r1.9_r8.9_r3.9_r5.9_r7.9_h7"))
+  expect keeps_pace(turn, 0, -12)
+}
+
+test "no three parallel cranks ever jam" (crank: Crank, second: Anchor, third: Anchor) {
+  pins = [second, third].map(at => "a{at.x}.{at.y}_j{at.x + crank.x}.{at.y + crank.y}").join("_")
+
+  // The order of a joint's rods decides which two are used to place it.
+  rods = each("r1.3_r2.3_r1.5_r3.5_r4.5", "r2.3_r1.3_r4.5_r3.5_r1.5")
+  turn = Turn(read_leg("{crank.word()}_{pins}_{rods}_h3") else return)
+  expect turn.jam_angle() is none and turn.hoof_loop()[360] == turn.hoof_loop()[0]
+}
+
+test "a third crank that isn't quite parallel jams the other two" {
+  expect Turn(known_leg("c10.0_a0.20_j10.20_a-10.10_j1.10_r1.3_r2.3_r1.5_r3.5_r4.5")).jam_angle()
+    == 0
+}
+
+test "a knee that's free to go either way keeps to its side" {
+  // As a parallelogram it would be at (-10, 20). This is that place's mirror image in the line from
+  // the crank's pin to the anchor.
+  turn = Turn(known_leg("c10.0_a0.20_j10.20_r1.3_r2.3_h3"))
+  expect turn.jam_angle() is none and turn.hoof_loop()[180] == Point { x: 6000, y: 12_000 }
+}
+
+test "a leg that gets through a dead point still stops at its true jam" {
+  // The last knee's rods add up to 24.14 cm, whose square is 582.8. The square of the distance
+  // between their ends is 500 - 400 sin(angle), which gets to that at 191.95 degrees.
+  pins = "w10.0_a0.20_j10.20_a-10.10_j0.10_j10.10"
+  turn = Turn(known_leg("{pins}_r1.3_r2.3_r1.5_r3.5_r4.5_r1.6_r2.6"))
+  expect turn.jam_angle() == 191 and turn.strained_after(191).all(rod => rod.to == 6)
+}
+
+test "nine knees that can each go either way don't hide a jam, or take long to find it" {
+  // All are drawn straight, on the way from the crank's pin to the anchor. Those two come closer,
+  // and are as far apart again at twice the anchor's bearing of 63.4°.
+  var notation = "w10.0_a10.20"
+  for knee in 3..12 { notation += "_j10.{knee + 2}_r1.{knee}_r2.{knee}" }
+  expect Turn(known_leg(notation)).jam_angle() == 126
+}
