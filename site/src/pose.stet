@@ -91,7 +91,7 @@ pub fn strained_rods(leg: Leg, from: Pose, proposal: [Vec2<F64>], to: Pose) -> L
   if misfits.is_empty() { wrenched_rods(leg, from, to) } else { misfits }
 }
 
-fn misfits_in(leg: Leg, proposal: [Vec2<F64>]) -> List<Rod> {
+pub fn misfits_in(leg: Leg, proposal: [Vec2<F64>]) -> List<Rod> {
   claim every rod in leg.rods { result.has(rod) != is_exact(leg, rod, proposal) }
   claim every rod in result { leg.rods.has(rod) }
 

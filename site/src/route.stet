@@ -5,10 +5,12 @@
 import vectors { Vec2 }
 import ./assembly { Assembly, Crossing, Knee, has_crossed }
 import ./geometry { full_turn }
+import ./leg { Leg }
+import ./pose { misfits_in }
 
 // Two rods that are this many centimeters short are each off by more than pose.stet allows. Within
 // it, they count as being in line.
-const hair = 4e-8
+const hair = 2.1e-8
 
 // Each knee that forks doubles the routes. So that no leg can freeze the page, forks are given up
 // once the leg has been placed this many times. A turn with no fork takes 720.
@@ -30,6 +32,7 @@ pub data Route {
 }
 
 pub type Search {
+  leg: Leg,
   pending: List<Route>,
 
   // Each degree that's been got to, with which knees had crossed by then.
@@ -37,8 +40,8 @@ pub type Search {
   placings: Int = 0,
 }
 
-pub fn Search.new(assembly: Assembly) -> Search {
-  Search { pending: [Route { degrees: 0, crossings: [], proposal: assembly.drawn }] }
+pub fn Search.new(leg: Leg, assembly: Assembly) -> Search {
+  Search { leg, pending: [Route { degrees: 0, crossings: [], proposal: assembly.drawn }] }
 }
 
 // The next route to try, which is a degree longer than one that was accepted.
@@ -70,7 +73,7 @@ fn Search.follow(edit self, assembly: Assembly, route: Route) -> List<Vec2<F64>>
 
   from = F64(route.degrees)
   middle = assembly.propose(from + 0.5, route.crossings)
-  end = proposal_at(assembly, from + 1.0, route.crossings)
+  end = proposal_at(@leg, assembly, from + 1.0, route.crossings)
   @placings += 2
   for index in route.settled_knees..assembly.knees.size {
     knee = assembly.knees[index]
@@ -97,14 +100,23 @@ fn Search.follow(edit self, assembly: Assembly, route: Route) -> List<Vec2<F64>>
   end
 }
 
-// While a knee's two holders are in the same place, they don't say where it is. So it's put where
-// it was an instant before, which is too short a time to show in a pose.
-fn proposal_at(assembly: Assembly, degrees: F64, crossings: [Crossing]) -> List<Vec2<F64>> {
+// A knee can't be placed while its holders are in one spot, or placed well within a whisker of its
+// dead point. The leg is then put where it was an instant before, which is too short to show.
+fn proposal_at(
+  leg: Leg,
+  assembly: Assembly,
+  degrees: F64,
+  crossings: [Crossing],
+) -> List<Vec2<F64>> {
   claim assembly.is_fair(result)
 
   proposal = assembly.propose(degrees, crossings)
-  if assembly.knees.all(knee => knee.span(proposal) >= 1e-6) { return proposal }
-  assembly.propose(degrees - 0.001, crossings)
+  is_doubtful = assembly.knees.any(knee => {
+    is_in_line = knee.leeway(proposal).abs() <= hair
+    is_in_line and (knee.span(proposal) < 1e-6 or not misfits_in(leg, proposal).is_empty())
+  })
+
+  if is_doubtful { assembly.propose(degrees - 0.001, crossings) } else { proposal }
 }
 
 fn is_as_drawn(assembly: Assembly, proposal: [Vec2<F64>]) -> Bool {

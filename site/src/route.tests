@@ -29,6 +29,12 @@ test "so do five cranks, when three knees have to cross at once" {
   expect keeps_pace(turn, 0, -12)
 }
 
+test "so do cranks whose dead point is all but on a whole degree" {
+  // The third crank is in line with the second at 65.00002°.
+  turn = Turn(known_leg("c-9.7_a-10.-25_j-19.-18_a-2.10_j-11.17_r2.3_r1.3_r4.5_r3.5_r1.5_h3"))
+  expect keeps_pace(turn, -10, -25)
+}
+
 test "no three parallel cranks ever jam" (crank: Crank, second: Anchor, third: Anchor) {
   pins = [second, third].map(at => "a{at.x}.{at.y}_j{at.x + crank.x}.{at.y + crank.y}").join("_")
 

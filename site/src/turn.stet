@@ -55,7 +55,7 @@ pub fn Turn.new(leg: Leg) -> Turn {
 
   assembly = Assembly(leg)
   var poses: List<Pose> = [drawn_pose(leg)]
-  var search = Search(assembly)
+  var search = Search(leg, assembly)
   var furthest: Turn? = none
   while search.next(assembly) is some(route) {
     invariant is_motion(leg, poses) and poses.size <= full_turn
