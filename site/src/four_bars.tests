@@ -14,11 +14,14 @@ pub fn Crank.word(self) -> Text { "{if @is_clockwise { "c" } else { "w" }}{@x}.{
 
 fn length(x: Int, y: Int) -> F64 { F64(x).hypot(F64(y)) }
 
+// README.md lets a rod be off its length by this many centimeters before it counts as stretched.
+const give = 1e-8
+
 // The least and the greatest distance that the knee's rods can span.
 fn limits_of(crank: Crank, anchor: Anchor, knee: Hole) -> (F64, F64) {
   coupler = length(knee.x - crank.x, knee.y - crank.y)
   rocker = length(knee.x - anchor.x, knee.y - anchor.y)
-  ((coupler - rocker).abs(), coupler + rocker)
+  ((coupler - rocker).abs() - 2.0 * give, coupler + rocker + 2.0 * give)
 }
 
 // How far the rods fall short, with the crank pointing at the anchor and away from it.
@@ -32,25 +35,19 @@ fn true_jam(crank: Crank, anchor: Anchor, knee: Hole) -> Int? {
   (folded, stretched) = limits_of(crank, anchor, knee)
   (too_near, too_far) = shortfalls(crank, anchor, knee)
   var bearings = List<F64>()
-  if too_near > 1e-9 { bearings.push(-bearing_at(crank, anchor, folded)) }
-  if too_far > 1e-9 { bearings.push(bearing_at(crank, anchor, stretched)) }
+  if too_near > 0.0 { bearings.push(-bearing_at(crank, anchor, folded)) }
+  if too_far > 0.0 { bearings.push(bearing_at(crank, anchor, stretched)) }
 
   drawn = F64(crank.y).atan2(F64(crank.x)) - F64(anchor.y).atan2(F64(anchor.x))
   start = if crank.is_clockwise { -drawn } else { drawn }
-
-  // A jam that's exactly on a whole degree mustn't be rounded down to the one before.
-  bearings
-    .map(
-      bearing => ((bearing - start).to_degrees() + 1e-7).floor_mod(360.0).floor().to_int_clamped()
-    )
-    .min()
+  bearings.map(bearing => (bearing - start).to_degrees().floor_mod(360.0).floor().to_int_clamped()).min()
 }
 
 // The angle between the crank and the anchor, when their pins are this far apart.
 fn bearing_at(crank: Crank, anchor: Anchor, span: F64) -> F64 {
   (arm, base) = (length(crank.x, crank.y), length(anchor.x, anchor.y))
   cos = (arm * arm + base * base - span * span) / (2.0 * arm * base)
-  (if cos.abs() > 1.0 - 1e-12 { cos.round() } else { cos }).acos()
+  cos.acos()
 }
 
 fn expect_true_jam(crank: Crank, anchor: Anchor, knee: Hole) {
@@ -88,4 +85,12 @@ test "so do the four bars that only just jam, and those that only just turn" (
   }
 
   for knee in close_calls[..min(close_calls.size, 6)] { expect_true_jam(crank, anchor, knee) }
+}
+
+test "a degree counts as reached if the rods are short by less than their give" {
+  // With no give, this would jam at 175.999999°. At 176° its rods are 0.000000004 mm short.
+  crank = Crank { x: 0, y: 1, is_clockwise: true }
+  (anchor, knee) = (Anchor { x: 1, y: -27 }, Hole { x: -13, y: 20 })
+  expect true_jam(crank, anchor, knee) == 176
+  expect_true_jam(crank, anchor, knee)
 }
