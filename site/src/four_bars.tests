@@ -40,7 +40,9 @@ fn true_jam(crank: Crank, anchor: Anchor, knee: Hole) -> Int? {
 
   drawn = F64(crank.y).atan2(F64(crank.x)) - F64(anchor.y).atan2(F64(anchor.x))
   start = if crank.is_clockwise { -drawn } else { drawn }
-  bearings.map(bearing => (bearing - start).to_degrees().floor_mod(360.0).floor().to_int_clamped()).min()
+  bearings
+    .map(bearing => (bearing - start).to_degrees().floor_mod(360.0).floor().to_int_clamped())
+    .min()
 }
 
 // The angle between the crank and the anchor, when their pins are this far apart.

@@ -12,6 +12,9 @@ import ./pose { misfits_in }
 // it, they count as being in line.
 const hair = 2.1e-8
 
+// Two pins that are this close count as being in one spot.
+const spot = 1e-4
+
 // Each knee that forks doubles the routes. So that no leg can freeze the page, forks are given up
 // once the leg has been placed this many times. A turn with no fork takes 720.
 const most_placings = 100_000
@@ -85,7 +88,7 @@ fn Search.follow(edit self, assembly: Assembly, route: Route) -> List<Vec2<F64>>
     @placings += 2 * narrowings
     tightest = assembly.propose(moment, route.crossings)
     if knee.leeway(tightest) < -hair { return tightest }
-    if knee.leeway(tightest) <= hair {
+    if knee.leeway(tightest) <= hair or knee.span(tightest) <= spot {
       crossings = route.crossings + [Crossing { pin: knee.pin, degrees: moment }]
       @pending.push(Route { ..route, crossings, settled_knees: index + 1 })
     }
@@ -113,7 +116,7 @@ fn proposal_at(
   proposal = assembly.propose(degrees, crossings)
   is_doubtful = assembly.knees.any(knee => {
     is_in_line = knee.leeway(proposal).abs() <= hair
-    is_in_line and (knee.span(proposal) < 1e-6 or not misfits_in(leg, proposal).is_empty())
+    knee.span(proposal) <= spot or (is_in_line and not misfits_in(leg, proposal).is_empty())
   })
 
   if is_doubtful { assembly.propose(degrees - 0.001, crossings) } else { proposal }

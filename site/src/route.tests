@@ -35,13 +35,27 @@ test "so do cranks whose dead point is all but on a whole degree" {
   expect keeps_pace(turn, -10, -25)
 }
 
-test "no three parallel cranks ever jam" (crank: Crank, second: Anchor, third: Anchor) {
+fn expect_no_jam(crank: Crank, second: Anchor, third: Anchor) {
   pins = [second, third].map(at => "a{at.x}.{at.y}_j{at.x + crank.x}.{at.y + crank.y}").join("_")
 
   // The order of a joint's rods decides which two are used to place it.
-  rods = each("r1.3_r2.3_r1.5_r3.5_r4.5", "r2.3_r1.3_r4.5_r3.5_r1.5")
-  turn = Turn(read_leg("{crank.word()}_{pins}_{rods}_h3") else return)
-  expect turn.jam_angle() is none and turn.hoof_loop()[360] == turn.hoof_loop()[0]
+  for rods in ["r1.3_r2.3_r1.5_r3.5_r4.5", "r2.3_r1.3_r4.5_r3.5_r1.5"] {
+    turn = Turn(read_leg("{crank.word()}_{pins}_{rods}_h3") else return)
+    expect turn.jam_angle() is none and turn.hoof_loop()[360] == turn.hoof_loop()[0]
+  }
+}
+
+test "no three parallel cranks ever jam" (crank: Crank, second: Anchor, third: Anchor) {
+  expect_no_jam(crank, second, third)
+}
+
+test "nor do three in a row, where one passes over an anchor at another's dead point" {
+  (second, third) = (each(-4, -2, -1, 1, 2, 3), each(-4, -2, -1, 1, 2, 3))
+  expect_no_jam(
+    Crank { x: 0, y: 2, is_clockwise: false },
+    Anchor { x: second, y: 0 },
+    Anchor { x: third, y: 0 },
+  )
 }
 
 test "a third crank that isn't quite parallel jams the other two" {
