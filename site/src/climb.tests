@@ -1,4 +1,5 @@
 import ./ladders { attempt, ladder, wheel }
+import ./notation { known_leg }
 
 test "the climb is won as a hoof comes down on the last ledge" {
   // The fore axle sits at 84 cm, so its hoof is down to 99 cm when the crank has turned by 60°.
@@ -36,6 +37,12 @@ test "an ibex that gets nowhere runs down after two turns" {
 test "the first limb to get to the jam stops the climb there" {
   climb = attempt("c10.0_a0.16_j5.0_r1.3_r2.3_h3", :walk, ladder([900]))
   expect climb.ending == :jammed(21) and climb.last_tick() == 21
+}
+
+test "a jam waits for the first limb to set off" {
+  turn = Turn(known_leg("c10.0_a0.16_j5.0_r1.3_r2.3_h3"))
+  climb = Climb(Ibex { turn, gait: Gait { delays: [90, 75, 200, 40] } }, ladder([900]))
+  expect climb.ending == :jammed(21) and climb.last_tick() == 40 + 21
 }
 
 test "a hoof that comes up into icicles ends the climb" {

@@ -21,10 +21,14 @@ pub const seated_height = 34 * cm
 
 pub fn Ledge.spans(self, x: Int) -> Bool { @left <= x <= @right }
 
-pub fn Stance.has_grip(self) -> Bool { @hooves.any(hoof => hoof.grip is not none) }
+pub fn Stance.has_grip(self) -> Bool {
+  claim result == any hoof in @hooves { hoof.grip is not none }
+
+  @hooves.any(hoof => hoof.grip is not none)
+}
 
 // A hoof that grips is exactly on its ledge. It had that grip already, or has come from above.
-pub spec fn grips_fairly(ledges: [Ledge], before: Hoof, after: Hoof) -> Bool {
+spec fn grips_fairly(ledges: [Ledge], before: Hoof, after: Hoof) -> Bool {
   index = after.grip else return true
   0 <= index < ledges.size
     and after.at.y == ledges[index].y
@@ -32,29 +36,40 @@ pub spec fn grips_fairly(ledges: [Ledge], before: Hoof, after: Hoof) -> Bool {
     and (before.grip == index or before.at.y > after.at.y)
 }
 
+// A hoof that comes down to a ledge stops there and grips, and never sinks through.
+spec fn is_caught(ledges: [Ledge], before: Hoof, after: Hoof) -> Bool {
+  every index, ledge in ledges {
+    was_above = before.at.y > ledge.y or before.grip == index
+    if was_above and ledge.left <= after.at.x <= ledge.right {
+      after.at.y > ledge.y or (after.at.y == ledge.y and after.grip is not none)
+    }
+  }
+}
+
+// The ibex can't climb on air, or hang there. With no grip, it drops until it's sitting.
+spec fn is_held_or_falling(before: Stance, after: Stance) -> Bool {
+  after.has_grip() or after.height < before.height or after.height == seated_height
+}
+
+// These are the rules for one tick.
+pub spec fn follows(ledges: [Ledge], before: Stance, after: Stance) -> Bool {
+  after.hooves.size == before.hooves.size
+    and is_held_or_falling(before, after)
+    and every leg, hoof in after.hooves {
+      grips_fairly(ledges, before.hooves[leg], hoof) and is_caught(ledges, before.hooves[leg], hoof)
+    }
+}
+
 // `reaches` has each hoof's new place, measured from the hind axle.
 pub fn step(ledges: [Ledge], before: Stance, reaches: [Point]) -> Stance {
   require reaches.size == before.hooves.size
   claim result.hooves.size == reaches.size
-  claim every leg, hoof in result.hooves { grips_fairly(ledges, before.hooves[leg], hoof) }
+  claim follows(ledges, before, result)
 
   // A ledge moves the whole body, and never pulls a hoof away from where its rods put it.
   claim every leg, hoof in result.hooves {
     hoof.at.x == reaches[leg].x and hoof.at.y == reaches[leg].y + result.height
   }
-
-  // No hoof sinks through a ledge. One that comes down to it stops there, and grips.
-  claim every leg, hoof in result.hooves {
-    every index, ledge in ledges {
-      was_above = before.hooves[leg].at.y > ledge.y or before.hooves[leg].grip == index
-      if was_above and ledge.left <= hoof.at.x <= ledge.right {
-        hoof.at.y > ledge.y or (hoof.at.y == ledge.y and hoof.grip is not none)
-      }
-    }
-  }
-
-  // The ibex can't climb on air.
-  claim result.height <= max(before.height, seated_height) or result.has_grip()
 
   var height = max(before.height - before.fall_speed - gravity, seated_height)
   var landings = List<Int?>()
@@ -67,7 +82,7 @@ pub fn step(ledges: [Ledge], before: Stance, reaches: [Point]) -> Stance {
       if landings[done] is some(index) { height + reaches[done].y >= ledges[index].y }
     }
 
-    invariant height <= max(before.height, seated_height) or any done in 0..leg {
+    invariant height < before.height or height == seated_height or any done in 0..leg {
       landings[done] is some(index) and height + reaches[done].y == ledges[index].y
     }
 
