@@ -1,4 +1,5 @@
 // The cliffs, from the easiest to the hardest.
+import ./climb { has_summit }
 import ./footing { Ledge }
 import ./geometry { cm }
 
@@ -19,6 +20,7 @@ pub data Cliff {
   // The first is the ground, and the last is the summit.
   ledges: List<Ledge>,
 }
+  where has_summit(ledges)
 
 pub fn Cliff.summit(self) -> Ledge { @ledges[@ledges.size - 1] }
 

@@ -79,3 +79,16 @@ test "a fore hoof's loop is drawn at the fore axle" {
   expect tab.attribute(css("#loops"), "transform") == "translate(0 -84)"
   expect tab.attribute(css("#missed-ledge"), "y") == "-73"
 }
+
+test "an ibex that pulls all four hooves off the ground gets a replay too" {
+  tab = open_game("/?cliff=1&leg=c-5.10_a2.16_j79.-55_r1.3_r2.3_h3&timing=0.0.0.0")
+  tab.click("Climb")
+  tab.click("Skip to the end")
+
+  // The fore hooves set off from about (80, 51), and the corner of ledge 2 is at (52, 66).
+  expect text_of(tab, "#report p")
+    == "The near fore hoof was still rising, 31.6 cm from ledge 2. "
+      + "All four hooves were on their way up. Stagger their timing."
+  expect tab.attribute(css("#gap"), "d") == "M 79.687 -50.723 L 52 -66"
+  expect tab.is_visible("Replay")
+}

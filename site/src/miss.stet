@@ -1,10 +1,10 @@
 // Finds the moment that a failed climb came closest to going on, for the replay to stop at.
-import ./climb { Climb, foothold }
+import ./climb { Climb, foothold, is_topped }
 import ./footing { Ledge }
 import ./gait { Limb }
 import ./geometry { Point, distance, full_turn }
 
-pub type Fault = too_low | too_near | too_far | too_high | icicles
+pub type Fault = too_low | too_near | too_far | too_high | rising | icicles
 
 pub data Miss {
   limb: Limb,
@@ -19,8 +19,26 @@ pub data Miss {
 
 pub fn Miss.gap(self) -> Int { distance(@hoof, @target) }
 
+// The miss has a hoof where it really was, and the point of a ledge that was nearest to it.
+spec fn Miss.is_from(self, climb: Climb) -> Bool {
+  ledge = climb.ledges.get(@ledge) else return false
+  stance = climb.stances.get(@tick) else return false
+  hoof = stance.hooves.get(Int(@limb)) else return false
+  @hoof == hoof.at
+    and @target.y == ledge.y
+    and @target.x == min(max(@hoof.x, ledge.left), ledge.right)
+}
+
 // A climb that's won has no miss, and nor has one that jams.
 pub fn miss_in(climb: Climb) -> Miss? {
+  claim if climb.ending is :summit | :jammed(_) {
+    result is none
+  } else if climb.ibex.turn.leg.hoof is not none and is_topped(climb.ledges) {
+    result is not none
+  }
+
+  claim if result is some(miss) { miss.is_from(climb) }
+
   match climb.ending {
     :summit | :jammed(_) => none
     :struck(limb, ledge) => Miss {
@@ -28,20 +46,46 @@ pub fn miss_in(climb: Climb) -> Miss? {
       fault: :icicles,
     }
     :fell | :stalled => nearest_miss(climb)
+      else Miss { ..try nearest_miss(climb, may_be_rising: true), fault: :rising }
   }
 }
 
 // Only a ledge that would have been a step up counts, and only in the last turn since the last
-// step. A hoof that's rising can't grip, so it doesn't count however close it comes.
-fn nearest_miss(climb: Climb) -> Miss? {
+// step. A hoof that's rising can't grip, so it doesn't count however close it comes, unless the
+// ibex fell with all four on their way up.
+fn nearest_miss(climb: Climb, may_be_rising: Bool = false) -> Miss? {
+  spec must_find_one = may_be_rising
+    and climb.ending is :fell | :stalled
+    and climb.ibex.turn.leg.hoof is not none
+    and is_topped(climb.ledges)
+  claim if result is some(miss) { miss.is_from(climb) } else { not must_find_one }
+
   var nearest: Miss? = none
   first_tick = max(climb.effort.best_tick, climb.last_tick() - full_turn) + 1
 
   // Of two misses that are as close, the later one says more about the fall.
   for tick in reverse first_tick..climb.stances.size {
+    invariant if nearest is some(found) {
+      found.is_from(climb)
+    } else {
+      not must_find_one or tick == climb.stances.size
+    }
+
     for leg, hoof in climb.stances[tick].hooves {
-      if hoof.at.y > climb.stances[tick - 1].hooves[leg].at.y { continue }
+      invariant if nearest is some(found) {
+        found.is_from(climb)
+      } else {
+        not must_find_one or leg < 4
+      }
+
+      if not may_be_rising and hoof.at.y > climb.stances[tick - 1].hooves[leg].at.y { continue }
       for index, ledge in climb.ledges {
+        invariant if nearest is some(found) {
+          found.is_from(climb)
+        } else {
+          not must_find_one or leg < 3 or index < climb.ledges.size
+        }
+
         if foothold(Limb.all[leg], ledge.y) <= climb.effort.best_foothold { continue }
         miss = measure(climb, Limb.all[leg], index, tick)
         if nearest is some(other) and other.gap() <= miss.gap() { continue }
@@ -54,6 +98,8 @@ fn nearest_miss(climb: Climb) -> Miss? {
 }
 
 fn measure(climb: Climb, limb: Limb, ledge: Int, tick: Size) -> Miss {
+  claim result.is_from(climb)
+
   Ledge { y, left, right, .. } = climb.ledges[ledge]
   hoof = climb.stances[tick].hooves[Int(limb)].at
   target = Point { x: hoof.x.clamp(left, right), y }
@@ -70,8 +116,13 @@ fn fault_of(across: Int, up: Int) -> Fault {
 
 // The hoof's loop, where the body was holding it at the moment of the miss.
 pub fn Miss.placed_loop(self, climb: Climb) -> List<Point> {
+  claim if @is_from(climb) { result.has(@hoof) }
+
   axle_height = climb.stances[@tick].height + @limb.axle_height
-  climb.ibex.turn.hoof_loop().map(point => point.raised(axle_height))
+  points = climb.ibex.turn.hoof_loop().map(point => point.raised(axle_height))
+  spec angle = climb.ibex.turn.angle_after(climb.ibex.gait.driven(@limb, @tick))
+  prove if @is_from(climb) { points[angle] == @hoof }
+  points
 }
 
 // Whether the loop did come down onto the ledge, but the hoof was on another part of it.

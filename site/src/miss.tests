@@ -42,6 +42,12 @@ test "a loop that comes down onto the ledge puts the blame on the timing" {
   expect miss_of(climb).is_mistimed(climb)
 }
 
+test "a fall has a miss even if every hoof was rising all through it" {
+  climb = attempt("c-5.10_a2.16_j79.-55_r1.3_r2.3_h3", :pronk, cliffs[0].ledges)
+  miss = miss_of(climb)
+  expect climb.ending == :fell and miss.fault == :rising and miss.placed_loop(climb).has(miss.hoof)
+}
+
 test "every failed climb has a miss, whose hoof is on the loop that's drawn" {
   pattern = each(Pattern.rocker, Pattern.apprentice, Pattern.chebyshev, Pattern.jansen)
   climb =

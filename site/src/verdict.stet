@@ -42,6 +42,7 @@ pub fn account(climb: Climb, miss: Miss) -> Text {
     :too_near => "came down {gap_text(miss)} short of {ledge}"
     :too_far => "came down {gap_text(miss)} beyond {ledge}"
     :too_high => "got no closer than {gap_text(miss)} above {ledge}"
+    :rising => "was still rising, {gap_text(miss)} from {ledge}"
     :icicles => "came up under {ledge}"
   }
 
@@ -52,6 +53,7 @@ pub fn advice(climb: Climb, miss: Miss) -> Text { remedy(miss.fault, miss.is_mis
 
 table remedy(fault: Fault, is_mistimed: Bool) -> Str {
   :icicles  | _    => "Keep the upstroke out of the lane, or shift that leg’s timing."
+  :rising   | _    => "All four hooves were on their way up. Stagger their timing."
   :too_low  | true => "Its loop clears the ledge, but at the wrong moment. Make it taller, or change the timing."
   _         | true => "Its loop crosses the ledge, but at the wrong moment. Try other timing."
   :too_low  | _    => "Make the loop taller."
