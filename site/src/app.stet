@@ -5,12 +5,17 @@ import widgets/tooltips
 import ./bench { Bench }
 import ./commands
 import ./help { Help }
+import ./medals { score_of }
 import ./receipt { Receipt }
 import ./sharing { ShareButton }
 import ./sound { SoundButton }
 import ./stage { Stage }
 import ./timing { Timing }
 import ./trophies { CliffTabs, Medals }
+import ./workshop
+
+// No handler or task records a score that it didn't get from a climb.
+claim before workshop.add_score(score) { score_of returned some(score) }
 
 view Page() {
   <div class="game dark" on.keydown={commands.hear(event)}>

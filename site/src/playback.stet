@@ -39,6 +39,11 @@ pub live stance = if @climb is some(climb) {
 
 pub live can_start = workshop.loose_pins.is_empty() and workshop.leg.hoof is not none
 
+// The ibex that would set off is the one on the board.
+tested claim if @can_start {
+  Design { leg: workshop.ibex.turn.leg, gait: workshop.ibex.gait } == workshop.design
+}
+
 // Whether the design on the board has changed since this climb began.
 live is_outdated = @climb is some(climb)
   and Design { leg: climb.ibex.turn.leg, gait: climb.ibex.gait } != workshop.design

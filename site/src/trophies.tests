@@ -1,5 +1,5 @@
 import test_tabs { BrowserTab, css, wait }
-import ./steps { drag, has_pin_at, load_pattern, open_game, text_of }
+import ./steps { click_at, drag, has_pin_at, load_pattern, open_game, text_of }
 
 with test_tabs
 
@@ -29,6 +29,23 @@ test "medals come only from the summit, and outlast a worse climb and a reload" 
   expect text_of(tab, "#medals .won") == "Get a hoof on top | Beat Gerald’s 5.5 s"
   expect text_of(tab, "#medals small") == "Best 4.7 s, 37 cogs"
   expect tab.count(css(".pips .won")) == 2 and has_pin_at(tab, 40, 20)
+}
+
+test "the score pays for an idle anchor, even if it's erased on the way up" {
+  tab = open_game()
+  load_pattern(tab, "Chebyshev’s lambda")
+  tab.click("Anchor")
+  click_at(tab, -10, -20)
+  climb_at_once(tab)
+  expect text_of(tab, "#cost") == "39 cogs"
+    and text_of(tab, "#medals small") == "Best 5.8 s, 39 cogs"
+
+  tab.click(css(".go"))
+  tab.click("Erase")
+  click_at(tab, -10, -20)
+  wait(10s)
+  expect text_of(tab, "#cost") == "37 cogs"
+    and text_of(tab, "#medals small") == "Best 5.8 s, 39 cogs"
 }
 
 test "a leg goes on to the next cliff, and after that each cliff keeps its own" {
