@@ -1,7 +1,7 @@
 // Where a leg's pins are at one degree of the crank, and the check that every pose has to pass.
 import vectors { Vec2 }
 import ./dial { Angle, is_turned, turned }
-import ./geometry { Point, is_nearest_point, nearest_point, squared_distance }
+import ./geometry { Point, distance, is_nearest_point, nearest_point, squared_distance }
 import ./leg { Leg, Rod, crank_pin }
 import ./triangle { are_apart }
 
@@ -127,10 +127,23 @@ fn fits(leg: Leg, rod: Rod, proposal: [Vec2<F64>]) -> Bool {
 fn keeps_length(leg: Leg, rod: Rod, pose: Pose) -> Bool {
   claim result == is_true_to_length(leg, rod, pose)
 
+  // Nearly every rod passes this, which saves a slow square root.
+  squared_span = squared_distance(pose.pins[rod.from], pose.pins[rod.to])
+  (a, b) = (leg.pins[rod.from].at.point(), leg.pins[rod.to].at.point())
+  if is_well_within_play(a, b, squared_span) { return true }
+
   length = leg.length_of(rod)
   (shortest, longest) = (max(length - play, 0), length + play)
-  squared_span = squared_distance(pose.pins[rod.from], pose.pins[rod.to])
   shortest * shortest <= squared_span <= longest * longest
+}
+
+fn is_well_within_play(a: Point, b: Point, squared_span: Int) -> Bool {
+  spec length = distance(a, b)
+  claim if result { length >= 5 and (length - 3) * (length - 3) <= squared_span <= (length + 3) * (length + 3) }
+
+  longer_side = max((a.x - b.x).abs(), (a.y - b.y).abs())
+  prove longer_side <= length
+  longer_side >= 5 and (squared_span - squared_distance(a, b)).abs() <= 4 * longer_side
 }
 
 // If the two pins that hold a knee pass over each other, the knee would have to flip to their other

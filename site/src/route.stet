@@ -17,7 +17,7 @@ const spot = 1e-4
 
 // Each knee that forks doubles the routes. So that no leg can freeze the page, forks are given up
 // once the leg has been placed this many times. A turn with no fork takes 720.
-const most_placings = 100_000
+const most_placings = 30_000
 
 // Each of these narrows a search by a third, so together they find a billionth of a degree.
 const narrowings = 52

@@ -126,8 +126,9 @@ pub fn Turn.strained_after(self, degrees: Size) -> List<Rod> {
 // The hoof's place at each degree, which is empty if no pin is the hoof.
 pub fn Turn.hoof_loop(self) -> List<Point> {
   claim if @leg.hoof is some(hoof) {
-    result.size == (@jam_angle() else 360) + 1
-      and every degrees: Size { result[@angle_after(degrees)] == @pose_after(degrees).pins[hoof] }
+    result.size == (@jam_angle() else 360) + 1 and every degrees: Size {
+      result[@angle_after(degrees)] == @pose_after(degrees).pins[hoof]
+    }
   }
 
   hoof = @leg.hoof else return []
