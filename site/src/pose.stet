@@ -111,7 +111,7 @@ fn can_move(leg: Leg, rod: Rod, from: Pose, to: Pose) -> Bool {
   keeps_length(leg, rod, to) and not snaps(rod, from, to)
 }
 
-spec fn is_exact(leg: Leg, rod: Rod, proposal: [Vec2<F64>]) -> Bool {
+pub spec fn is_exact(leg: Leg, rod: Rod, proposal: [Vec2<F64>]) -> Bool {
   opaque
   drawn = leg.pins[rod.to].at.place() - leg.pins[rod.from].at.place()
   are_apart(proposal[rod.from], proposal[rod.to], drawn.length())

@@ -4,8 +4,8 @@ import ./assembly { Assembly }
 import ./geometry { Point, full_turn }
 import ./leg { Leg, Rod }
 import ./pose {
-  Pose, drawn_pose, has_joints_of, is_driven_to, is_snap, is_sound, pose_from, strained_rods,
-  would_give,
+  Pose, drawn_pose, has_joints_of, is_driven_to, is_exact, is_snap, is_sound, pose_from,
+  strained_rods, would_give,
 }
 import ./route { Search }
 
@@ -50,7 +50,7 @@ spec fn is_stopped_by(leg: Leg, poses: [Pose], jam: Jam) -> Bool {
 pub fn Turn.new(leg: Leg) -> Turn {
   claim result.leg == leg
 
-  // A knee that was put in the wrong place is never the reason for a jam.
+  // In what was refused, each knee's two rods did meet if they could.
   claim if result.jam is some(jam) { Assembly(leg).is_fair(jam.proposal) }
 
   assembly = Assembly(leg)
@@ -83,6 +83,10 @@ fn advance(leg: Leg, edit poses: List<Pose>, proposal: [Vec2<F64>]) -> Jam? {
   claim is_motion(leg, poses)
   claim if result is some(jam) {
     is_stopped_by(leg, poses, jam) and identical(jam.proposal[..], proposal)
+  } else {
+    poses.size == old poses.size + 1
+      and has_joints_of(leg, proposal, poses[poses.size - 1])
+      and every rod in leg.rods { is_exact(leg, rod, proposal) }
   }
 
   pose = pose_from(leg, poses.size, proposal)
