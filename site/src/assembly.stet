@@ -81,13 +81,9 @@ pub fn Assembly.new(leg: Leg) -> Assembly {
   drawn = leg.pins.map(pin => pin.at.place())
   var knees = List<Knee>()
   while next_knee(leg, drawn, loose_pins) is some(knee) {
-    invariant every pin in loose_pins { 0 <= pin < drawn.size }
-    invariant every placed in knees { is_cut_from(drawn, placed) }
     invariant every placed in knees {
       every pin in loose_pins { not placed.touches(pin) }
     }
-
-    invariant are_in_order(knees) and accounts_for_joints(leg, knees, loose_pins)
 
     knees.push(knee)
     loose_pins.retain(pin => pin != knee.pin)
@@ -159,10 +155,7 @@ fn Assembly.bend_knees(self, edit places: List<Vec2<F64>>, degrees: F64, crossin
   require places.size == @drawn.size
   claim @is_fair(places)
 
-  for index, knee in @knees {
-    invariant places.size == @drawn.size
-    invariant every done in 0..index { @knees[done].is_fairly_placed(places) }
-
+  for knee in @knees {
     knee.bend(edit places, knee.is_drawn_on_left != has_crossed(knee, crossings, degrees))
   }
 }

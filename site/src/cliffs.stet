@@ -19,8 +19,7 @@ pub data Cliff {
 
   // The first is the ground, and the last is the summit.
   ledges: List<Ledge>,
-}
-  where has_summit(ledges)
+} where has_summit(ledges)
 
 pub fn Cliff.summit(self) -> Ledge { @ledges[@ledges.size - 1] }
 

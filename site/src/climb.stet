@@ -122,12 +122,6 @@ pub fn Climb.new(ibex: Ibex, ledges: [Ledge]) -> Climb {
   var effort = Effort { held_height: stances[0].height }
   loop {
     invariant effort.best_tick < stances.size and effort.is_short_of_top(ledges)
-    invariant stances.size >= 1 and not stances[0].has_grip()
-    invariant every past, then in stances { ibex.has_hooves_of(then, past) }
-    invariant every past in 1..stances.size { follows(ledges, stances[past - 1], stances[past]) }
-    invariant every past in 1..stances.size {
-      not ibex.is_jammed(past) and not is_on_top(ledges, stances[past])
-    }
 
     tick = stances.size
     stance = ibex.next_stance(ledges, stances[tick - 1], tick)
@@ -160,7 +154,8 @@ fn jam_at(ibex: Ibex, tick: Size) -> Ending? {
 }
 
 fn strike(ledges: [Ledge], before: Stance, after: Stance) -> Ending? {
-  claim result is none or (result is some(:struck(limb, ledge)) and is_strike(ledges, before, after, limb, ledge))
+  claim result is none
+    or (result is some(:struck(limb, ledge)) and is_strike(ledges, before, after, limb, ledge))
 
   for leg, hoof in after.hooves {
     ledge = icicles_struck(ledges, before.hooves[leg], hoof) else continue
@@ -183,9 +178,8 @@ spec fn Effort.is_short_of_top(self, ledges: [Ledge]) -> Bool {
 
 fn Effort.note(edit self, stance: Stance, tick: Size) {
   claim @best_tick == old @best_tick or (@best_tick == tick and @held_height == stance.height)
-  claim @best_foothold == old @best_foothold or any hoof in stance.hooves {
-    hoof.grip is not none and @best_foothold <= hoof.at.y
-  }
+  claim @best_foothold == old @best_foothold
+    or any hoof in stance.hooves { hoof.grip is not none and @best_foothold <= hoof.at.y }
 
   for leg, hoof in stance.hooves {
     if hoof.grip is none { continue }

@@ -65,13 +65,9 @@ fn nearest_miss(climb: Climb, may_be_rising: Bool = false) -> Miss? {
 
   // Of two misses that are as close, the later one says more about the fall.
   for tick in reverse first_tick..climb.stances.size {
-    invariant if nearest is some(found) {
-      found.is_from(climb)
-    } else {
-      not must_find_one or tick == climb.stances.size
-    }
-
     for leg, hoof in climb.stances[tick].hooves {
+      // At worst it finds the last hoof and the last ledge, since the summit is a step up for a
+      // hind hoof.
       invariant if nearest is some(found) {
         found.is_from(climb)
       } else {

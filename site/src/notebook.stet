@@ -43,7 +43,9 @@ pub fn Notebook.add_score(edit self, cliff: Int, score: Score) {
   claim @records.get(cliff) is some(now)
     and (now.ticks == score.ticks or now.ticks == earlier.ticks)
     and (now.cost == score.cost or now.cost == earlier.cost)
-  claim every other: Int { other == cliff or @records.get(other) == (old @records).get(other) }
+  claim every other: Int {
+    other == cliff or @records.get(other) == (old @records).get(other)
+  }
 
   best = @records.get(cliff) else score
   @records[cliff] = Score { ticks: min(best.ticks, score.ticks), cost: min(best.cost, score.cost) }

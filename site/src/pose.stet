@@ -139,7 +139,9 @@ fn keeps_length(leg: Leg, rod: Rod, pose: Pose) -> Bool {
 
 fn is_well_within_play(a: Point, b: Point, squared_span: Int) -> Bool {
   spec length = distance(a, b)
-  claim if result { length >= 5 and (length - 3) * (length - 3) <= squared_span <= (length + 3) * (length + 3) }
+  claim if result {
+    length >= 5 and (length - 3) * (length - 3) <= squared_span <= (length + 3) * (length + 3)
+  }
 
   longer_side = max((a.x - b.x).abs(), (a.y - b.y).abs())
   prove longer_side <= length

@@ -58,11 +58,6 @@ pub fn Turn.new(leg: Leg) -> Turn {
   var search = Search(leg, assembly)
   var furthest: Turn? = none
   while search.next(assembly) is some(route) {
-    invariant is_motion(leg, poses) and poses.size <= full_turn
-    invariant if furthest is some(turn) {
-      turn.leg == leg and turn.jam is some(jam) and assembly.is_fair(jam.proposal)
-    }
-
     // After a jam, the search goes back to a fork.
     poses.truncate(route.degrees)
     if advance(leg, edit poses, route.proposal) is some(jam) {

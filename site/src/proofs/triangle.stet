@@ -86,7 +86,4 @@ proof fn nudging_keeps_length(x: F64, y: F64, nudged: Vec2<F64>, length: RodLeng
     and (x * x + y * y - length * length).abs() <= 4e-9
   require (nudged.x - x).abs() <= 8e-12 and (nudged.y - y).abs() <= 8e-12
   claim (nudged.length() - length).abs() <= 1e-8
-
-  prove x.abs() <= 201.0 and y.abs() <= 201.0
-  prove (nudged.x * nudged.x + nudged.y * nudged.y - length * length).abs() <= 1.1e-8
 }
