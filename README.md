@@ -27,30 +27,55 @@ a friend. The question mark lists the keys.
 
 **Rods never stretch.** It's proved that in every pose of a turn, each rod's ends are as far apart
 as they were drawn, to within about 0.03 mm of rounding. That holds because the rule is checked on
-every call: floating-point code proposes a pose, and a proved check in whole numbers accepts it or
-stops the crank. That the proposals turn the crank by the right angle is only tested.
+every call: floating-point code proposes the joints' places, and a proved check accepts or refuses
+them. It's also proved that a turn starts as the leg is drawn, that the anchors never move, and that
+the crank's pin has turned by that pose's degree, in its direction, to the nearest 0.01 mm. That a
+finished turn ends where it began is only tested.
 
-**A linkage that can't finish its turn stops at the jamming angle.** It's proved that the crank
-stops early only when that check refuses the next degree, and that driving it further doesn't move
-the leg. That this is the true jamming angle is only tested, by hand and against the triangle
-inequality on generated four-bar legs. So is the fact that one leg's jam ends the climb.
+**A linkage that can't finish its turn stops at the jamming angle.** The angle that's shown is the
+last whole degree that the leg can reach, so it's less than 1° short of the true jam. In judging
+that, each rod may give by a ten-millionth of a millimeter. The next section has three cases where
+the game stops a leg that a real linkage would get through.
 
-**A hoof grips only when it comes down onto a ledge.** It's proved for every climb that a hoof with
-a grip is exactly on its ledge, and a moment before was higher up or had that same grip. For each
-step, it's also proved that a hoof that comes down onto a ledge does grip and never sinks through,
-and that above its seat on the ground, the body never rises without a grip. A climb is proved to be
-won only with a hoof on the summit. Giving each step the right places for the four hooves is only
-tested.
+- It's proved that the crank stops early only if what was proposed next would stretch a rod or snap
+  one across, that just those rods are named, and that driving it further doesn't move the leg.
+- It's proved that in that proposal, the two rods that place each knee do meet if they can. That
+  leaves out a knee whose holders are in one spot.
+- The rest of proposing is only tested: the crank's angle in it, which rods place a knee, which way
+  the knee bends, and looking between whole degrees. So it's tested, and not proved, that the angle
+  is the true one. The tests use a formula for any four bars, aimed at those that only just jam; a
+  slow model for legs of up to eight knees, and for braced ones; and parallel cranks, which must
+  never jam.
+
+**A hoof grips only when it comes down onto a ledge.** These are proved for each tick of each climb:
+
+- The four hooves are the marked pin of the player's leg, each on its own axle and late by its own
+  delay.
+- A hoof with a grip is exactly on its ledge, and a tick before was higher up or had that same grip.
+- A hoof that comes down onto a ledge grips it, and never sinks through. It counts as over the ledge
+  if it's there at the end of the tick.
+- With no grip, the body drops until it's sitting on the ground.
+- The climb ends as soon as a hoof grips the summit, which is the only way to win, or else as soon
+  as any limb gets to the jamming angle. A leg that jams at 0° still gets one tick.
+
+**When it falls, the replay draws the hoof's loop against the ledge that it missed.** It's proved
+that on each cliff, an ibex with hooves that falls, runs down or hits icicles always has a miss. The
+miss has its hoof where that really was, which is on the leg's loop, and the nearest point of its
+ledge. That it's the closest miss, and that the page draws the loop there, are only tested.
 
 **The cost is exactly the whole-number sum of rods and pins.** This is proved. A pin costs 2 cogs,
 and a rod costs 1 for each 5 cm or part of that. The crank and its axle count, and the three copies
-of the leg are free.
+of the leg are free. It's proved that only a climb to the summit has a score, that its cost is the
+bill of the leg that climbed, and that the page adds no other score. That the Climb button sends up
+the design on the board, and that the score goes to the cliff that's open, are only tested.
 
 It's also proved that a leg always has its crank, with its anchors on the body and no two pins in
-one hole, and that adding a score never worsens a best time or cost.
+one hole; that adding a score keeps exactly the better time and the better cost; and that a score
+earns just the medals whose goals it meets.
 
-The rest is only tested: when a climb counts as a fall, icicles, which miss the replay shows, the
-medals and that they can all be won, saving, links, and what the page draws and says. Nobody has
+The rest is only tested: when a climb counts as a fall, that icicles always end one, that every
+medal can be won, saving, links, and what the page draws and says. The proofs are about calls that
+return, so it's only tested that a turn or a climb comes to an end without a panic. Nobody has
 listened to the sounds.
 
 ## Where the brief was silent
@@ -60,9 +85,15 @@ listened to the sounds.
 - A rising hoof swings clear of a ledge, unless it has icicles. Rods don't collide with anything.
 - The ibex falls once it has dropped 12 cm with no grip, or made two turns with no higher foothold.
 - A timing offset is a delay, so all four legs start as they're drawn.
-- The crank moves in whole degrees, and the jamming angle is the last one that it reaches.
-- A knee keeps bending the way that it's drawn. If it would have to snap across, swinging a rod by
-  more than 60° in one degree of the crank, that counts as a jam.
+- The crank moves in whole degrees, and the jamming angle is the last one that it reaches. A knee's
+  two rods are measured between the degrees too, but a spare rod isn't.
+- A knee keeps bending the way that it's drawn. But where its rods come exactly into line, it goes
+  on to bend the other way if that gets the crank further, as parallel cranks do.
+- Three things count as a jam though no rod would have to stretch:
+  - A rod would snap across, by swinging more than 60° in one degree of the crank.
+  - The only way on would end the turn in another shape, as with a kite that takes two turns to come
+    home. The leg stops where it would without that way.
+  - So many knees come into line that the search for a way on gives up, after about 40 turns' work.
 - Each joint needs rods to two pins that are already held. Joints that only hold each other up are
   reported as loose, even where a real linkage of that shape would work.
 - Dragging a pin cuts its rods anew, and changes the cost to match.
@@ -71,8 +102,9 @@ listened to the sounds.
 
 It's all in site/src, with each file's tests and styles beside it.
 
-- **The rules** have no vars or views. Read `leg`, `assembly`, `turn`, `footing`, `climb` and `miss`
-  in that order. `cost`, `gait`, `cliffs`, `medals` and `notebook` go with them.
+- **The rules** have no vars or views. Read `leg`, `pose`, `turn`, `footing`, `climb` and `miss` in
+  that order. `triangle`, `assembly` and `route` propose the poses, and `dial`, `cost`, `gait`,
+  `cliffs`, `medals` and `notebook` go with them.
 - **The state** is in `workshop` (the design), `editor` (the tool in hand), `playback` and `camera`.
 - **The views** begin at `app`. `bench` is the workbench, and `stage` is the cliff.
 
