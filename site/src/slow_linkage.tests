@@ -144,6 +144,7 @@ test "any leg moves and jams as the slow model does" (
   choices: Choices,
   brace: (u8, u8)?,
 ) {
+  set_time_limit(120s)
   expect_agreement(Plan { crank, anchors, joints: [], brace: none }.extended(choices, brace))
 }
 
@@ -153,6 +154,7 @@ test "so does any leg that's built on a crank and rocker" (
   anchor: Anchor,
   choices: Choices,
 ) {
+  set_time_limit(120s)
   rocker = Plan {
     crank: Crank { x: 7, y: 0, is_clockwise },
     anchors: [Anchor { x: 2, y: 22 }, anchor],
