@@ -1,3 +1,4 @@
+import ./cliffs { cliffs }
 import ./ladders { attempt, ladder, wheel }
 import ./notation { known_leg }
 
@@ -50,4 +51,10 @@ test "a hoof that comes up into icicles ends the climb" {
   ledges[1].has_icicles = true
   climb = attempt(wheel, :pronk, ledges)
   expect climb.ending == :struck(:near_fore, 1) and climb.last_tick() == 300
+}
+
+test "a fast hoof isn't lifted onto a ledge that it passed beneath" {
+  // In one tick the hind hooves go from 21 cm out to 35 cm, below the corner of ledge 3 at 33 cm.
+  climb = attempt("w-4.-7_a-11.-4_j62.29_r1.3_r2.3_h3", :bound, cliffs[0].ledges)
+  expect climb.stances[300].hooves.all(hoof => hoof.grip != 3)
 }

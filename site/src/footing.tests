@@ -25,6 +25,14 @@ test "a hoof doesn't grip from below or from the side, even if it ends up exactl
     == [Hoof { at: Point { x: 45_000, y: 100_000 } }]
 }
 
+test "a hoof that swings in under a ledge's corner doesn't grip, but one that clears it does" {
+  // These two are down to the ledge's level 1 cm short of it, and 1 cm along it.
+  (outside, inside) = each((38_000, 42_000), (52_000, 48_000))
+  under = moved((outside, 11_000), (inside, 7_000 + gravity))
+  expect not under.has_grip() and under.height == 90_000 - gravity
+  expect moved((outside, 13_000), (inside, 9_000 + gravity)).has_grip()
+}
+
 test "a grip lasts until the hoof lifts or skids off the end" {
   expect moved((49_900, 10_000), (50_000, 9_900), grip: 0).has_grip()
   expect not moved((49_900, 10_000), (50_100, 9_900), grip: 0).has_grip()
@@ -46,4 +54,11 @@ test "icicles are struck only from below" {
   expect icicles_struck([icy], high, low) is none
   expect icicles_struck([shelf], low, high) is none
   expect icicles_struck([Ledge { ..icy, left: 46_000 }], low, high) is none
+}
+
+test "a fast hoof strikes the icicles that it sweeps through, and not those that it goes round" {
+  icy = Ledge { ..shelf, has_icicles: true }
+  from = Hoof { at: Point { x: 52_000, y: 99_000 } }
+  expect icicles_struck([icy], from, Hoof { at: Point { x: 38_000, y: 101_000 } }) == 0
+  expect icicles_struck([icy], from, Hoof { at: Point { x: 48_000, y: 103_000 } }) is none
 }
