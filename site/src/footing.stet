@@ -5,7 +5,7 @@
 import ./geometry { Point, cm }
 
 // A hoof that rises swings clear of a ledge, unless icicles hang there.
-pub data Ledge { y: Int, left: Int, right: Int, has_icicles: Bool = false }
+pub data Ledge { y: Int, left: Int, right: Int, has_icicles: Bool = false } where left <= right
 
 // `grip` is the position, in the cliff's list, of the ledge that the hoof is standing on.
 pub data Hoof { at: Point, grip: Int? = none }
@@ -34,6 +34,27 @@ spec fn grips_fairly(ledges: [Ledge], before: Hoof, after: Hoof) -> Bool {
     and after.at.y == ledges[index].y
     and ledges[index].left <= after.at.x <= ledges[index].right
     and (before.grip == index or before.at.y > after.at.y)
+}
+
+// A hoof goes straight from one tick's place to the next. That line meets the ledge, unless both of
+// the ledge's ends are on one side of it.
+spec fn meets(ledge: Ledge, from: Point, to: Point) -> Bool {
+  left = (to.x - from.x) * (ledge.y - from.y) - (to.y - from.y) * (ledge.left - from.x)
+  right = (to.x - from.x) * (ledge.y - from.y) - (to.y - from.y) * (ledge.right - from.x)
+  left <= 0 <= right or right <= 0 <= left
+}
+
+// To get to this place under the ledge, the hoof would have to come down through it.
+spec fn sinks(hoof: Hoof, to: Point, index: Int, ledge: Ledge) -> Bool {
+  to.y < ledge.y
+    and ledge.left <= to.x <= ledge.right
+    and (hoof.grip == index or (hoof.at.y > ledge.y and meets(ledge, hoof.at, to)))
+}
+
+spec fn is_blocked(ledges: [Ledge], hooves: [Hoof], reaches: [Point], height: Int) -> Bool {
+  any leg, reach in reaches {
+    any index, ledge in ledges { sinks(hooves[leg], reach.raised(height), index, ledge) }
+  }
 }
 
 // A hoof that comes down to a ledge stops there and grips, and never sinks through.
@@ -70,6 +91,11 @@ pub fn step(ledges: [Ledge], before: Stance, reaches: [Point]) -> Stance {
   claim every leg, hoof in result.hooves {
     hoof.at.x == reaches[leg].x and hoof.at.y == reaches[leg].y + result.height
   }
+
+  // The body is only held up by a hoof that would otherwise come down through a ledge.
+  spec unheld = max(before.height - before.fall_speed - gravity, seated_height)
+  claim result.height >= unheld
+  claim every lower in unheld..result.height { is_blocked(ledges, before.hooves, reaches, lower) }
 
   var height = max(before.height - before.fall_speed - gravity, seated_height)
   var landings = List<Int?>()
@@ -127,8 +153,18 @@ fn is_over(hoof: Hoof, x: Int, index: Int, ledge: Ledge) -> Bool {
   ledge.spans(x) and (hoof.at.y > ledge.y or hoof.grip == index)
 }
 
+pub spec fn rises_into_icicles(ledge: Ledge, from: Point, to: Point) -> Bool {
+  ledge.has_icicles and from.y < ledge.y <= to.y and meets(ledge, from, to)
+}
+
 // The ledge whose icicles a hoof has just come up into, if there is one.
 pub fn icicles_struck(ledges: [Ledge], before: Hoof, after: Hoof) -> Int? {
+  claim if result is some(index) {
+    0 <= index < ledges.size and rises_into_icicles(ledges[index], before.at, after.at)
+  } else {
+    every ledge in ledges { not rises_into_icicles(ledge, before.at, after.at) }
+  }
+
   ledges.find_where(
     ledge => ledge.has_icicles and ledge.spans(after.at.x) and before.at.y < ledge.y <= after.at.y
   )
