@@ -19,7 +19,16 @@ const gravity = 30
 // At this height the ibex is sitting on the ground.
 pub const seated_height = 34 * cm
 
-pub fn Ledge.spans(self, x: Int) -> Bool { @left <= x <= @right }
+fn Ledge.spans(self, x: Int) -> Bool { @left <= x <= @right }
+
+// Whether a line that gets to the ledge's level does so between its ends.
+pub fn Ledge.is_crossed(self, from: Point, to: Point) -> Bool {
+  require from.y < @y <= to.y or from.y > @y >= to.y
+  claim result == meets(self, from, to)
+
+  (part, whole) = ((@y - from.y).abs(), (to.y - from.y).abs())
+  (@left - from.x) * whole <= (to.x - from.x) * part <= (@right - from.x) * whole
+}
 
 pub fn Stance.has_grip(self) -> Bool {
   claim result == any hoof in @hooves { hoof.grip is not none }
@@ -57,13 +66,13 @@ spec fn is_blocked(ledges: [Ledge], hooves: [Hoof], reaches: [Point], height: In
   }
 }
 
-// A hoof that comes down to a ledge stops there and grips, and never sinks through.
+// A hoof that comes down onto a ledge grips it, and doesn't sink through.
 spec fn is_caught(ledges: [Ledge], before: Hoof, after: Hoof) -> Bool {
   every index, ledge in ledges {
     was_above = before.at.y > ledge.y or before.grip == index
-    if was_above and ledge.left <= after.at.x <= ledge.right {
-      after.at.y > ledge.y or (after.at.y == ledge.y and after.grip is not none)
-    }
+    is_on_it = after.at.y == ledge.y and ledge.left <= after.at.x <= ledge.right
+    not sinks(before, after.at, index, ledge)
+      and if was_above and is_on_it { after.grip is not none }
   }
 }
 
@@ -97,60 +106,69 @@ pub fn step(ledges: [Ledge], before: Stance, reaches: [Point]) -> Stance {
   claim result.height >= unheld
   claim every lower in unheld..result.height { is_blocked(ledges, before.hooves, reaches, lower) }
 
+  // Lifting the body for one hoof changes the others' paths, so they're all looked at again.
   var height = max(before.height - before.fall_speed - gravity, seated_height)
-  var landings = List<Int?>()
-  for leg, reach in reaches {
-    invariant every done in 0..leg {
-      is_landing(ledges, before.hooves[done], reaches[done].x, landings[done])
-    }
+  while lifted(ledges, before.hooves, reaches, height) is some(higher) {
+    invariant height == unheld or is_standing(ledges, before.hooves, reaches, height)
 
-    invariant every done in 0..leg {
-      if landings[done] is some(index) { height + reaches[done].y >= ledges[index].y }
-    }
-
-    invariant height < before.height or height == seated_height or any done in 0..leg {
-      landings[done] is some(index) and height + reaches[done].y == ledges[index].y
-    }
-
-    landing = landing_for(ledges, before.hooves[leg], reach.x)
-    if landing is some(index) { height = max(height, ledges[index].y - reach.y) }
-    landings.push(landing)
+    height = higher
   }
 
-  hooves =
-    List.filled_by(reaches.size, leg => hoof_at(ledges, reaches[leg].raised(height), landings[leg]))
+  hooves = List.filled_by(
+    reaches.size,
+    leg => before.hooves[leg].moved_to(reaches[leg].raised(height), ledges),
+  )
   Stance { height, fall_speed: max(before.height - height, 0), hooves }
 }
 
-fn hoof_at(ledges: [Ledge], at: Point, landing: Int?) -> Hoof {
-  Hoof { at, grip: if landing is some(index) and ledges[index].y == at.y { index } else { none } }
-}
-
-// The ledge that would stop this hoof, if it moved across to `x` and then down.
-fn landing_for(ledges: [Ledge], hoof: Hoof, x: Int) -> Int? {
-  claim is_landing(ledges, hoof, x, result)
-
-  var highest: Int? = none
-  for index, ledge in ledges {
-    if not is_over(hoof, x, index, ledge) { continue }
-    if highest is some(other) and ledges[other].y >= ledge.y { continue }
-    highest = index
+// If some hoof would sink through a ledge at this height, this is the one that stands it there.
+fn lifted(ledges: [Ledge], hooves: [Hoof], reaches: [Point], height: Int) -> Int? {
+  require reaches.size == hooves.size
+  claim if result is some(higher) {
+    higher > height
+      and is_standing(ledges, hooves, reaches, higher)
+      and every lower in height..higher { is_blocked(ledges, hooves, reaches, lower) }
+  } else {
+    not is_blocked(ledges, hooves, reaches, height)
   }
 
-  highest
-}
-
-spec fn is_landing(ledges: [Ledge], hoof: Hoof, x: Int, landing: Int?) -> Bool {
-  found = landing else return every index, ledge in ledges { not is_over(hoof, x, index, ledge) }
-  0 <= found < ledges.size
-    and is_over(hoof, x, found, ledges[found])
-    and every index, ledge in ledges {
-      if is_over(hoof, x, index, ledge) { ledge.y <= ledges[found].y }
+  for leg, reach in reaches {
+    for index, ledge in ledges {
+      if hooves[leg].would_sink(reach.raised(height), index, ledge) { return ledge.y - reach.y }
     }
+  }
+
+  none
 }
 
-fn is_over(hoof: Hoof, x: Int, index: Int, ledge: Ledge) -> Bool {
-  ledge.spans(x) and (hoof.at.y > ledge.y or hoof.grip == index)
+spec fn is_standing(ledges: [Ledge], hooves: [Hoof], reaches: [Point], height: Int) -> Bool {
+  any leg, reach in reaches { hooves[leg].lands_at(reach.raised(height), ledges) }
+}
+
+spec fn Hoof.lands_at(self, at: Point, ledges: [Ledge]) -> Bool {
+  any index, ledge in ledges { ledge.y == at.y and @is_over(at.x, index, ledge) }
+}
+
+fn Hoof.would_sink(self, to: Point, index: Int, ledge: Ledge) -> Bool {
+  claim result == sinks(self, to, index, ledge)
+
+  if to.y >= ledge.y or not @is_over(to.x, index, ledge) { return false }
+  @grip == index or ledge.is_crossed(@at, to)
+}
+
+fn Hoof.moved_to(self, at: Point, ledges: [Ledge]) -> Hoof {
+  claim result.at == at and grips_fairly(ledges, self, result)
+  claim (result.grip is not none) == @lands_at(at, ledges)
+
+  for index, ledge in ledges {
+    if ledge.y == at.y and @is_over(at.x, index, ledge) { return Hoof { at, grip: index } }
+  }
+
+  Hoof { at }
+}
+
+fn Hoof.is_over(self, x: Int, index: Int, ledge: Ledge) -> Bool {
+  ledge.spans(x) and (@at.y > ledge.y or @grip == index)
 }
 
 pub spec fn rises_into_icicles(ledge: Ledge, from: Point, to: Point) -> Bool {
@@ -166,6 +184,8 @@ pub fn icicles_struck(ledges: [Ledge], before: Hoof, after: Hoof) -> Int? {
   }
 
   ledges.find_where(
-    ledge => ledge.has_icicles and ledge.spans(after.at.x) and before.at.y < ledge.y <= after.at.y
+    ledge => ledge.has_icicles
+      and before.at.y < ledge.y <= after.at.y
+      and ledge.is_crossed(before.at, after.at)
   )
 }

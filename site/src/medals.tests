@@ -9,7 +9,7 @@ import ./turn { Turn }
 // These are spoilers. There's one for each cliff.
 const solutions: List<(Text, Gait)> = [
   ("w3.1_a10.9_j32.20_r1.3_r2.3_h3", Gait { delays: [5, 185, 250, 95] }),
-  ("c10.3_a9.3_j22.30_r1.3_r2.3_h3", Gait { delays: [280, 200, 30, 145] }),
+  ("c11.3_a9.3_j25.31_r1.3_r2.3_h3", Gait { delays: [280, 200, 30, 145] }),
   ("w4.2_a14.14_j63.38_r1.3_r2.3_h3", Gait { delays: [70, 295, 200, 100] }),
   ("c10.0_a8.-14_j52.-23_r1.3_r2.3_h3", Gait { delays: [90, 255, 5, 150] }),
   ("w0.5_a7.-6_j7.-1_j45.-13_r1.3_r2.3_r1.4_r3.4_h4", Gait { delays: [70, 235, 310, 120] }),

@@ -126,7 +126,7 @@ pub fn Miss.is_mistimed(self, climb: Climb) -> Bool {
   (points, ledge) = (@placed_loop(climb), climb.ledges[@ledge])
   for degree in 1..points.size {
     (before, after) = (points[degree - 1], points[degree])
-    if before.y > ledge.y and ledge.y >= after.y and ledge.spans(after.x) { return true }
+    if before.y > ledge.y >= after.y and ledge.is_crossed(before, after) { return true }
   }
 
   false
