@@ -1,4 +1,4 @@
-import test_tabs { BrowserTab, css, wait }
+import test_tabs { BrowserTab, becomes_true, css, wait }
 import ./steps { click_at, drag, has_pin_at, load_pattern, open_game, text_of }
 
 with test_tabs
@@ -71,6 +71,23 @@ test "leaving in the middle of a climb wins nothing on either cliff" {
   choose_cliff(tab, "North Face")
   wait(10s)
   expect tab.count(css(".won")) == 0 and tab.count(css(".shelf")) == 12
+}
+
+type Hurry = leave | change_gait | climb_again | reload
+
+test "a summit counts even if the player doesn't wait for the ibex to hop onto it" {
+  tab = open_game()
+  load_pattern(tab, "Chebyshev’s lambda")
+  tab.click("Climb")
+  expect becomes_true(10s, () => text_of(tab, "#progress").starts_with("Summit"))
+  match each(Hurry.leave, Hurry.change_gait, Hurry.climb_again, Hurry.reload) {
+    :leave => choose_cliff(tab, "North Face")
+    :change_gait => tab.click("Trot")
+    :climb_again => tab.click("Climb again")
+    :reload => tab.reload()
+  }
+
+  expect tab.count(css(".pips .won")) == 1
 }
 
 test "an edit in a second tab doesn't wipe out a medal from the first" {
