@@ -44,6 +44,14 @@ tested claim if @can_start {
   Design { leg: workshop.ibex.turn.leg, gait: workshop.ibex.gait } == workshop.design
 }
 
+// As soon as the ibex is seen on the summit, its score is in the records of the cliff that it climbed.
+tested claim if @climb is some(climb) and @tick == @last_tick and score_of(climb) is some(score) {
+  climb.ledges == workshop.cliff.ledges
+    and workshop.records.get(workshop.cliff_index) is some(best)
+    and best.ticks <= score.ticks
+    and best.cost <= score.cost
+}
+
 // Whether the design on the board has changed since this climb began.
 live is_outdated = @climb is some(climb)
   and Design { leg: climb.ibex.turn.leg, gait: climb.ibex.gait } != workshop.design
