@@ -44,7 +44,8 @@ tested claim if @can_start {
   Design { leg: workshop.ibex.turn.leg, gait: workshop.ibex.gait } == workshop.design
 }
 
-// As soon as the ibex is seen on the summit, its score is in the records of the cliff that it climbed.
+// As soon as the ibex is seen on the summit, its score is in the records of the cliff that it
+// climbed.
 tested claim if @climb is some(climb) and @tick == @last_tick and score_of(climb) is some(score) {
   climb.ledges == workshop.cliff.ledges
     and workshop.records.get(workshop.cliff_index) is some(best)
@@ -77,7 +78,14 @@ pub fn reset() {
 
 pub fn finish() {
   @phase = :paused
-  @clock = F64(@miss?.tick else (@last_tick + finale_ticks))
+  run_on_to(F64(@miss?.tick else (@last_tick + finale_ticks)))
+}
+
+// A win counts from its last tick, since the player may not wait for the finale.
+fn run_on_to(moment: F64) {
+  had_ended = @tick == @last_tick
+  @clock = moment
+  if had_ended or @tick < @last_tick { return }
   if @climb is some(climb) and score_of(climb) is some(score) { workshop.add_score(score) }
 }
 
@@ -99,7 +107,7 @@ fn advance(ticks: F64) {
     return
   }
 
-  @clock += ticks
+  run_on_to(@clock + ticks)
   if @clock >= F64(@last_tick + finale_ticks + resting_ticks) {
     finish()
     replay()

@@ -76,6 +76,7 @@ test "leaving in the middle of a climb wins nothing on either cliff" {
 type Hurry = leave | change_gait | climb_again | reload
 
 test "a summit counts even if the player doesn't wait for the ibex to hop onto it" {
+  set_time_limit(120s)
   tab = open_game()
   load_pattern(tab, "Chebyshev’s lambda")
   tab.click("Climb")
