@@ -26,6 +26,29 @@ test "opening a link doesn't cost you your own leg" {
   expect has_pin_at(tab, 44, -20)
 }
 
+const winning_link = "/?cliff=2&leg=c11.3_a9.3_j25.31_r1.3_r2.3_h3&timing=280.200.30.145"
+
+test "nor does going back and forth between the two" {
+  tab = open_game()
+  load_pattern(tab, "The rocker")
+  tab.visit("/?cliff=1&leg=c5.5_h1&timing=0.0.0.0")
+  tab.click("Undo")
+  tab.click("Redo")
+  expect has_pin_at(tab, 5, 5)
+  tab.reload()
+  expect has_pin_at(tab, 44, -20)
+}
+
+test "nor does winning with the friend's, on a cliff that yours was carried over to" {
+  tab = open_game()
+  load_pattern(tab, "The rocker")
+  tab.visit(winning_link)
+  tab.click("Climb")
+  tab.click("Skip to the end")
+  tab.reload()
+  expect tab.count(css("#medals .won")) == 3 and has_pin_at(tab, 44, -20)
+}
+
 test "a damaged link says so, and changes nothing" {
   tab = open_game(
     each(
