@@ -1,5 +1,7 @@
 import test_tabs { css, open_tab }
-import ./steps { has_pin_at, load_pattern, open_game, text_of }
+import ./steps {
+  choose_cliff, click_if_enabled, climb_at_once, has_pin_at, load_pattern, open_game, text_of,
+}
 
 with test_tabs
 
@@ -47,6 +49,27 @@ test "nor does winning with the friend's, on a cliff that yours was carried over
   tab.click("Skip to the end")
   tab.reload()
   expect tab.count(css("#medals .won")) == 3 and has_pin_at(tab, 44, -20)
+}
+
+type Look = undo | redo | climb | leave_and_return
+type Looks = List<Look> where 1 <= it.size <= 6
+
+test "nor does anything else that leaves the friend's leg as it came" (looks: Looks) {
+  set_time_limit(120s)
+  tab = open_game()
+  load_pattern(tab, "The rocker")
+  tab.visit(winning_link)
+  for look in looks {
+    match look {
+      :undo => click_if_enabled(tab, "Undo")
+      :redo => click_if_enabled(tab, "Redo")
+      :climb => climb_at_once(tab)
+      :leave_and_return => for name in ["North Face", "Giant’s Stair"] { choose_cliff(tab, name) }
+    }
+  }
+
+  tab.reload()
+  expect has_pin_at(tab, 44, -20)
 }
 
 test "a damaged link says so, and changes nothing" {

@@ -29,6 +29,17 @@ pub fn load_pattern(tab: BrowserTab, name: Str) {
   tab.click(name)
 }
 
+pub fn climb_at_once(tab: BrowserTab) {
+  tab.click(css(".go"))
+  tab.click("Skip to the end")
+}
+
+pub fn choose_cliff(tab: BrowserTab, name: Str) { tab.click(css("[role=tab]", text: name)) }
+
+pub fn click_if_enabled(tab: BrowserTab, button: Str) {
+  if not tab.is_disabled(button) { tab.click(button) }
+}
+
 pub fn text_of(tab: BrowserTab, selector: Str) -> Text { tab.texts(css(selector)).join(" | ") }
 
 pub fn has_pin_at(tab: BrowserTab, x: Int, y: Int) -> Bool {

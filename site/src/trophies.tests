@@ -1,14 +1,7 @@
-import test_tabs { BrowserTab, becomes_true, css, wait }
-import ./steps { click_at, drag, has_pin_at, load_pattern, open_game, text_of }
+import test_tabs { becomes_true, css, wait }
+import ./steps { choose_cliff, click_at, climb_at_once, drag, has_pin_at, load_pattern, open_game, text_of }
 
 with test_tabs
-
-fn climb_at_once(tab: BrowserTab) {
-  tab.click(css(".go"))
-  tab.click("Skip to the end")
-}
-
-fn choose_cliff(tab: BrowserTab, name: Str) { tab.click(css("[role=tab]", text: name)) }
 
 test "medals come only from the summit, and outlast a worse climb and a reload" {
   tab = open_game()
