@@ -13,10 +13,14 @@ import ./turn { Turn }
 live saved = storage.slot("notebook", Notebook {})
 pub live records = @saved.value.records
 
+// A design from a link lies over the player's own until they change it, and only their own is saved.
+pub data Sheet { own: Design, borrowed: Design? = none }
+
 // These are read from the notebook and don't follow it, so another tab can't disturb an edit.
 pub var cliff_index = @saved.value.open_cliff.clamp(0, cliffs.size - 1)
-var committed = @saved.value.design_for(@cliff_index)
-pub var history = undo.History<Design>.new()
+var sheet = Sheet { own: @saved.value.design_for(@cliff_index) }
+live committed = @sheet.borrowed else @sheet.own
+pub var history = undo.History<Sheet>.new()
 
 // A change that's still being made, such as a drag. It becomes one step of history when it ends.
 var draft: Design? = none
@@ -46,38 +50,39 @@ pub fn discard_draft() { @draft = none }
 pub fn commit() {
   finished = @draft.take() else return
   if finished == @committed { return }
-  @history.record(replace(edit @committed, finished))
+  step_to(Sheet { own: finished })
   save()
 }
 
+fn step_to(take next: Sheet) { @history.record(replace(edit @sheet, next)) }
+
 pub fn step_back() {
-  if @history.undo(edit @committed) { save() }
+  if @history.undo(edit @sheet) { save() }
 }
 
 pub fn step_forward() {
-  if @history.redo(edit @committed) { save() }
+  if @history.redo(edit @sheet) { save() }
 }
 
 fn save() {
-  (index, latest) = (@cliff_index, @committed)
+  (index, latest) = (@cliff_index, @sheet.own)
   @saved.change(notebook => notebook.designs[index] = copy latest)
 }
 
 pub fn open_cliff(index: Int) {
   @cliff_index = index
-  @committed = @saved.value.design_for(index)
+  @sheet = Sheet { own: @saved.value.design_for(index) }
   @history.clear()
   @saved.change(notebook => notebook.open_cliff = index)
 }
 
-// Someone else's design isn't saved over the player's own until they change it.
-pub fn borrow(other: Design) { @history.record(replace(edit @committed, other)) }
+pub fn borrow(other: Design) { step_to(Sheet { ..@sheet, borrowed: other }) }
 
-// A winning design that was carried over from an earlier cliff now belongs to this one too.
+// Once a cliff is won, a design that was carried over from an earlier one belongs to it too.
 pub fn add_score(score: Score) {
-  (index, winner) = (@cliff_index, @committed)
+  (index, own) = (@cliff_index, @sheet.own)
   @saved.change(notebook => {
     notebook.add_score(index, score)
-    if not notebook.designs.has(index) { notebook.designs[index] = copy winner }
+    if not notebook.designs.has(index) { notebook.designs[index] = copy own }
   })
 }
