@@ -52,10 +52,10 @@ test "nor does winning with the friend's, on a cliff that yours was carried over
 }
 
 type Look = undo | redo | climb | leave_and_return
-type Looks = List<Look> where 1 <= it.size <= 6
 
-test "nor does anything else that leaves the friend's leg as it came" (looks: Looks) {
+test "nor does anything else that leaves the friend's leg as it came" {
   set_time_limit(120s)
+  looks = [Look.all[each(0..Look.all.size)], Look.all[each(0..Look.all.size)]]
   tab = open_game()
   load_pattern(tab, "The rocker")
   tab.visit(winning_link)
