@@ -13,7 +13,8 @@ import ./turn { Turn }
 live saved = storage.slot("notebook", Notebook {})
 pub live records = @saved.value.records
 
-// A design from a link lies over the player's own until they change it, and only their own is saved.
+// A design from a link lies over the player's own until they change it, and only their own is
+// saved.
 pub data Sheet { own: Design, borrowed: Design? = none }
 
 // These are read from the notebook and don't follow it, so another tab can't disturb an edit.
