@@ -1,5 +1,5 @@
-import test_tabs
-import ./steps { choose_cliff, has_pin_at, load_pattern, open_game }
+import test_tabs { BrowserTab, open_tab }
+import ./steps { choose_cliff, click_if_enabled, has_pin_at, load_pattern, open_game, text_of }
 
 with test_tabs
 
@@ -14,4 +14,25 @@ test "Undo brings back your own leg from under a friend's, even after a look at 
   for _ in 0..2 { tab.click("Undo") }
   tab.reload()
   expect has_pin_at(tab, 44, -20)
+}
+
+fn delays(tab: BrowserTab) -> Text { text_of(tab, ".limb .number") }
+
+test "whatever is done on another cliff, each step goes as it does for a player who never leaves" {
+  set_time_limit(120s)
+  link = "/?cliff=1&leg=c5.5_h1&timing=5.10.15.20"
+  (wanderer, stayer) = (open_game(link), open_tab(link, browser: "another"))
+  buttons = ["Undo", "Redo", "Trot", "Bound", "Undo"]
+  for first in buttons {
+    for second in buttons {
+      for button in [first, second] {
+        choose_cliff(wanderer, "Giant’s Stair")
+        click_if_enabled(wanderer, second)
+        choose_cliff(wanderer, "Kid’s Steps")
+        click_if_enabled(wanderer, button)
+        click_if_enabled(stayer, button)
+        expect delays(wanderer) == delays(stayer)
+      }
+    }
+  }
 }
