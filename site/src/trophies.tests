@@ -1,5 +1,7 @@
 import test_tabs { becomes_true, css, wait }
-import ./steps { choose_cliff, click_at, climb_at_once, drag, has_pin_at, load_pattern, open_game, text_of }
+import ./steps {
+  choose_cliff, click_at, climb_at_once, drag, has_pin_at, load_pattern, open_game, text_of,
+}
 
 with test_tabs
 

@@ -23,6 +23,9 @@ var sheet = Sheet { own: @saved.value.design_for(@cliff_index) }
 live committed = @sheet.borrowed else @sheet.own
 pub var history = undo.History<Sheet>.new()
 
+// The other cliffs that have something to undo or redo.
+var shelved = Map<Int, (Sheet, undo.History<Sheet>)>()
+
 // A change that's still being made, such as a drag. It becomes one step of history when it ends.
 var draft: Design? = none
 pub live design = @draft else @committed
@@ -71,9 +74,10 @@ fn save() {
 }
 
 pub fn open_cliff(index: Int) {
+  if @history.can_undo() or @history.can_redo() { @shelved[@cliff_index] = (@sheet, @history) }
   @cliff_index = index
-  @sheet = Sheet { own: @saved.value.design_for(index) }
-  @history.clear()
+  (@sheet, @history) = @shelved.swap_remove(index)
+    else (Sheet { own: @saved.value.design_for(index) }, undo.History<Sheet>.new())
   @saved.change(notebook => notebook.open_cliff = index)
 }
 
