@@ -36,3 +36,13 @@ test "whatever is done on another cliff, each step goes as it does for a player 
     }
   }
 }
+
+test "an edit in a second tab doesn't wipe out a leg from the first" {
+  (first, second) = (open_game(), open_game())
+  second.hide()
+  load_pattern(first, "The rocker")
+  second.show()
+  second.click("Trot")
+  first.reload()
+  expect has_pin_at(first, 44, -20) and first.attribute("Trot", "aria-pressed") == "true"
+}
