@@ -23,6 +23,9 @@ var sheet = Sheet { own: @saved.value.design_for(@cliff_index) }
 live committed = @sheet.borrowed else @sheet.own
 pub var history = undo.History<Sheet>.new()
 
+// An edit starts from the design that's saved, so it can't wipe out work that this tab hasn't seen.
+tested claim if @saved.value.designs.get(@cliff_index) is some(latest) { @sheet.own == latest }
+
 // The other cliffs that have something to undo or redo.
 var shelved = Map<Int, (Sheet, undo.History<Sheet>)>()
 
