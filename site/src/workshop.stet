@@ -3,6 +3,7 @@ import storage
 import extra/undo
 import ./assembly { Assembly, driven_part }
 import ./cliffs { cliffs }
+import ./editor
 import ./medals { Score }
 import ./notebook { Design, Notebook }
 import ./climb { Ibex }
@@ -10,15 +11,16 @@ import ./gait { Delay, Gait, Limb }
 import ./leg { Leg }
 import ./turn { Turn }
 
-live saved = storage.slot("notebook", Notebook {})
+live saved = storage.slot("notebook", Notebook {}, on.outside_change: catch_up())
 pub live records = @saved.value.records
 
 // A design from a link lies over the player's own until they change it, and only their own is
 // saved.
 pub data Sheet { own: Design, borrowed: Design? = none }
 
-// These are read from the notebook and don't follow it, so another tab can't disturb an edit.
+// Each tab has its own cliff open.
 pub var cliff_index = @saved.value.open_cliff.clamp(0, cliffs.size - 1)
+
 var sheet = Sheet { own: @saved.value.design_for(@cliff_index) }
 live committed = @sheet.borrowed else @sheet.own
 pub var history = undo.History<Sheet>.new()
@@ -82,6 +84,17 @@ pub fn open_cliff(index: Int) {
   (@sheet, @history) = @shelved.swap_remove(index)
     else (Sheet { own: @saved.value.design_for(index) }, undo.History<Sheet>.new())
   @saved.change(notebook => notebook.open_cliff = index)
+  catch_up()
+}
+
+// Another tab's change is a step of history here, so neither tab's work is lost.
+fn catch_up() {
+  latest = copy @saved.value.designs.get(@cliff_index) else return
+  if latest == @sheet.own { return }
+  editor.cancel()
+  borrowed = @sheet.borrowed
+  step_to(Sheet { own: latest })
+  if borrowed is some(other) { borrow(other) }
 }
 
 pub fn borrow(other: Design) { step_to(Sheet { ..@sheet, borrowed: other }) }

@@ -1,4 +1,4 @@
-import test_tabs { BrowserTab, open_tab }
+import test_tabs { BrowserTab, css, open_tab }
 import ./steps { choose_cliff, click_if_enabled, has_pin_at, load_pattern, open_game, text_of }
 
 with test_tabs
@@ -45,4 +45,35 @@ test "an edit in a second tab doesn't wipe out a leg from the first" {
   second.click("Trot")
   first.reload()
   expect has_pin_at(first, 44, -20) and first.attribute("Trot", "aria-pressed") == "true"
+}
+
+test "a tab can undo what another saved over its leg, whichever cliff it had open" {
+  first = open_game()
+  load_pattern(first, "The rocker")
+  choose_cliff(first, each("Kid’s Steps", "North Face"))
+  second = open_game("/?cliff=1&leg=c5.5_h1&timing=0.0.0.0")
+  second.click("Trot")
+  choose_cliff(first, "Kid’s Steps")
+  expect has_pin_at(first, 5, 5)
+  first.click("Undo")
+  expect has_pin_at(first, 44, -20) and has_pin_at(second, 44, -20)
+}
+
+test "a friend's leg stays on the board while another tab changes your own" {
+  (first, second) = (open_game(), open_game("/?cliff=1&leg=c5.5_h1&timing=0.0.0.0"))
+  load_pattern(first, "The rocker")
+  expect has_pin_at(second, 5, 5)
+  second.click("Undo")
+  expect has_pin_at(first, 44, -20) and has_pin_at(second, 44, -20)
+}
+
+test "a rod in hand is dropped if another tab changes that leg, and only then" {
+  (first, second) = (open_game(), open_game())
+  first.press("r")
+  first.press_in("Hoof at 46, 6", "enter")
+  for (cliff, rods) in [("North Face", 1), ("Kid’s Steps", 0)] {
+    choose_cliff(second, cliff)
+    load_pattern(second, "A bare crank")
+    expect first.count(css(".new-rod")) == rods
+  }
 }
