@@ -69,6 +69,12 @@ pub type Climb {
   claim if @ending is :struck(limb, ledge) {
     is_strike(@ledges, @stances[@stances.size - 2], @stances[@stances.size - 1], limb, ledge)
   }
+  // No climb goes on once a hoof has come up into icicles.
+  claim every tick in 1..@stances.size - 1 {
+    is_clear_of_icicles(@ledges, @stances[tick - 1], @stances[tick])
+  }
+  // An ibex that has a grip hasn't fallen.
+  claim if @ending == :fell { not @stances[@stances.size - 1].has_grip() }
   // A fall comes after the best foothold, and the summit would have been a better one.
   claim if @ending is :fell | :stalled { @effort.best_tick < @stances.size - 1 }
   claim @ending == :summit or @effort.is_short_of_top(@ledges)
@@ -92,6 +98,14 @@ spec fn is_strike(ledges: [Ledge], before: Stance, after: Stance, limb: Limb, in
   from = before.hooves.get(Int(limb)) else return false
   to = after.hooves.get(Int(limb)) else return false
   rises_into_icicles(ledge, from.at, to.at)
+}
+
+spec fn is_clear_of_icicles(ledges: [Ledge], before: Stance, after: Stance) -> Bool {
+  every leg, hoof in after.hooves {
+    every ledge in ledges {
+      not rises_into_icicles(ledge, before.hooves[leg].at, hoof.at)
+    }
+  }
 }
 
 // There are four hooves. Each is the marked pin of the player's leg, on its own limb's axle, with
@@ -156,8 +170,11 @@ fn jam_at(ibex: Ibex, tick: Size) -> Ending? {
 }
 
 fn strike(ledges: [Ledge], before: Stance, after: Stance) -> Ending? {
-  claim result is none
-    or (result is some(:struck(limb, ledge)) and is_strike(ledges, before, after, limb, ledge))
+  claim if result is some(:struck(limb, ledge)) {
+    is_strike(ledges, before, after, limb, ledge)
+  } else {
+    result is none and is_clear_of_icicles(ledges, before, after)
+  }
 
   for leg, hoof in after.hooves {
     ledge = icicles_struck(ledges, before.hooves[leg], hoof) else continue
@@ -179,6 +196,7 @@ spec fn Effort.is_short_of_top(self, ledges: [Ledge]) -> Bool {
 }
 
 fn Effort.note(edit self, stance: Stance, tick: Size) {
+  claim if stance.has_grip() { @held_height == stance.height }
   claim @best_tick == old @best_tick or (@best_tick == tick and @held_height == stance.height)
   claim @best_foothold == old @best_foothold
     or any hoof in stance.hooves { hoof.grip is not none and @best_foothold <= hoof.at.y }

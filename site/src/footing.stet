@@ -24,7 +24,7 @@ fn Ledge.spans(self, x: Int) -> Bool { @left <= x <= @right }
 // Whether a line that gets to the ledge's level does so between its ends.
 pub fn Ledge.is_crossed(self, from: Point, to: Point) -> Bool {
   require from.y < @y <= to.y or from.y > @y >= to.y
-  claim result == meets(self, from, to)
+  claim result == meets(self, from, to.x, to.y)
 
   (part, whole) = ((@y - from.y).abs(), (to.y - from.y).abs())
   (@left - from.x) * whole <= (to.x - from.x) * part <= (@right - from.x) * whole
@@ -47,23 +47,18 @@ spec fn grips_fairly(ledges: [Ledge], before: Hoof, after: Hoof) -> Bool {
 
 // A hoof goes straight from one tick's place to the next. That line meets the ledge, unless both of
 // the ledge's ends are on one side of it.
-spec fn meets(ledge: Ledge, from: Point, to: Point) -> Bool {
-  left = (to.x - from.x) * (ledge.y - from.y) - (to.y - from.y) * (ledge.left - from.x)
-  right = (to.x - from.x) * (ledge.y - from.y) - (to.y - from.y) * (ledge.right - from.x)
+spec fn meets(ledge: Ledge, from: Point, x: Int, y: Int) -> Bool {
+  left = (x - from.x) * (ledge.y - from.y) - (y - from.y) * (ledge.left - from.x)
+  right = (x - from.x) * (ledge.y - from.y) - (y - from.y) * (ledge.right - from.x)
   left <= 0 <= right or right <= 0 <= left
 }
 
 // To get to this place under the ledge, the hoof would have to come down through it.
-spec fn sinks(hoof: Hoof, to: Point, index: Int, ledge: Ledge) -> Bool {
-  to.y < ledge.y
-    and ledge.left <= to.x <= ledge.right
-    and (hoof.grip == index or (hoof.at.y > ledge.y and meets(ledge, hoof.at, to)))
-}
-
-spec fn is_blocked(ledges: [Ledge], hooves: [Hoof], reaches: [Point], height: Int) -> Bool {
-  any leg, reach in reaches {
-    any index, ledge in ledges { sinks(hooves[leg], reach.raised(height), index, ledge) }
-  }
+spec fn sinks(hoof: Hoof, x: Int, y: Int, index: Int, ledge: Ledge) -> Bool {
+  opaque
+  y < ledge.y
+    and ledge.left <= x <= ledge.right
+    and (hoof.grip == index or (hoof.at.y > ledge.y and meets(ledge, hoof.at, x, y)))
 }
 
 // A hoof that comes down onto a ledge grips it, and doesn't sink through.
@@ -71,7 +66,7 @@ spec fn is_caught(ledges: [Ledge], before: Hoof, after: Hoof) -> Bool {
   every index, ledge in ledges {
     was_above = before.at.y > ledge.y or before.grip == index
     is_on_it = after.at.y == ledge.y and ledge.left <= after.at.x <= ledge.right
-    not sinks(before, after.at, index, ledge)
+    not sinks(before, after.at.x, after.at.y, index, ledge)
       and if was_above and is_on_it { after.grip is not none }
   }
 }
@@ -81,10 +76,27 @@ spec fn is_held_or_falling(before: Stance, after: Stance) -> Bool {
   after.has_grip() or after.height < before.height or after.height == seated_height
 }
 
+// The body never sinks into the ground. Above that, it's only held up by a hoof that would
+// otherwise come down through a ledge.
+spec fn drops_until_stopped(ledges: [Ledge], before: Stance, after: Stance) -> Bool {
+  unheld = max(before.height - before.fall_speed - gravity, seated_height)
+  after.height >= unheld
+    and every lower in unheld..after.height { is_stopped_above(ledges, before, after, lower) }
+}
+
+spec fn is_stopped_above(ledges: [Ledge], before: Stance, after: Stance, lower: Int) -> Bool {
+  any leg, hoof in after.hooves {
+    any index, ledge in ledges {
+      sinks(before.hooves[leg], hoof.at.x, hoof.at.y - after.height + lower, index, ledge)
+    }
+  }
+}
+
 // These are the rules for one tick.
 pub spec fn follows(ledges: [Ledge], before: Stance, after: Stance) -> Bool {
   after.hooves.size == before.hooves.size
     and is_held_or_falling(before, after)
+    and drops_until_stopped(ledges, before, after)
     and every leg, hoof in after.hooves {
       grips_fairly(ledges, before.hooves[leg], hoof) and is_caught(ledges, before.hooves[leg], hoof)
     }
@@ -101,13 +113,10 @@ pub fn step(ledges: [Ledge], before: Stance, reaches: [Point]) -> Stance {
     hoof.at.x == reaches[leg].x and hoof.at.y == reaches[leg].y + result.height
   }
 
-  // The body is only held up by a hoof that would otherwise come down through a ledge.
-  spec unheld = max(before.height - before.fall_speed - gravity, seated_height)
-  claim result.height >= unheld
-  claim every lower in unheld..result.height { is_blocked(ledges, before.hooves, reaches, lower) }
+  unheld = max(before.height - before.fall_speed - gravity, seated_height)
 
   // Lifting the body for one hoof changes the others' paths, so they're all looked at again.
-  var height = max(before.height - before.fall_speed - gravity, seated_height)
+  var height = unheld
   while lifted(ledges, before.hooves, reaches, height) is some(higher) {
     invariant height == unheld or is_standing(ledges, before.hooves, reaches, height)
 
@@ -118,7 +127,28 @@ pub fn step(ledges: [Ledge], before: Stance, reaches: [Point]) -> Stance {
     reaches.size,
     leg => before.hooves[leg].moved_to(reaches[leg].raised(height), ledges),
   )
-  Stance { height, fall_speed: max(before.height - height, 0), hooves }
+  after = Stance { height, fall_speed: max(before.height - height, 0), hooves }
+  prove every lower in unheld..height { is_stopped_above(ledges, before, after, lower) } by {
+    blocked_is_stopped(ledges, before, reaches, after, lower)
+  }
+
+  after
+}
+
+proof fn blocked_is_stopped(
+  ledges: [Ledge],
+  before: Stance,
+  reaches: [Point],
+  after: Stance,
+  lower: Int,
+) {
+  require after.hooves.size == reaches.size and before.hooves.size == reaches.size
+  require every leg, reach in reaches {
+    after.hooves[leg].at.x == reach.x and after.hooves[leg].at.y == reach.y + after.height
+  }
+
+  require is_blocked(ledges, before.hooves, reaches, lower)
+  claim is_stopped_above(ledges, before, after, lower)
 }
 
 // If some hoof would sink through a ledge at this height, this is the one that stands it there.
@@ -141,6 +171,12 @@ fn lifted(ledges: [Ledge], hooves: [Hoof], reaches: [Point], height: Int) -> Int
   none
 }
 
+spec fn is_blocked(ledges: [Ledge], hooves: [Hoof], reaches: [Point], height: Int) -> Bool {
+  any leg, reach in reaches {
+    any index, ledge in ledges { sinks(hooves[leg], reach.x, reach.y + height, index, ledge) }
+  }
+}
+
 spec fn is_standing(ledges: [Ledge], hooves: [Hoof], reaches: [Point], height: Int) -> Bool {
   any leg, reach in reaches { hooves[leg].lands_at(reach.raised(height), ledges) }
 }
@@ -150,7 +186,7 @@ spec fn Hoof.lands_at(self, at: Point, ledges: [Ledge]) -> Bool {
 }
 
 fn Hoof.would_sink(self, to: Point, index: Int, ledge: Ledge) -> Bool {
-  claim result == sinks(self, to, index, ledge)
+  claim result == sinks(self, to.x, to.y, index, ledge)
 
   if to.y >= ledge.y or not @is_over(to.x, index, ledge) { return false }
   @grip == index or ledge.is_crossed(@at, to)
@@ -172,7 +208,7 @@ fn Hoof.is_over(self, x: Int, index: Int, ledge: Ledge) -> Bool {
 }
 
 pub spec fn rises_into_icicles(ledge: Ledge, from: Point, to: Point) -> Bool {
-  ledge.has_icicles and from.y < ledge.y <= to.y and meets(ledge, from, to)
+  ledge.has_icicles and from.y < ledge.y <= to.y and meets(ledge, from, to.x, to.y)
 }
 
 // The ledge whose icicles a hoof has just come up into, if there is one.

@@ -29,6 +29,19 @@ spec fn Miss.is_from(self, climb: Climb) -> Bool {
     and @target.x == min(max(@hoof.x, ledge.left), ledge.right)
 }
 
+// The ledge is the one whose icicles were hit, or else one that would have been a step up.
+spec fn Miss.explains(self, climb: Climb) -> Bool {
+  if climb.ending is :struck(limb, ledge) {
+    return @limb == limb and @ledge == ledge and @tick == climb.stances.size - 1
+  }
+
+  @is_step_up(climb)
+}
+
+spec fn Miss.is_step_up(self, climb: Climb) -> Bool {
+  @tick > climb.effort.best_tick and @target.y - @limb.axle_height > climb.effort.best_foothold
+}
+
 // A climb that's won has no miss, and nor has one that jams.
 pub fn miss_in(climb: Climb) -> Miss? {
   claim if climb.ending is :summit | :jammed(_) {
@@ -37,7 +50,7 @@ pub fn miss_in(climb: Climb) -> Miss? {
     result is not none
   }
 
-  claim if result is some(miss) { miss.is_from(climb) }
+  claim if result is some(miss) { miss.is_from(climb) and miss.explains(climb) }
 
   match climb.ending {
     :summit | :jammed(_) => none
@@ -58,7 +71,11 @@ fn nearest_miss(climb: Climb, may_be_rising: Bool = false) -> Miss? {
     and climb.ending is :fell | :stalled
     and climb.ibex.turn.leg.hoof is not none
     and is_topped(climb.ledges)
-  claim if result is some(miss) { miss.is_from(climb) } else { not must_find_one }
+  claim if result is some(miss) {
+    miss.is_from(climb) and miss.is_step_up(climb)
+  } else {
+    not must_find_one
+  }
 
   var nearest: Miss? = none
   first_tick = max(climb.effort.best_tick, climb.last_tick() - full_turn) + 1
@@ -69,7 +86,7 @@ fn nearest_miss(climb: Climb, may_be_rising: Bool = false) -> Miss? {
       // At worst it finds the last hoof and the last ledge, since the summit is a step up for a
       // hind hoof.
       invariant if nearest is some(found) {
-        found.is_from(climb)
+        found.is_from(climb) and found.is_step_up(climb)
       } else {
         not must_find_one or leg < 4
       }
@@ -77,7 +94,7 @@ fn nearest_miss(climb: Climb, may_be_rising: Bool = false) -> Miss? {
       if not may_be_rising and hoof.at.y > climb.stances[tick - 1].hooves[leg].at.y { continue }
       for index, ledge in climb.ledges {
         invariant if nearest is some(found) {
-          found.is_from(climb)
+          found.is_from(climb) and found.is_step_up(climb)
         } else {
           not must_find_one or leg < 3 or index < climb.ledges.size
         }
@@ -94,7 +111,7 @@ fn nearest_miss(climb: Climb, may_be_rising: Bool = false) -> Miss? {
 }
 
 fn measure(climb: Climb, limb: Limb, ledge: Int, tick: Size) -> Miss {
-  claim result.is_from(climb)
+  claim result.is_from(climb) and (result.limb, result.ledge, result.tick) == (limb, ledge, tick)
 
   Ledge { y, left, right, .. } = climb.ledges[ledge]
   hoof = climb.stances[tick].hooves[Int(limb)].at

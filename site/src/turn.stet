@@ -119,6 +119,12 @@ pub fn Turn.pose_after(self, degrees: Size) -> read Pose {
 }
 
 pub fn Turn.strained_after(self, degrees: Size) -> List<Rod> {
+  claim if @jam is some(jam) and @jam_angle() == @angle_after(degrees) {
+    result == jam.rods
+  } else {
+    result.is_empty()
+  }
+
   if @jam is some(jam) and degrees >= @poses.size - 1 { jam.rods } else { [] }
 }
 
