@@ -58,6 +58,12 @@ test "nor do three in a row, where one passes over an anchor at another's dead p
   )
 }
 
+test "nor do four, where one passes over an anchor on a whole degree" {
+  pins = "c-6.7_a-1.25_j-7.32_a-8.19_j-14.26_a-14.-13_j-20.-6"
+  turn = Turn(known_leg("{pins}_r2.3_r1.3_r4.5_r3.5_r6.7_r1.7_r3.7_h3"))
+  expect keeps_pace(turn, -1, 25)
+}
+
 test "a third crank that isn't quite parallel jams the other two" {
   expect Turn(known_leg("c10.0_a0.20_j10.20_a-10.10_j1.10_r1.3_r2.3_r1.5_r3.5_r4.5")).jam_angle()
     == 0
