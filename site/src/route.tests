@@ -64,6 +64,22 @@ test "nor do four, where one passes over an anchor on a whole degree" {
   expect keeps_pace(turn, -1, 25)
 }
 
+// The fourth has no brace, so routes that bend it the wrong way get a long way too.
+test "nor do any three that drive a fourth, whichever way its anchor lies" (
+  crank: Crank,
+  second: Anchor,
+  third: Anchor,
+) {
+  set_time_limit(120s)
+  Crank { x, y, .. } = crank
+  for (across, up) in [(-y, x), (-x, -y), (y, -x)] {
+    anchors = [(second.x, second.y), (third.x, third.y), (second.x + across, second.y + up)]
+    pins = anchors.map(at => "a{at.0}.{at.1}_j{at.0 + x}.{at.1 + y}").join("_")
+    notation = "{crank.word()}_{pins}_r2.3_r1.3_r4.5_r1.5_r3.5_r6.7_r3.7"
+    expect (notation, Turn(read_leg(notation) else continue).jam_angle()) == (notation, none)
+  }
+}
+
 test "a third crank that isn't quite parallel jams the other two" {
   expect Turn(known_leg("c10.0_a0.20_j10.20_a-10.10_j1.10_r1.3_r2.3_r1.5_r3.5_r4.5")).jam_angle()
     == 0
