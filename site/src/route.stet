@@ -4,7 +4,7 @@
 // The knee keeps to its side, unless that ends in a jam.
 import vectors { Vec2 }
 import ./assembly { Assembly, Crossing, Knee, has_crossed }
-import ./geometry { full_turn }
+import ./geometry { Point, full_turn, nearest_point }
 import ./leg { Leg }
 import ./pose { misfits_in }
 
@@ -38,8 +38,9 @@ pub type Search {
   leg: Leg,
   pending: List<Route>,
 
-  // Each degree that's been got to, with which knees had crossed by then.
-  visited: Set<(Int, List<Bool>)> = Set(),
+  // Each degree that's been got to, with the pins' places and which knees had crossed by then. At
+  // the very moment of a crossing, neither of those settles the other.
+  visited: Set<(Int, List<Point>, List<Bool>)> = Set(),
   placings: Int = 0,
 }
 
@@ -64,7 +65,7 @@ pub fn Search.accept(edit self, assembly: Assembly, take route: Route) {
   // With no fork waiting, no other route can come this way.
   if not @pending.is_empty() {
     sides = assembly.knees.map(knee => has_crossed(knee, route.crossings, F64(route.degrees)))
-    if not @visited.add((route.degrees, sides)) { return }
+    if not @visited.add((route.degrees, route.proposal.map(nearest_point), sides)) { return }
   }
 
   @pending.push(route)
