@@ -4,6 +4,8 @@
 // presses down on one hauls the body up. A hoof may skid along its ledge, and off the end.
 import ./geometry { Point, cm }
 
+part proofs/footing
+
 // A hoof that rises swings clear of a ledge, unless icicles hang there.
 pub data Ledge { y: Int, left: Int, right: Int, has_icicles: Bool = false } where left <= right
 
@@ -135,23 +137,7 @@ pub fn step(ledges: [Ledge], before: Stance, reaches: [Point]) -> Stance {
   after
 }
 
-proof fn blocked_is_stopped(
-  ledges: [Ledge],
-  before: Stance,
-  reaches: [Point],
-  after: Stance,
-  lower: Int,
-) {
-  require after.hooves.size == reaches.size and before.hooves.size == reaches.size
-  require every leg, reach in reaches {
-    after.hooves[leg].at.x == reach.x and after.hooves[leg].at.y == reach.y + after.height
-  }
-
-  require is_blocked(ledges, before.hooves, reaches, lower)
-  claim is_stopped_above(ledges, before, after, lower)
-}
-
-// If some hoof would sink through a ledge at this height, this is the one that stands it there.
+// If some hoof would sink through a ledge at this height, this is the height that stands it on top.
 fn lifted(ledges: [Ledge], hooves: [Hoof], reaches: [Point], height: Int) -> Int? {
   require reaches.size == hooves.size
   claim if result is some(higher) {
@@ -169,20 +155,6 @@ fn lifted(ledges: [Ledge], hooves: [Hoof], reaches: [Point], height: Int) -> Int
   }
 
   none
-}
-
-spec fn is_blocked(ledges: [Ledge], hooves: [Hoof], reaches: [Point], height: Int) -> Bool {
-  any leg, reach in reaches {
-    any index, ledge in ledges { sinks(hooves[leg], reach.x, reach.y + height, index, ledge) }
-  }
-}
-
-spec fn is_standing(ledges: [Ledge], hooves: [Hoof], reaches: [Point], height: Int) -> Bool {
-  any leg, reach in reaches { hooves[leg].lands_at(reach.raised(height), ledges) }
-}
-
-spec fn Hoof.lands_at(self, at: Point, ledges: [Ledge]) -> Bool {
-  any index, ledge in ledges { ledge.y == at.y and @is_over(at.x, index, ledge) }
 }
 
 fn Hoof.would_sink(self, to: Point, index: Int, ledge: Ledge) -> Bool {

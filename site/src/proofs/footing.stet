@@ -1,0 +1,32 @@
+// What `step` knows of a height that it's trying, before there's a stance to speak of.
+part of footing
+
+spec fn is_blocked(ledges: [Ledge], hooves: [Hoof], reaches: [Point], height: Int) -> Bool {
+  any leg, reach in reaches {
+    any index, ledge in ledges { sinks(hooves[leg], reach.x, reach.y + height, index, ledge) }
+  }
+}
+
+spec fn is_standing(ledges: [Ledge], hooves: [Hoof], reaches: [Point], height: Int) -> Bool {
+  any leg, reach in reaches { hooves[leg].lands_at(reach.raised(height), ledges) }
+}
+
+spec fn Hoof.lands_at(self, at: Point, ledges: [Ledge]) -> Bool {
+  any index, ledge in ledges { ledge.y == at.y and @is_over(at.x, index, ledge) }
+}
+
+proof fn blocked_is_stopped(
+  ledges: [Ledge],
+  before: Stance,
+  reaches: [Point],
+  after: Stance,
+  lower: Int,
+) {
+  require after.hooves.size == reaches.size and before.hooves.size == reaches.size
+  require every leg, reach in reaches {
+    after.hooves[leg].at.x == reach.x and after.hooves[leg].at.y == reach.y + after.height
+  }
+
+  require is_blocked(ledges, before.hooves, reaches, lower)
+  claim is_stopped_above(ledges, before, after, lower)
+}
