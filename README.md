@@ -23,6 +23,35 @@ been tried only in Chromium.
 The browser keeps your medals and a design for each cliff, and the link button copies a design for
 a friend. The question mark lists the keys.
 
+Each cliff keeps its own steps to undo until the page is reloaded, and a change from another tab is
+one of those steps. A design from a link is saved in place of yours only once you change it.
+
+## Questions for the owner
+
+Legs are written as they are in a link.
+
+1. **Should Undo outlast a reload?** A cliff saves one design. So a pattern, or one change to a
+   friend's leg, and then a reload, loses the leg that was there. Saving a few earlier designs for
+   each cliff would keep it.
+2. **Should a leg that a real crank could turn ever be said to jam?** Three kinds are.
+   - `c9.8_a10.7_j-7.-12_r1.3_r2.3_h3` snaps at 6°, like 10 of 56,647 random four-bars that can
+     turn. If it were let through, its hoof would jump over 25 cm in one tick.
+   - The kite `c10.0_a0.10_j30.30_r1.3_r2.3_h3` stops at 270°. It would need a loop of two turns.
+   - The search gave up on 17 of 2,753 sets of six parallel cranks on a square grid. Twice the limit
+     got them all through, but the slowest edit that was tried already takes 0.15 s.
+3. **Should a hoof that lands and skids off within one tick get any lift?** It gets none, and seems
+   to cut through the ledge's end. That happens in about 1 in 100 climbs by random legs that turn.
+   Giving it lift would take steps finer than a degree.
+4. **Should icicles count from their tips?** They're drawn 10 cm long, but a hoof is only knocked
+   off when it gets up to their ledge.
+5. **Which way should a knee bend if it's drawn straight?** It depends on which rod was laid first,
+   so `w2.-2_a6.6_j4.2_r1.3_r2.3_h3` and `w2.-2_a6.6_j4.2_r2.3_r1.3_h3` look alike and trace
+   different loops. It could always bend toward the rock, which would change some saved legs.
+6. **Should joints that only hold each other up be allowed?** The triangle in
+   `c3.0_a0.20_a0.-20_j30.0_j40.20_j45.-15_r1.4_r2.5_r3.6_r4.5_r4.6_r5.6_h6` is called loose.
+   Placing it would take a second solver.
+7. **Is the cost a count, or a sum of prices?** It's prices here, so that length matters.
+
 ## The rules, and how they're kept
 
 **Rods never stretch.** It's proved that in every pose of a turn, each rod's ends are as far apart
@@ -44,43 +73,46 @@ the game stops a leg that a real linkage would get through.
 - The rest of proposing is only tested: the crank's angle in it, which rods place a knee, which way
   the knee bends, and looking between whole degrees. So it's tested, and not proved, that the angle
   is the true one. The tests use a formula for any four bars, aimed at those that only just jam; a
-  slow model for legs of up to eight knees, and for braced ones; and parallel cranks, which must
-  never jam.
+  slow model for legs of up to eight knees, and for braced ones; and up to five parallel
+  cranks, which must never jam.
 
 **A hoof grips only when it comes down onto a ledge.** These are proved for each tick of each climb:
 
 - The four hooves are the marked pin of the player's leg, each on its own axle and late by its own
   delay.
 - A hoof with a grip is exactly on its ledge, and a tick before was higher up or had that same grip.
-- A hoof that comes down onto a ledge grips it, and never sinks through. It counts as over the ledge
-  if it's there at the end of the tick.
-- With no grip, the body drops until it's sitting on the ground.
+- A hoof goes in a straight line for each tick. If that comes down onto a ledge, the hoof doesn't
+  sink through, and grips if it ends there. That leaves out one that's off the ledge's end by then.
+- The body is only held up by a hoof that would otherwise come down through a ledge. With no grip,
+  it drops until it's sitting on the ground, and no further.
 - The climb ends as soon as a hoof grips the summit, which is the only way to win, or else as soon
-  as any limb gets to the jamming angle. A leg that jams at 0° still gets one tick.
+  as any limb gets to the jamming angle or a hoof comes up through a ledge that has icicles. A leg
+  that jams at 0° still gets one tick. It never ends in a fall while a hoof has a grip.
 
 **When it falls, the replay draws the hoof's loop against the ledge that it missed.** It's proved
 that on each cliff, an ibex with hooves that falls, runs down or hits icicles always has a miss. The
 miss has its hoof where that really was, which is on the leg's loop, and the nearest point of its
-ledge. That it's the closest miss, and that the page draws the loop there, are only tested.
+ledge. That ledge is the one that was hit, or else a step up from the best foothold that the climb
+noted. That it's the closest miss, and that the page draws the loop there, are only tested.
 
 **The cost is exactly the whole-number sum of rods and pins.** This is proved. A pin costs 2 cogs,
 and a rod costs 1 for each 5 cm or part of that. The crank and its axle count, and the three copies
 of the leg are free. It's proved that only a climb to the summit has a score, that its cost is the
 bill of the leg that climbed, and that the page adds no other score. That the Climb button sends up
-the design on the board, and that the score goes to the cliff that's open, are only tested.
+the design on the board, and that the score goes to that cliff as soon as the summit is shown, are
+only tested.
 
 It's also proved that a leg always has its crank, with its anchors on the body and no two pins in
 one hole; that adding a score keeps exactly the better time and the better cost; and that a score
 earns just the medals whose goals it meets.
 
-The rest is only tested: when a climb counts as a fall, that icicles always end one, that every
-medal can be won, saving, links, and what the page draws and says. The proofs are about calls that
-return, so it's only tested that a turn or a climb comes to an end without a panic. Nobody has
+The rest is only tested: how far a drop has to be to count as a fall, when a climb runs down, that
+every medal can be won, saving, links, and what the page draws and says. The proofs are about calls
+that return, so it's only tested that a turn or a climb comes to an end without a panic. Nobody has
 listened to the sounds.
 
 ## Where the brief was silent
 
-- "The sum of rods and pins" could mean a plain count. Here they have prices, so length matters.
 - The body moves only up and down. A hoof may skid along its ledge, and loses its grip at the end.
 - A rising hoof swings clear of a ledge, unless it has icicles. Rods don't collide with anything.
 - The ibex falls once it has dropped 12 cm with no grip, or made two turns with no higher foothold.
