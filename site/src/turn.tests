@@ -40,6 +40,9 @@ test "a leg doesn't skip a jam that lies between two whole degrees" {
   turn = Turn(known_leg("w10.0_a-12.21_j-18.-52_j40.0_r1.3_r2.3_r1.4_r3.4"))
   expect turn.jam_angle() == 119
   expect turn.strained_after(119) == [Rod { from: 1, to: 3 }, Rod { from: 2, to: 3 }]
+
+  // These can't from 198.10° to 198.77°.
+  expect Turn(known_leg("w9.0_a-12.-4_j9.-29_r1.3_r2.3")).jam_angle() == 198
 }
 
 test "a crank that's braced to the body doesn't move at all" {
@@ -77,14 +80,24 @@ test "four bars jam just where the triangle inequality says" (
   rocker = F64(knee.0 - anchor.0).hypot(F64(knee.1 - anchor.1))
   turn = Turn(leg)
   reached = turn.jam_angle() else full_turn
+  bearing = F64(anchor.1).atan2(F64(anchor.0)).to_degrees()
 
   for degrees in 0..=min(reached + 1, full_turn) {
-    angle = F64(degrees).to_radians()
-    span = (9.0 * angle.cos() - F64(anchor.0)).hypot(9.0 * angle.sin() - F64(anchor.1))
-    shortfall = max(span - (coupler + rocker), (coupler - rocker).abs() - span)
+    // A degree is tightest at its end, or where the crank comes into line with the anchor.
+    moments = [360.0, bearing, bearing + 180.0, bearing + 360.0]
+    spans = moments.map(moment => {
+      angle = moment.clamp(F64(max(degrees - 1, 0)), F64(degrees)).to_radians()
+      (9.0 * angle.cos() - F64(anchor.0)).hypot(9.0 * angle.sin() - F64(anchor.1))
+    })
+
+    shortfalls = spans.map(span => max(span - (coupler + rocker), (coupler - rocker).abs() - span))
 
     // The crank's pin moves 0.16 cm a degree, which can flip the knee as it passes the anchor.
-    may_snap = span < 0.6
-    expect if degrees <= reached { shortfall < 0.01 } else { shortfall > 0.0 or may_snap }
+    may_snap = spans[0] < 0.6
+    expect if degrees <= reached {
+      shortfalls.all(shortfall => shortfall < 0.01)
+    } else {
+      shortfalls.any(shortfall => shortfall > 0.0) or may_snap
+    }
   }
 }
