@@ -107,3 +107,19 @@ test "nine knees that can each go either way don't hide a jam, or take long to f
   for knee in 3..12 { notation += "_j10.{knee + 2}_r1.{knee}_r2.{knee}" }
   expect Turn(known_leg(notation)).jam_angle() == 126
 }
+
+// Where the hoof is at 90°, in millimeters.
+fn hoof_at_a_quarter(turn: Turn) -> (Int, Int) {
+  Point { x, y } = turn.hoof_loop()[90]
+  ((x + 50).floor_div(100), (y + 50).floor_div(100))
+}
+
+test "a knee that's drawn straight bends toward the rock, or upward if it's level" {
+  (pins, place) = each(("c0.-5_a0.20_j0.10", (49, 113)), ("c5.0_a-14.0_j-4.0", (-44, 28)))
+  turns = ["r1.3_r2.3", "r2.3_r1.3"].map(rods => Turn(known_leg("{pins}_{rods}_h3")))
+  for turn in turns {
+    expect turn.jam_angle() is none and hoof_at_a_quarter(turn) == place
+  }
+
+  expect turns[0].hoof_loop() == turns[1].hoof_loop()
+}
