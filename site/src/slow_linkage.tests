@@ -1,7 +1,7 @@
 // Compares legs of several knees with a slow model, which works by angles and creeps round in
 // twentieths of a degree.
 import ./four_bars { Anchor, Crank }
-import ./geometry { Hole }
+import ./geometry { Hole, nearest_hole }
 import ./notation { read_leg }
 import ./turn { Turn }
 
@@ -48,6 +48,16 @@ fn Plan.drawn(self) -> List<Spot> {
   crank + @anchors.map(at => spot(at.x, at.y)) + @joints.map(joint => spot(joint.at.x, joint.at.y))
 }
 
+// A joint that's on the line takes whichever side is nearer to the rock, or failing that is higher.
+fn starts_on_left(from: Spot, to: Spot, joint: Spot) -> Bool {
+  line = from.bearing_of(to)
+  lean = (from.bearing_of(joint) - line).sin()
+  if lean.abs() > 1e-12 { return lean > 0.0 }
+  left = joint.toward(line + F64(90).to_radians(), 1.0)
+  right = joint.toward(line - F64(90).to_radians(), 1.0)
+  if (left.x - right.x).abs() > 1e-9 { left.x > right.x } else { left.y > right.y }
+}
+
 // A joint's slack is how far the triangle inequality is from failing there.
 data Moment { spots: List<Spot>, slacks: List<F64> }
 
@@ -61,7 +71,7 @@ fn Plan.at(self, degrees: F64) -> Moment {
     (a, b) = (drawn[p].distance_to(drawn[pin]), drawn[q].distance_to(drawn[pin]))
     c = spots[p].distance_to(spots[q])
     corner = ((a * a + c * c - b * b) / (2.0 * a * max(c, 1e-12))).clamp(-1.0, 1.0).acos()
-    is_left = (drawn[p].bearing_of(drawn[pin]) - drawn[p].bearing_of(drawn[q])).sin() > -1e-12
+    is_left = starts_on_left(drawn[p], drawn[q], drawn[pin])
     spots[pin] =
       spots[p].toward(spots[p].bearing_of(spots[q]) + (if is_left { corner } else { -corner }), a)
     slacks.push(a + b + c - 2.0 * max(max(a, b), c))
@@ -110,7 +120,9 @@ fn expect_agreement(plan: Plan) {
   Run { poses, may_fork } = plan.run()
   reached = turn.jam_angle() else 360
   expect (notation, reached) >= (notation, poses.size - 1)
-  if may_fork { return }
+
+  // A knee only changes sides to get further.
+  if may_fork and reached >= poses.size { return }
 
   expect (notation, reached) == (notation, poses.size - 1)
   for degrees, spots in poses {
@@ -163,4 +175,27 @@ test "so does any leg that's built on a crank and rocker" (
   }
 
   expect_agreement(rocker.extended(choices, none))
+}
+
+// The knee goes between its holders or beyond either, and its rods are laid in both orders.
+test "so does a knee that's drawn in line, whichever way the line runs" (
+  crank: Crank,
+  anchor: Anchor,
+) {
+  set_time_limit(120s)
+  (across, up) = (anchor.x - crank.x, anchor.y - crank.y)
+  gaps = across.gcd(up)
+  if gaps == 0 { return }
+  for step in [-2, gaps / 2, gaps + 1] {
+    at = nearest_hole(crank.x + across / gaps * step, crank.y + up / gaps * step)
+    for holders in [(1, 2), (2, 1)] {
+      joints: List<Joint> = [Joint { at, holders }]
+      expect_agreement(Plan {
+        crank,
+        anchors: [anchor, Anchor { x: -14, y: 27 }],
+        joints,
+        brace: none,
+      })
+    }
+  }
 }
