@@ -44,13 +44,10 @@ Legs are written as they are in a link.
    Giving it lift would take steps finer than a degree.
 4. **Should icicles count from their tips?** They're drawn 10 cm long, but a hoof is only knocked
    off when it gets up to their ledge.
-5. **Which way should a knee bend if it's drawn straight?** It depends on which rod was laid first,
-   so `w2.-2_a6.6_j4.2_r1.3_r2.3_h3` and `w2.-2_a6.6_j4.2_r2.3_r1.3_h3` look alike and trace
-   different loops. It could always bend toward the rock, which would change some saved legs.
-6. **Should joints that only hold each other up be allowed?** The triangle in
+5. **Should joints that only hold each other up be allowed?** The triangle in
    `c3.0_a0.20_a0.-20_j30.0_j40.20_j45.-15_r1.4_r2.5_r3.6_r4.5_r4.6_r5.6_h6` is called loose.
    Placing it would take a second solver.
-7. **Is the cost a count, or a sum of prices?** It's prices here, so that length matters.
+6. **Is the cost a count, or a sum of prices?** It's prices here, so that length matters.
 
 ## The rules, and how they're kept
 
@@ -119,8 +116,10 @@ listened to the sounds.
 - A timing offset is a delay, so all four legs start as they're drawn.
 - The crank moves in whole degrees, and the jamming angle is the last one that it reaches. A knee's
   two rods are measured between the degrees too, but a spare rod isn't.
-- A knee keeps bending the way that it's drawn. But where its rods come exactly into line, it goes
-  on to bend the other way if that gets the crank further, as parallel cranks do.
+- A knee keeps bending the way that it's drawn. If its two rods are drawn in line, straight or
+  folded flat, it starts on the side of that line that faces the rock, or on the upper side if the
+  line is level. But wherever its rods are exactly in line, it goes on to bend the other way if that
+  gets the crank further, as parallel cranks do.
 - Three things count as a jam though no rod would have to stretch:
   - A rod would snap across, by swinging more than 60° in one degree of the crank.
   - The only way on would end the turn in another shape, as with a kite that takes two turns to come

@@ -11,7 +11,7 @@ pub data Knee {
   second: Int,
   first_rod: RodLength,
   second_rod: RodLength,
-  is_drawn_on_left: Bool,
+  starts_on_left: Bool,
 }
 
 // The moment at which a knee's rods are in line, and it goes on to bend the other way.
@@ -121,11 +121,19 @@ fn next_knee(leg: Leg, drawn: [Vec2<F64>], loose_pins: [Int]) -> Knee? {
       second,
       first_rod: (drawn[pin] - drawn[first]).length(),
       second_rod: (drawn[pin] - drawn[second]).length(),
-      is_drawn_on_left: (drawn[second] - drawn[first]).cross(drawn[pin] - drawn[first]) >= 0.0,
+      starts_on_left: starts_on_left(drawn[second] - drawn[first], drawn[pin] - drawn[first]),
     }
   }
 
   none
+}
+
+// A knee that's drawn on the line between its holders takes the side that faces the rock, or the
+// upper side if the line is level. Holes are whole centimeters, so these comparisons are exact.
+fn starts_on_left(line: Vec2<F64>, first_rod: Vec2<F64>) -> Bool {
+  lean = line.cross(first_rod)
+  if lean != 0.0 { return lean > 0.0 }
+  if line.y == 0.0 { line.x > 0.0 } else { line.y < 0.0 }
 }
 
 // The part of a half-built leg that the crank already drives.
@@ -156,7 +164,7 @@ fn Assembly.bend_knees(self, edit places: List<Vec2<F64>>, degrees: F64, crossin
   claim @is_fair(places)
 
   for knee in @knees {
-    knee.bend(edit places, knee.is_drawn_on_left != has_crossed(knee, crossings, degrees))
+    knee.bend(edit places, knee.starts_on_left != has_crossed(knee, crossings, degrees))
   }
 }
 

@@ -126,6 +126,11 @@ fn expect_agreement(plan: Plan) {
 
   expect (notation, reached) == (notation, poses.size - 1)
   for degrees, spots in poses {
+    // A joint whose holders are in one spot could be anywhere around them.
+    if plan.joints.any(joint => spots[joint.holders.0].distance_to(spots[joint.holders.1]) < 1e-4) {
+      continue
+    }
+
     for pin, point in turn.pose_after(degrees).pins {
       found = Spot { x: F64(point.x) / 1000.0, y: F64(point.y) / 1000.0 }
       expect found.distance_to(spots[pin]) < 0.001
@@ -198,4 +203,13 @@ test "so does a knee that's drawn in line, whichever way the line runs" (
       })
     }
   }
+}
+
+test "so does a kite, whose crank passes over its anchor on a whole degree" {
+  expect_agreement(Plan {
+    crank: Crank { x: 3, y: 3, is_clockwise: false },
+    anchors: [Anchor { x: 3, y: -3 }, Anchor { x: 0, y: 1 }],
+    joints: [Joint { at: Hole { x: 7, y: 0 }, holders: (1, 2) }],
+    brace: none,
+  })
 }
