@@ -90,7 +90,9 @@ the game stops a leg that a real linkage would get through.
 that on each cliff, an ibex with hooves that falls, runs down or hits icicles always has a miss. The
 miss has its hoof where that really was, which is on the leg's loop, and the nearest point of its
 ledge. That ledge is the one that was hit, or else a step up from the best foothold that the climb
-noted. That it's the closest miss, and that the page draws the loop there, are only tested.
+noted. Then it's also proved to be the closest: in the last turn since that foothold, no hoof came
+nearer to any such ledge. A rising hoof only counts if they all were rising. Which foothold is noted
+as the best, the words for the miss, and that the page draws the loop there, are only tested.
 
 **The cost is exactly the whole-number sum of rods and pins.** This is proved. A pin costs 2 cogs,
 and a rod costs 1 for each 5 cm or part of that. The crank and its axle count, and the three copies

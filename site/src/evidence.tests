@@ -92,3 +92,12 @@ test "an ibex that pulls all four hooves off the ground gets a replay too" {
   expect tab.attribute(css("#gap"), "d") == "M 79.687 -50.723 L 52 -66"
   expect tab.is_visible("Replay")
 }
+
+test "a far hoof is blamed if it came closest" {
+  leg = "c10.0_a2.22_j28.28_j48.6_r1.3_r2.3_r1.4_r3.4_h4"
+  tab = open_game("/?cliff=2&leg={leg}&timing=90.270.0.180")
+  tab.click("Climb")
+  tab.click("Skip to the end")
+  expect tab.has_text(css("#report"), "The far fore hoof was 0.9 cm too low for ledge 3.")
+  expect text_of(tab, "#gap-label") == "0.9 cm"
+}

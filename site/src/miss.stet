@@ -4,6 +4,8 @@ import ./footing { Ledge }
 import ./gait { Limb }
 import ./geometry { Point, distance, full_turn }
 
+part proofs/miss
+
 pub type Fault = too_low | too_near | too_far | too_high | rising | icicles
 
 pub data Miss {
@@ -42,6 +44,42 @@ spec fn Miss.is_step_up(self, climb: Climb) -> Bool {
   @tick > climb.effort.best_tick and @target.y - @limb.axle_height > climb.effort.best_foothold
 }
 
+// No hoof came closer to a step up. One that was rising only counts if they all were.
+spec fn Miss.is_closest(self, climb: Climb) -> Bool {
+  all_were_rising = @fault == :rising
+  is_chance(climb, @tick, Int(@limb), @ledge, all_were_rising)
+    and is_unbeaten(self, climb, all_were_rising)
+    and (not all_were_rising or is_unbeaten(none, climb, false))
+}
+
+spec fn is_unbeaten(miss: Miss?, climb: Climb, may_be_rising: Bool) -> Bool {
+  every tick: Int, leg: Int, ledge: Int {
+    not is_chance(climb, tick, leg, ledge, may_be_rising)
+      or is_as_close(miss, climb, tick, leg, ledge)
+  }
+}
+
+// The tick is in the last turn since the best foothold, and the ledge would have been a better one.
+spec fn is_chance(climb: Climb, tick: Int, leg: Int, index: Int, may_be_rising: Bool) -> Bool {
+  ledge = climb.ledges.get(index) else return false
+  hoof = climb.stances.get(tick)?.hooves.get(leg) else return false
+  before = climb.stances.get(tick - 1)?.hooves.get(leg) else return false
+  tick > climb.effort.best_tick
+    and tick >= climb.stances.size - 360
+    and ledge.y - Limb.all[leg].axle_height > climb.effort.best_foothold
+    and (may_be_rising or hoof.at.y <= before.at.y)
+}
+
+spec fn is_as_close(miss: Miss?, climb: Climb, tick: Int, leg: Int, index: Int) -> Bool {
+  miss is some(found) and found.gap() <= gap_at(climb, tick, leg, index)
+}
+
+spec fn gap_at(climb: Climb, tick: Int, leg: Int, index: Int) -> Int {
+  opaque
+  (hoof, ledge) = (climb.stances[tick].hooves[leg].at, climb.ledges[index])
+  distance(hoof, Point { x: min(max(hoof.x, ledge.left), ledge.right), y: ledge.y })
+}
+
 // A climb that's won has no miss, and nor has one that jams.
 pub fn miss_in(climb: Climb) -> Miss? {
   claim if climb.ending is :summit | :jammed(_) {
@@ -51,6 +89,7 @@ pub fn miss_in(climb: Climb) -> Miss? {
   }
 
   claim if result is some(miss) { miss.is_from(climb) and miss.explains(climb) }
+  claim if result is some(miss) and climb.ending is :fell | :stalled { miss.is_closest(climb) }
 
   match climb.ending {
     :summit | :jammed(_) => none
@@ -77,12 +116,18 @@ fn nearest_miss(climb: Climb, may_be_rising: Bool = false) -> Miss? {
     not must_find_one
   }
 
+  claim is_best_so_far(result, climb, may_be_rising, (0, 0, 0))
+
   var nearest: Miss? = none
   first_tick = max(climb.effort.best_tick, climb.last_tick() - full_turn) + 1
 
   // Of two misses that are as close, the later one says more about the fall.
   for tick in reverse first_tick..climb.stances.size {
+    invariant is_best_so_far(nearest, climb, may_be_rising, (tick, 0, 0))
+
     for leg, hoof in climb.stances[tick].hooves {
+      invariant is_best_so_far(nearest, climb, may_be_rising, (tick, leg, 0))
+
       // At worst it finds the last hoof and the last ledge, since the summit is a step up for a
       // hind hoof.
       invariant if nearest is some(found) {
@@ -93,6 +138,7 @@ fn nearest_miss(climb: Climb, may_be_rising: Bool = false) -> Miss? {
 
       if not may_be_rising and hoof.at.y > climb.stances[tick - 1].hooves[leg].at.y { continue }
       for index, ledge in climb.ledges {
+        invariant is_best_so_far(nearest, climb, may_be_rising, (tick, leg, index))
         invariant if nearest is some(found) {
           found.is_from(climb) and found.is_step_up(climb)
         } else {
@@ -112,6 +158,7 @@ fn nearest_miss(climb: Climb, may_be_rising: Bool = false) -> Miss? {
 
 fn measure(climb: Climb, limb: Limb, ledge: Int, tick: Size) -> Miss {
   claim result.is_from(climb) and (result.limb, result.ledge, result.tick) == (limb, ledge, tick)
+  claim result.gap() == gap_at(climb, tick, Int(limb), ledge) and result.fault != :rising
 
   Ledge { y, left, right, .. } = climb.ledges[ledge]
   hoof = climb.stances[tick].hooves[Int(limb)].at

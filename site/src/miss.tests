@@ -37,6 +37,17 @@ test "a ledge that the fore hooves have used can still be missed by a hind one" 
   expect (miss.limb, miss.ledge, miss.fault) == (:near_hind, 2, :too_high)
 }
 
+test "whichever hoof came closest is the one that's blamed" {
+  // This is a walk, and then a walk with the near and far sides swapped.
+  leg = known_leg("c10.0_a2.22_j28.28_j48.6_r1.3_r2.3_r1.4_r3.4_h4")
+  (gait, limb) =
+    each((Preset.walk.gait, Limb.far_fore), (Gait { delays: [270, 90, 180, 0] }, Limb.near_fore))
+  climb = Climb(Ibex { turn: Turn(leg), gait }, cliffs[1].ledges)
+  miss = miss_of(climb)
+  expect climb.ending == :fell and (miss.limb, miss.ledge, miss.fault) == (limb, 3, :too_low)
+  expect (miss.gap() + 50) / 100 == 9
+}
+
 test "a loop that comes down onto the ledge puts the blame on the timing" {
   climb = attempt(wheel, :pronk, ladder([70, 99, 135, 160, 200]))
   expect miss_of(climb).is_mistimed(climb)
