@@ -55,8 +55,8 @@ Legs are written as they are in a link.
 as they were drawn, to within about 0.03 mm of rounding. That holds because the rule is checked on
 every call: floating-point code proposes the joints' places, and a proved check accepts or refuses
 them. It's also proved that a turn starts as the leg is drawn, that the anchors never move, and that
-the crank's pin has turned by that pose's degree, in its direction, to the nearest 0.01 mm. That a
-finished turn ends where it began is only tested.
+the crank's pin has turned by that pose's degree, in its direction, to the nearest 0.01 mm. And if no
+pin is loose, a finished turn is proved to end with every pin where it began.
 
 **A linkage that can't finish its turn stops at the jamming angle.** The angle that's shown is the
 last whole degree that the leg can reach, so it's less than 1° short of the true jam. In judging

@@ -29,6 +29,7 @@ pub data Route {
 
   // Where the pins are there. If they can't get that far, it's the moment that stops them.
   proposal: List<Vec2<F64>>,
+  is_cut_short: Bool = false,
 
   // At a fork, this many knees already have their sides chosen for the coming degree.
   settled_knees: Int = 0,
@@ -54,8 +55,7 @@ pub fn Search.next(edit self, assembly: Assembly) -> Route? {
 
   while @pending.pop() is some(last) {
     if last.settled_knees > 0 and @placings > most_placings { continue }
-    proposal = @follow(assembly, last) else continue
-    return Route { degrees: last.degrees + 1, crossings: last.crossings, proposal }
+    return @follow(assembly, last)
   }
 
   none
@@ -72,12 +72,13 @@ pub fn Search.accept(edit self, assembly: Assembly, take route: Route) {
 }
 
 // Goes on for one degree, and notes the forks on the way.
-fn Search.follow(edit self, assembly: Assembly, route: Route) -> List<Vec2<F64>>? {
-  claim if result is some(proposal) { assembly.is_fair(proposal) }
+fn Search.follow(edit self, assembly: Assembly, route: Route) -> Route {
+  claim result.degrees == route.degrees + 1 and assembly.is_fair(result.proposal)
 
   from = F64(route.degrees)
   middle = assembly.propose(from + 0.5, route.crossings)
   end = proposal_at(@leg, assembly, from + 1.0, route.crossings)
+  next = Route { degrees: route.degrees + 1, crossings: route.crossings, proposal: end }
   @placings += 2
   for index in route.settled_knees..assembly.knees.size {
     knee = assembly.knees[index]
@@ -88,20 +89,17 @@ fn Search.follow(edit self, assembly: Assembly, route: Route) -> List<Vec2<F64>>
     moment = lowest_point(from, degrees => knee.leeway(assembly.propose(degrees, route.crossings)))
     @placings += 2 * narrowings
     tightest = assembly.propose(moment, route.crossings)
-    if knee.leeway(tightest) < -hair { return tightest }
+    if knee.leeway(tightest) < -hair {
+      return Route { ..next, proposal: tightest, is_cut_short: true }
+    }
+
     if knee.leeway(tightest) <= hair or knee.span(tightest) <= spot {
       crossings = route.crossings + [Crossing { pin: knee.pin, degrees: moment }]
       @pending.push(Route { ..route, crossings, settled_knees: index + 1 })
     }
   }
 
-  // Every turn is the same, so a route is dropped if it would begin the next in another shape.
-  is_last_degree = route.degrees + 1 == full_turn
-  if is_last_degree and not route.crossings.is_empty() and not is_as_drawn(assembly, end) {
-    return none
-  }
-
-  end
+  next
 }
 
 // A knee can't be placed while its holders are in one spot, or placed well within a whisker of its
@@ -114,6 +112,9 @@ fn proposal_at(
 ) -> List<Vec2<F64>> {
   claim assembly.is_fair(result)
 
+  // With no crossings, a whole turn puts every knee back, however the floats have drifted.
+  if degrees == F64(full_turn) and crossings.is_empty() { return assembly.drawn }
+
   proposal = assembly.propose(degrees, crossings)
   is_doubtful = assembly.knees.any(knee => {
     is_in_line = knee.leeway(proposal).abs() <= hair
@@ -123,8 +124,16 @@ fn proposal_at(
   if is_doubtful { assembly.propose(degrees - 0.001, crossings) } else { proposal }
 }
 
-fn is_as_drawn(assembly: Assembly, proposal: [Vec2<F64>]) -> Bool {
+pub fn is_as_drawn(assembly: Assembly, proposal: [Vec2<F64>]) -> Bool {
+  claim if result {
+    every knee in assembly.knees { is_at(proposal[knee.pin], assembly.drawn[knee.pin]) }
+  }
+
   assembly.knees.all(knee => (proposal[knee.pin] - assembly.drawn[knee.pin]).length() <= 1e-4)
+}
+
+pub spec fn is_at(place: Vec2<F64>, drawn: Vec2<F64>) -> Bool {
+  (place.x - drawn.x).abs() <= 2e-4 and (place.y - drawn.y).abs() <= 2e-4
 }
 
 // A curve that bends upward can dip below three evenly spaced samples by no more than their sag.

@@ -123,3 +123,8 @@ test "a knee that's drawn straight bends toward the rock, or upward if it's leve
 
   expect turns[0].hoof_loop() == turns[1].hoof_loop()
 }
+
+test "a kite isn't let through just because another knee comes home" {
+  pins = "c10.0_a0.10_j30.30_a0.-25_j35.-15"
+  expect Turn(known_leg("{pins}_r1.3_r2.3_r1.5_r4.5_h3")).jam_angle() == 270
+}

@@ -1,13 +1,15 @@
 // One turn of the crank, a degree at a time. All that moves on the page is drawn from a Turn.
 import vectors { Vec2 }
 import ./assembly { Assembly }
-import ./geometry { Point, full_turn }
+import ./geometry { Hole, Point, full_turn, is_nearest_point }
 import ./leg { Leg, Rod }
 import ./pose {
   Pose, drawn_pose, has_joints_of, is_driven_to, is_exact, is_snap, is_sound, pose_from,
   strained_rods, would_give,
 }
-import ./route { Search }
+import ./route { Search, is_as_drawn, is_at }
+
+part proofs/turn
 
 // What was refused for the degree after a jam, and the rods that it would have strained.
 data Jam { proposal: List<Vec2<F64>>, pose: Pose, rods: List<Rod> }
@@ -53,6 +55,11 @@ pub fn Turn.new(leg: Leg) -> Turn {
   // In what was refused, each knee's two rods did meet if they could.
   claim if result.jam is some(jam) { Assembly(leg).is_fair(jam.proposal) }
 
+  // A finished turn ends where it began, so no pin jumps as the next one starts.
+  claim if result.jam is none and Assembly(leg).loose_pins.is_empty() {
+    every index, pin in leg.pins { result.poses[360].pins[index] == pin.at.point() }
+  }
+
   assembly = Assembly(leg)
   var poses: List<Pose> = [drawn_pose(leg)]
   var search = Search(leg, assembly)
@@ -60,9 +67,16 @@ pub fn Turn.new(leg: Leg) -> Turn {
   while search.next(assembly) is some(route) {
     // After a jam, the search goes back to a fork.
     poses.truncate(route.degrees)
+
+    // Every turn is the same, so a route is dropped if it would begin the next in another shape.
+    is_astray = poses.size == full_turn and not is_as_drawn(assembly, route.proposal)
     if advance(leg, edit poses, route.proposal) is some(jam) {
+      if is_astray and not route.is_cut_short { continue }
       if poses.size > (furthest?.poses.size else 0) { furthest = Turn { leg, poses, jam } }
+    } else if is_astray {
+      poses.truncate(full_turn)
     } else if poses.size > full_turn {
+      proof comes_home(leg, assembly, route.proposal, poses[360])
       return Turn { leg, poses, jam: none }
     } else {
       search.accept(assembly, route)
