@@ -1,8 +1,8 @@
 // A leg of four bars has a formula for its jamming angle. That places no knee and takes no steps,
 // so it shares nothing with the code that it checks.
-import ./geometry { Hole, board_bottom, board_left, board_right, board_top }
+import ./geometry { Hole, board_bottom, board_left, board_right, board_top, nearest_hole }
 import ./notation { read_leg }
-import ./turn { Turn }
+import ./turn { Cause, Turn }
 
 type Near = Int where -14 <= it <= 14
 type Tall = Int where -28 <= it <= 28
@@ -52,6 +52,12 @@ fn bearing_at(crank: Crank, anchor: Anchor, span: F64) -> F64 {
   cos.acos()
 }
 
+// The crank passes right over the anchor, and the knee is as far from one as from the other.
+fn is_kite(crank: Crank, anchor: Anchor, knee: Hole) -> Bool {
+  (length(crank.x, crank.y) - length(anchor.x, anchor.y)).abs() < give
+    and limits_of(crank, anchor, knee).0 < 0.0
+}
+
 fn expect_true_jam(crank: Crank, anchor: Anchor, knee: Hole) {
   notation = "{crank.word()}_a{anchor.x}.{anchor.y}_j{knee.x}.{knee.y}_r1.3_r2.3"
   turn = Turn(read_leg(notation) else return)
@@ -59,10 +65,15 @@ fn expect_true_jam(crank: Crank, anchor: Anchor, knee: Hole) {
   if turn.jam_angle() is some(jam) and jam < (truth else 360) {
     // It may only stop early for a snap, which takes a crank that's passing over the anchor.
     pin = turn.pose_after(jam).pins[1]
-    if length(pin.x - anchor.x * 1000, pin.y - anchor.y * 1000) < 600.0 { return }
+    if length(pin.x - anchor.x * 1000, pin.y - anchor.y * 1000) < 600.0 {
+      cause: Cause = if is_kite(crank, anchor, knee) { :more_turns } else { :snap }
+      expect (notation, turn.jam_cause()) == (notation, cause)
+      return
+    }
   }
 
   expect (notation, turn.jam_angle()) == (notation, truth)
+  expect (notation, turn.jam_cause()) == (notation, truth.map(_ => Cause.stretch))
 }
 
 test "any four bars jam at the last whole degree that the formula allows" (
@@ -95,4 +106,21 @@ test "a degree counts as reached if the rods are short by less than their give" 
   (anchor, knee) = (Anchor { x: 1, y: -27 }, Hole { x: -13, y: 20 })
   expect true_jam(crank, anchor, knee) == 176
   expect_true_jam(crank, anchor, knee)
+}
+
+// Few random legs do this. A knee on the line from the axle through the middle makes a kite.
+test "four bars whose crank passes over the anchor, or close by it, are told the true cause" (
+  crank: Crank,
+) {
+  set_time_limit(120s)
+  Crank { x, y, .. } = crank
+  for (across, up) in [(-y, x), (y, x), (y, -x), (x + 1, y - 1), (x - 1, y + 1)] {
+    if across.abs() > 14 or (across, up) == (0, 0) { continue }
+    for reach in [-2, 1, 2] {
+      for aside in [0, 1] {
+        knee = nearest_hole(reach * (x + across) + aside, reach * (y + up))
+        expect_true_jam(crank, Anchor { x: across, y: up }, knee)
+      }
+    }
+  }
 }

@@ -105,7 +105,39 @@ test "nine knees that can each go either way don't hide a jam, or take long to f
   // and are as far apart again at twice the anchor's bearing of 63.4°.
   var notation = "w10.0_a10.20"
   for knee in 3..12 { notation += "_j10.{knee + 2}_r1.{knee}_r2.{knee}" }
-  expect Turn(known_leg(notation)).jam_angle() == 126
+  turn = Turn(known_leg(notation))
+  expect (turn.jam_angle(), turn.jam_cause()) == (126, :stretch)
+
+  // Nor do they hide a crank that's braced to the body.
+  expect Turn(known_leg("{notation}_r1.2")).jam_cause() == :stretch
+}
+
+test "if there are too many knees to try, that's given ahead of a snap or a second turn" {
+  // Each of these knees would turn freely by itself.
+  (pins, angle) = each(("c0.-10_a10.0_j30.-30", 270), ("c0.-10_a1.-10_j0.-40", 354))
+  var notation = "{pins}_r1.3_r2.3_a0.20"
+  expect Turn(known_leg(notation)).jam_cause() is some(:snap | :more_turns)
+  for knee in 5..12 { notation += "_j0.{knee - 4}_r1.{knee}_r4.{knee}" }
+  turn = Turn(known_leg(notation))
+  expect (turn.jam_angle(), turn.jam_cause()) == (angle, :too_many_knees)
+}
+
+type Step = Int where -3 <= it <= 3
+
+// On a square grid, many of them come into line at once.
+test "six parallel cranks either turn, or are too many to work out" (
+  anchors: [(Step, Step); 5],
+  drivers: [u8; 5],
+) {
+  set_time_limit(120s)
+  var notation = "c0.4"
+  for index, (x, y) in anchors {
+    (knee, driver) = (2 * index + 3, 2 * (Int(drivers[index]) % (index + 1)) + 1)
+    notation += "_a{4 * x}.{8 * y}_j{4 * x}.{8 * y + 4}_r{knee - 1}.{knee}_r{driver}.{knee}"
+  }
+
+  cause = Turn(read_leg(notation) else return).jam_cause()
+  expect cause is none | some(:too_many_knees)
 }
 
 // Where the hoof is at 90°, in millimeters.
@@ -126,5 +158,12 @@ test "a knee that's drawn straight bends toward the rock, or upward if it's leve
 
 test "a kite isn't let through just because another knee comes home" {
   pins = "c10.0_a0.10_j30.30_a0.-25_j35.-15"
-  expect Turn(known_leg("{pins}_r1.3_r2.3_r1.5_r4.5_h3")).jam_angle() == 270
+  turn = Turn(known_leg("{pins}_r1.3_r2.3_r1.5_r4.5_h3"))
+  expect (turn.jam_angle(), turn.jam_cause()) == (270, :more_turns)
+}
+
+test "a kite whose rods can't follow, once it's past its anchor, is blamed for that" {
+  // The kite would stop at 90°. Its rods add up to 18.11 cm, which their ends pass at 219.8°.
+  turn = Turn(known_leg("w10.0_a0.10_j9.9_r1.3_r2.3"))
+  expect (turn.jam_angle(), turn.jam_cause()) == (219, :stretch)
 }

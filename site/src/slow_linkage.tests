@@ -3,7 +3,7 @@
 import ./four_bars { Anchor, Crank }
 import ./geometry { Hole, nearest_hole }
 import ./notation { read_leg }
-import ./turn { Turn }
+import ./turn { Cause, Turn }
 
 const steps_per_degree = 20
 
@@ -80,17 +80,21 @@ fn Plan.at(self, degrees: F64) -> Moment {
   Moment { spots, slacks }
 }
 
-fn Plan.allows(self, before: [Spot], after: [Spot]) -> Bool {
+fn Plan.objection(self, before: [Spot], after: [Spot]) -> Cause? {
   drawn = @drawn()
-  @rods().all(((p, q)) => {
+  var cause: Cause? = none
+  for (p, q) in @rods() {
     stretch = after[p].distance_to(after[q]) - drawn[p].distance_to(drawn[q])
     swing = after[p].bearing_of(after[q]) - before[p].bearing_of(before[q])
-    stretch.abs() <= 1e-8 and swing.cos() >= 0.5
-  })
+    if stretch.abs() > 1e-8 { return :stretch }
+    if swing.cos() < 0.5 { cause = :snap }
+  }
+
+  cause
 }
 
 // The model's knees never change sides, so it notes whether one may have had the chance.
-data Run { poses: List<List<Spot>>, may_fork: Bool = false }
+data Run { poses: List<List<Spot>>, may_fork: Bool = false, cause: Cause? = none }
 
 fn Plan.run(self) -> Run {
   var run = Run { poses: [@drawn()] }, last = @at(0.0)
@@ -102,9 +106,10 @@ fn Plan.run(self) -> Run {
       if has_bottomed_out or now.spots[p].distance_to(now.spots[q]) < 0.05 { run.may_fork = true }
     }
 
-    if now.slacks.any(slack => slack < -2e-8) { break }
+    if now.slacks.any(slack => slack < -2e-8) { return Run { ..run, cause: :stretch } }
     if step % steps_per_degree == 0 {
-      if not @allows(run.poses[run.poses.size - 1], now.spots) { break }
+      run.cause = @objection(run.poses[run.poses.size - 1], now.spots)
+      if run.cause is not none { break }
       run.poses.push(now.spots)
     }
 
@@ -117,7 +122,7 @@ fn Plan.run(self) -> Run {
 fn expect_agreement(plan: Plan) {
   notation = plan.notation()
   turn = Turn(read_leg(notation) else return)
-  Run { poses, may_fork } = plan.run()
+  Run { poses, may_fork, cause } = plan.run()
   reached = turn.jam_angle() else 360
   expect (notation, reached) >= (notation, poses.size - 1)
 
@@ -125,6 +130,7 @@ fn expect_agreement(plan: Plan) {
   if may_fork and reached >= poses.size { return }
 
   expect (notation, reached) == (notation, poses.size - 1)
+  if not may_fork { expect (notation, turn.jam_cause()) == (notation, cause) }
   for degrees, spots in poses {
     // A joint whose holders are in one spot could be anywhere around them.
     if plan.joints.any(joint => spots[joint.holders.0].distance_to(spots[joint.holders.1]) < 1e-4) {

@@ -11,8 +11,11 @@ import ./route { Search, is_as_drawn, is_at }
 
 part proofs/turn
 
+// Why a leg stops. Only the first means that its rods can't follow the crank.
+pub type Cause = stretch | snap | more_turns | too_many_knees
+
 // What was refused for the degree after a jam, and the rods that it would have strained.
-data Jam { proposal: List<Vec2<F64>>, pose: Pose, rods: List<Rod> }
+data Jam { proposal: List<Vec2<F64>>, pose: Pose, rods: List<Rod>, cause: Cause }
 
 pub type Turn {
   pub readonly leg: Leg,
@@ -24,6 +27,7 @@ pub type Turn {
   claim is_motion(@leg, @poses)
   // The crank stops early only if some rod would have to give, and just those rods are named.
   claim if @jam is some(jam) { is_stopped_by(@leg, @poses, jam) } else { @poses.size == 361 }
+  claim if @jam is some(jam) { is_fairly_blamed(@leg, jam) }
 
 // The leg starts as it's drawn. Rods never stretch or snap across, anchors never move, and each
 // pose has the crank at its own degree.
@@ -37,7 +41,7 @@ spec fn is_motion(leg: Leg, poses: [Pose]) -> Bool {
 }
 
 spec fn is_stopped_by(leg: Leg, poses: [Pose], jam: Jam) -> Bool {
-  Jam { proposal, pose, rods } = jam
+  Jam { proposal, pose, rods, .. } = jam
   poses.size <= 360
     and is_driven_to(leg, poses.size, pose)
     and has_joints_of(leg, proposal, pose)
@@ -46,6 +50,15 @@ spec fn is_stopped_by(leg: Leg, poses: [Pose], jam: Jam) -> Bool {
     and every rod in leg.rods {
       rods.has(rod) == would_give(leg, rod, poses[poses.size - 1], proposal, pose)
     }
+}
+
+// The red rods are only blamed if each would have to stretch, and a snap only if no rod would.
+spec fn is_fairly_blamed(leg: Leg, jam: Jam) -> Bool {
+  match jam.cause {
+    :stretch => every rod in jam.rods { not is_exact(leg, rod, jam.proposal) }
+    :snap => every rod in leg.rods { is_exact(leg, rod, jam.proposal) }
+    :more_turns | :too_many_knees => true
+  }
 }
 
 // Takes the first route that finishes the turn, or else the one that gets furthest.
@@ -91,7 +104,9 @@ fn advance(leg: Leg, edit poses: List<Pose>, proposal: [Vec2<F64>]) -> Jam? {
   proved require is_motion(leg, poses) and poses.size <= full_turn
   claim is_motion(leg, poses)
   claim if result is some(jam) {
-    is_stopped_by(leg, poses, jam) and identical(jam.proposal[..], proposal)
+    is_stopped_by(leg, poses, jam)
+      and is_fairly_blamed(leg, jam)
+      and identical(jam.proposal[..], proposal)
   } else {
     poses.size == old poses.size + 1
       and has_joints_of(leg, proposal, poses[poses.size - 1])
@@ -100,7 +115,7 @@ fn advance(leg: Leg, edit poses: List<Pose>, proposal: [Vec2<F64>]) -> Jam? {
 
   pose = pose_from(leg, poses.size, proposal)
   rods = strained_rods(leg, poses[poses.size - 1], proposal, pose)
-  if not rods.is_empty() { return Jam { proposal, pose, rods } }
+  if not rods.is_empty() { return Jam { proposal, pose, rods, cause: :stretch } }
   poses.push(pose)
   none
 }
@@ -111,6 +126,8 @@ pub fn Turn.jam_angle(self) -> Int? {
 
   if @poses.size > full_turn { none } else { @poses.size - 1 }
 }
+
+pub fn Turn.jam_cause(self) -> Cause? { @jam?.cause }
 
 // Where the crank is, after it has been driven for this many degrees.
 pub fn Turn.angle_after(self, degrees: Size) -> Int {
