@@ -33,21 +33,15 @@ Legs are written as they are in a link.
 1. **Should Undo outlast a reload?** A cliff saves one design. So a pattern, or one change to a
    friend's leg, and then a reload, loses the leg that was there. Saving a few earlier designs for
    each cliff would keep it.
-2. **Should a leg that a real crank could turn ever be said to jam?** Three kinds are.
-   - `c9.8_a10.7_j-7.-12_r1.3_r2.3_h3` snaps at 6°, like 10 of 56,647 random four-bars that can
-     turn. If it were let through, its hoof would jump over 25 cm in one tick.
-   - The kite `c10.0_a0.10_j30.30_r1.3_r2.3_h3` stops at 270°. It would need a loop of two turns.
-   - The search gave up on 17 of 2,753 sets of six parallel cranks on a square grid. Twice the limit
-     got them all through, but the slowest edit that was tried already takes 0.15 s.
-3. **Should a hoof that lands and skids off within one tick get any lift?** It gets none, and seems
+2. **Should a hoof that lands and skids off within one tick get any lift?** It gets none, and seems
    to cut through the ledge's end. That happens in about 1 in 100 climbs by random legs that turn.
    Giving it lift would take steps finer than a degree.
-4. **Should icicles count from their tips?** They're drawn 10 cm long, but a hoof is only knocked
+3. **Should icicles count from their tips?** They're drawn 10 cm long, but a hoof is only knocked
    off when it gets up to their ledge.
-5. **Should joints that only hold each other up be allowed?** The triangle in
+4. **Should joints that only hold each other up be allowed?** The triangle in
    `c3.0_a0.20_a0.-20_j30.0_j40.20_j45.-15_r1.4_r2.5_r3.6_r4.5_r4.6_r5.6_h6` is called loose.
    Placing it would take a second solver.
-6. **Is the cost a count, or a sum of prices?** It's prices here, so that length matters.
+5. **Is the cost a count, or a sum of prices?** It's prices here, so that length matters.
 
 ## The rules, and how they're kept
 
@@ -65,13 +59,16 @@ the game stops a leg that a real linkage would get through.
 
 - It's proved that the crank stops early only if what was proposed next would stretch a rod or snap
   one across, that just those rods are named, and that driving it further doesn't move the leg.
+- It's proved that the red rods are only blamed if each of them would stretch in that proposal, and
+  that a snap is only given as the reason if no rod would. The other two reasons, and which one wins
+  if several apply, are only tested.
 - It's proved that in that proposal, the two rods that place each knee do meet if they can. That
   leaves out a knee whose holders are in one spot.
 - The rest of proposing is only tested: the crank's angle in it, which rods place a knee, which way
   the knee bends, and looking between whole degrees. So it's tested, and not proved, that the angle
   is the true one. The tests use a formula for any four bars, aimed at those that only just jam; a
-  slow model for legs of up to eight knees, and for braced ones; and up to five parallel
-  cranks, which must never jam.
+  slow model for legs of up to eight knees, and for braced ones; up to five parallel
+  cranks, which must never jam; and six, which may only be too many to work out.
 
 **A hoof grips only when it comes down onto a ledge.** These are proved for each tick of each climb:
 
@@ -122,11 +119,21 @@ listened to the sounds.
   folded flat, it starts on the side of that line that faces the rock, or on the upper side if the
   line is level. But wherever its rods are exactly in line, it goes on to bend the other way if that
   gets the crank further, as parallel cranks do.
-- Three things count as a jam though no rod would have to stretch:
-  - A rod would snap across, by swinging more than 60° in one degree of the crank.
-  - The only way on would end the turn in another shape, as with a kite that takes two turns to come
-    home. The leg stops where it would without that way.
-  - So many knees come into line that the search for a way on gives up, after about 40 turns' work.
+- Three things count as a jam though no rod would have to stretch. The board and the climb's report
+  say which, and give the last if several apply. The legs here are written as in a link.
+  - **A rod would snap across,** by swinging more than 60° in one degree of the crank.
+    `c9.8_a10.7_j-7.-12_r1.3_r2.3_h3` stops at 6°.
+  - **The leg needs more than one turn to come home,** since the only way on ends the turn in
+    another shape. It stops where it would without that way, which is 270° for the kite
+    `c10.0_a0.10_j30.30_r1.3_r2.3_h3`. The game doesn't follow it into a second turn, where it might
+    truly jam, so the page adds "if it ever does".
+  - **Too many knees come into line for the game to work it out,** and the search for a way on gives
+    up after about 40 turns' work. These six parallel cranks stop at 270°:
+    `c0.4_a-8.-8_j-8.-4_a0.-12_j0.-8_a-4.0_j-4.4_a-8.0_j-8.4_a4.-8_j4.-4_r1.3_r2.3_r4.5_r3.5_r6.7_r1.7_r8.9_r7.9_r10.11_r5.11_h3`.
+    But a rod that fails whichever way those knees bend, because none of them moves it, is still
+    blamed.
+- Any other jam is told "The red rods can go no further", as `w10.0_a10.20_j10.10_r1.3_r2.3_h3` is
+  at 126°.
 - Each joint needs rods to two pins that are already held. Joints that only hold each other up are
   reported as loose, even where a real linkage of that shape would work.
 - Dragging a pin cuts its rods anew, and changes the cost to match.

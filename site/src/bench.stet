@@ -4,6 +4,7 @@ import ./board { Board }
 import ./editor
 import ./geometry { Point, full_turn, in_cm }
 import ./toolbar { PatternBook, Toolbar }
+import ./verdict { jam_reason }
 import ./workshop
 
 const degrees_per_ms = 0.12
@@ -47,9 +48,10 @@ view Diagnosis() {
     if @loose > 0 {
       <strong class="warning">"{@loose.with_noun("pin is", "pins are")} loose. "</strong>
       "A pin needs rods to two pins that are already held."
-    } else if workshop.turn.jam_angle() is some(angle) {
+    } else if workshop.turn.jam_angle() is some(angle)
+        and workshop.turn.jam_cause() is some(cause) {
       <strong class="danger">"It jams at {angle}°. "</strong>
-      "The red rods can go no further."
+      {jam_reason(cause)}
     } else if workshop.leg.hoof is none {
       <strong class="warning">"There’s no hoof yet. "</strong>
       "Mark a moving pin with the Hoof tool."

@@ -1,4 +1,4 @@
-import test_tabs
+import test_tabs { css }
 import ./steps { climb_at_once, open_game, text_of }
 
 with test_tabs
@@ -12,15 +12,28 @@ const six_cranks = "c0.4_a-8.-8_j-8.-4_a0.-12_j0.-8_a-4.0_j-4.4_a-8.0_j-8.4_a4.-
 
 fn link_to(leg: Str) -> Text { "/?cliff=1&leg={leg}&timing=0.0.0.0" }
 
-test "a leg that stops though no rod need stretch is told why, on the board and after a climb" {
+const more_turns = "It needs more than one turn to come home, if it ever does."
+const snap = "A rod would snap across."
+const too_many_knees = "Too many knees come into line for the game to work it out."
+
+test "the board says why a leg stops, though no rod need stretch" {
   (leg, angle, reason) = each(
-    (kite, 270, "It needs more than one turn to come home, if it ever does."),
-    (kite_with_a_second_knee, 270, "It needs more than one turn to come home, if it ever does."),
-    (snapper, 6, "A rod would snap across."),
-    (six_cranks, 270, "Too many knees come into line for the game to work it out."),
+    (kite, 270, more_turns),
+    (kite_with_a_second_knee, 270, more_turns),
+    (snapper, 6, snap),
+    (six_cranks, 270, too_many_knees),
+  )
+  expect text_of(open_game(link_to(leg)), "#diagnosis") == "It jams at {angle}°. {reason}"
+}
+
+// With its hoof on the crank, an ibex stays seated, and can't fall before it gets to the jam.
+test "so does the report of its climb" {
+  (leg, angle, reason) = each(
+    (kite.replace("h3", "h1"), 270, more_turns),
+    (Text(snapper), 6, snap),
+    (six_cranks.replace("h3", "h1"), 270, too_many_knees),
   )
   tab = open_game(link_to(leg))
-  expect text_of(tab, "#diagnosis") == "It jams at {angle}°. {reason}"
   climb_at_once(tab)
   expect text_of(tab, "#report h2") == "It jammed at {angle}°"
   expect text_of(tab, "#report p").starts_with(reason)
@@ -32,4 +45,16 @@ test "rods that really can't follow are still blamed" {
   climb_at_once(tab)
   expect text_of(tab, "#report p")
     == "Rods never stretch. Try a shorter crank, or move the pin where the red rods meet."
+}
+
+test "a long reason doesn't move the board under a drag" {
+  set_time_limit(120s)
+  tab = open_game(link_to(each(kite, six_cranks)))
+  for width in [360, 390, 580, 600, 640, 1100, 1180, 1240, 1280] {
+    tab.resize(width, 800)
+    jammed = tab.bounding_box(css(".bench footer")).height
+    tab.click("Undo")
+    expect (width, tab.bounding_box(css(".bench footer")).height) == (width, jammed)
+    tab.click("Redo")
+  }
 }

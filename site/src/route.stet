@@ -43,6 +43,10 @@ pub type Search {
   // the very moment of a crossing, neither of those settles the other.
   visited: Set<(Int, List<Point>, List<Bool>)> = Set(),
   placings: Int = 0,
+
+  // The pins of the knees that have had a choice of sides, and whether a choice was left untried.
+  forked: Set<Int> = Set(),
+  has_given_up: Bool = false,
 }
 
 pub fn Search.new(leg: Leg, assembly: Assembly) -> Search {
@@ -54,8 +58,8 @@ pub fn Search.next(edit self, assembly: Assembly) -> Route? {
   claim if result is some(route) { route.degrees >= 1 and assembly.is_fair(route.proposal) }
 
   while @pending.pop() is some(last) {
-    if last.settled_knees > 0 and @placings > most_placings { continue }
-    return @follow(assembly, last)
+    if last.settled_knees == 0 or @placings <= most_placings { return @follow(assembly, last) }
+    @has_given_up = true
   }
 
   none
@@ -69,6 +73,23 @@ pub fn Search.accept(edit self, assembly: Assembly, take route: Route) {
   }
 
   @pending.push(route)
+}
+
+// Whether a route that wasn't tried might have got past a refused proposal. None could if some rod
+// fails there between two pins whose places owe nothing to a fork.
+pub fn Search.may_have_missed_a_way(self, assembly: Assembly, refused: [Vec2<F64>]) -> Bool {
+  if not @has_given_up { return false }
+
+  var in_doubt = Set<Int>()
+  for knee in assembly.knees {
+    // Rods that can't meet fail on either side.
+    has_choice = @forked.has(knee.pin) and knee.leeway(refused) >= -hair
+    if has_choice or in_doubt.has(knee.first) or in_doubt.has(knee.second) {
+      in_doubt.add(knee.pin)
+    }
+  }
+
+  misfits_in(@leg, refused).all(rod => in_doubt.has(rod.from) or in_doubt.has(rod.to))
 }
 
 // Goes on for one degree, and notes the forks on the way.
@@ -96,6 +117,7 @@ fn Search.follow(edit self, assembly: Assembly, route: Route) -> Route {
     if knee.leeway(tightest) <= hair or knee.span(tightest) <= spot {
       crossings = route.crossings + [Crossing { pin: knee.pin, degrees: moment }]
       @pending.push(Route { ..route, crossings, settled_knees: index + 1 })
+      @forked.add(knee.pin)
     }
   }
 

@@ -74,8 +74,8 @@ view Report() {
         "{verdict.race_result(workshop.cliff, score)} "
         {verdict.budget_result(workshop.cliff, score)}
       </p>
-    } else if climb.ending is :jammed(_) {
-      <p>"Rods never stretch. Try a shorter crank, or move the pin where the red rods meet."</p>
+    } else if climb.ending is :jammed(_) and climb.ibex.turn.jam_cause() is some(cause) {
+      <p>{verdict.jam_report(cause)}</p>
     }
   } else {
     <h2>{workshop.cliff.name}</h2>

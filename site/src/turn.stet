@@ -4,7 +4,7 @@ import ./assembly { Assembly }
 import ./geometry { Hole, Point, full_turn, is_nearest_point }
 import ./leg { Leg, Rod }
 import ./pose {
-  Pose, drawn_pose, has_joints_of, is_driven_to, is_exact, is_snap, is_sound, pose_from,
+  Pose, drawn_pose, has_joints_of, is_driven_to, is_exact, is_snap, is_sound, misfits_in, pose_from,
   strained_rods, would_give,
 }
 import ./route { Search, is_as_drawn, is_at }
@@ -77,6 +77,7 @@ pub fn Turn.new(leg: Leg) -> Turn {
   var poses: List<Pose> = [drawn_pose(leg)]
   var search = Search(leg, assembly)
   var furthest: Turn? = none
+  var has_strayed = false
   while search.next(assembly) is some(route) {
     // After a jam, the search goes back to a fork.
     poses.truncate(route.degrees)
@@ -87,6 +88,7 @@ pub fn Turn.new(leg: Leg) -> Turn {
       if is_astray and not route.is_cut_short { continue }
       if poses.size > (furthest?.poses.size else 0) { furthest = Turn { leg, poses, jam } }
     } else if is_astray {
+      has_strayed = true
       poses.truncate(full_turn)
     } else if poses.size > full_turn {
       proof comes_home(leg, assembly, route.proposal, poses[360])
@@ -96,7 +98,14 @@ pub fn Turn.new(leg: Leg) -> Turn {
     }
   }
 
-  furthest else panic("the route with no crossings either finishes or jams")
+  var turn = furthest else panic("the route with no crossings either finishes or jams")
+  if edit turn.jam is some(jam) {
+    // If several causes apply, it's the last that's given.
+    if has_strayed { jam.cause = :more_turns }
+    if search.may_have_missed_a_way(assembly, jam.proposal) { jam.cause = :too_many_knees }
+  }
+
+  turn
 }
 
 // Adds the next degree's pose, or says what's in its way.
@@ -115,7 +124,11 @@ fn advance(leg: Leg, edit poses: List<Pose>, proposal: [Vec2<F64>]) -> Jam? {
 
   pose = pose_from(leg, poses.size, proposal)
   rods = strained_rods(leg, poses[poses.size - 1], proposal, pose)
-  if not rods.is_empty() { return Jam { proposal, pose, rods, cause: :stretch } }
+  if not rods.is_empty() {
+    cause: Cause = if misfits_in(leg, proposal).is_empty() { :snap } else { :stretch }
+    return Jam { proposal, pose, rods, cause }
+  }
+
   poses.push(pose)
   none
 }

@@ -1,10 +1,11 @@
-// Puts the end of a climb into words.
+// Puts a jam, or the end of a climb, into words.
 import ./cliffs { Cliff }
 import ./climb { Climb }
 import ./geometry { cm, in_cm }
 import ./medals { Score }
 import ./miss { Fault, Miss }
 import ./playback { seconds }
+import ./turn { Cause }
 
 pub fn headline(climb: Climb) -> Text {
   match climb.ending {
@@ -13,6 +14,21 @@ pub fn headline(climb: Climb) -> Text {
     :stalled => "It got no higher, and ran down"
     :jammed(angle) => "It jammed at {angle}°"
     :struck(_, _) => "It hit the icicles"
+  }
+}
+
+pub table jam_reason(cause: Cause) -> Str {
+  :stretch => "The red rods can go no further."
+  :snap => "A rod would snap across."
+  :more_turns => "It needs more than one turn to come home, if it ever does."
+  :too_many_knees => "Too many knees come into line for the game to work it out."
+}
+
+pub fn jam_report(cause: Cause) -> Text {
+  match cause {
+    :stretch => "Rods never stretch. Try a shorter crank, or move the pin where the red rods meet."
+    :snap => "{jam_reason(cause)} Keep the two pins that hold a knee from passing so close."
+    :more_turns | :too_many_knees => "{jam_reason(cause)} Move a pin, so that fewer rods come into line."
   }
 }
 
