@@ -77,3 +77,33 @@ test "a rod in hand is dropped if another tab changes that leg, and only then" {
     expect first.count(css(".new-rod")) == rods
   }
 }
+
+const friends_link = "/?cliff=1&leg=c5.5_h1&timing=0.0.0.0"
+
+fn is_at(tab: BrowserTab, gait: Str) -> Bool { tab.attribute(gait, "aria-pressed") == "true" }
+
+test "after a reload, Undo brings back your own leg from under a friend's that you changed" {
+  tab = open_game()
+  load_pattern(tab, "The rocker")
+  tab.visit(friends_link)
+  tab.click("Trot")
+  tab.reload()
+  expect has_pin_at(tab, 5, 5) and is_at(tab, "Trot") and not tab.is_disabled("Undo")
+  tab.click("Undo")
+  expect has_pin_at(tab, 44, -20) and is_at(tab, "Walk")
+  tab.reload()
+  expect has_pin_at(tab, 44, -20) and is_at(tab, "Walk")
+}
+
+test "Redo outlasts a reload on another cliff" {
+  tab = open_game()
+  load_pattern(tab, "The rocker")
+  load_pattern(tab, "Jansen’s strandbeest")
+  tab.click("Undo")
+  choose_cliff(tab, "North Face")
+  tab.reload()
+  choose_cliff(tab, "Kid’s Steps")
+  expect has_pin_at(tab, 44, -20) and not tab.is_disabled("Redo")
+  tab.click("Redo")
+  expect has_pin_at(tab, 63, -34)
+}
