@@ -107,3 +107,105 @@ test "Redo outlasts a reload on another cliff" {
   tab.click("Redo")
   expect has_pin_at(tab, 63, -34)
 }
+
+type Break = reload | close | open_a_link
+
+fn come_back(tab: BrowserTab, way: Break) -> BrowserTab {
+  match way {
+    :reload => tab.reload()
+    :close => {
+      tab.close()
+      return open_game()
+    }
+    :open_a_link => {
+      tab.visit(friends_link)
+      tab.reload()
+    }
+  }
+
+  tab
+}
+
+fn state(tab: BrowserTab) -> (Text, Bool, Bool) {
+  (delays(tab), tab.is_disabled("Undo"), tab.is_disabled("Redo"))
+}
+
+test "however a player leaves and comes back, each step goes as it does for one who stays" {
+  set_time_limit(120s)
+  way = each(Break.reload, Break.close, Break.open_a_link)
+  var wanderer = open_game()
+  stayer = open_tab("/", browser: "another")
+
+  // This has each pair of an edit, an Undo and a Redo, and gets to both ends of the history.
+  for button in "Trot Bound Undo Undo Redo Redo Pronk Undo Walk Redo Undo Undo Undo".split(' ') {
+    click_if_enabled(wanderer, button)
+    click_if_enabled(stayer, button)
+    wanderer = come_back(wanderer, way)
+    expect state(wanderer) == state(stayer)
+  }
+}
+
+// Each of these is one step, and moves the hoof a centimeter further out.
+fn nudge_hoof(tab: BrowserTab, from: Int, to: Int) {
+  for x in from..to { tab.press_in("Hoof at {x}, 6", "right") }
+}
+
+test "fifty steps of Undo come back, and so does every step of Redo" {
+  set_time_limit(120s)
+  way = each(Break.reload, Break.close)
+  var tab = open_game()
+  nudge_hoof(tab, 46, 100)
+  for _ in 0..54 { tab.click("Undo") }
+  tab = come_back(tab, way)
+  for x in 47..=100 {
+    tab.click("Redo")
+    expect has_pin_at(tab, x, 6)
+  }
+
+  tab = come_back(tab, way)
+  for x in reverse 50..100 {
+    tab.click("Undo")
+    expect has_pin_at(tab, x, 6)
+  }
+}
+
+test "the steps that another tab took over your leg come back in order, and then your leg" {
+  set_time_limit(120s)
+  var first = open_game()
+  load_pattern(first, "The rocker")
+  choose_cliff(first, each("Kid’s Steps", "North Face"))
+  second = open_game(friends_link)
+  for gait in ["Trot", "Bound"] { second.click(gait) }
+  second.close()
+  choose_cliff(first, "Kid’s Steps")
+  first.click("Walk")
+
+  first = come_back(first, each(Break.reload, Break.close))
+  for gait in ["Bound", "Trot"] {
+    expect not first.is_disabled("Undo")
+    first.click("Undo")
+    expect has_pin_at(first, 5, 5) and is_at(first, gait)
+  }
+
+  first.click("Undo")
+  expect has_pin_at(first, 44, -20)
+}
+
+test "another tab can't take your leg out of your history by undoing it and starting afresh" {
+  (first, second) = (open_game(), open_game())
+  load_pattern(first, "The rocker")
+  second.click("Undo")
+  second.click("Trot")
+  first.reload()
+  for _ in 0..2 { click_if_enabled(first, "Undo") }
+  expect has_pin_at(first, 44, -20)
+}
+
+test "a tab that only looks on doesn't cost another its Redo" {
+  (first, _) = (open_game(), open_game())
+  load_pattern(first, "The rocker")
+  first.click("Undo")
+  again = come_back(first, each(Break.reload, Break.close))
+  click_if_enabled(again, "Redo")
+  expect has_pin_at(again, 44, -20)
+}
