@@ -23,25 +23,13 @@ been tried only in Chromium.
 The browser keeps your medals and a design for each cliff, and the link button copies a design for
 a friend. The question mark lists the keys.
 
-Each cliff keeps its own steps to undo until the page is reloaded, and a change from another tab is
-one of those steps. A design from a link is saved in place of yours only once you change it.
+Each cliff has its own steps to undo. The last 50 of them, and all that can be redone, outlast a
+reload or a closed tab. A change from another tab is one of those steps. If two tabs' steps differ,
+each keeps its own through a reload, and a new tab starts from those of the tab that last changed
+the cliff.
 
-## Questions for the owner
-
-Legs are written as they are in a link.
-
-1. **Should Undo outlast a reload?** A cliff saves one design. So a pattern, or one change to a
-   friend's leg, and then a reload, loses the leg that was there. Saving a few earlier designs for
-   each cliff would keep it.
-2. **Should a hoof that lands and skids off within one tick get any lift?** It gets none, and seems
-   to cut through the ledge's end. That happens in about 1 in 100 climbs by random legs that turn.
-   Giving it lift would take steps finer than a degree.
-3. **Should icicles count from their tips?** They're drawn 10 cm long, but a hoof is only knocked
-   off when it gets up to their ledge.
-4. **Should joints that only hold each other up be allowed?** The triangle in
-   `c3.0_a0.20_a0.-20_j30.0_j40.20_j45.-15_r1.4_r2.5_r3.6_r4.5_r4.6_r5.6_h6` is called loose.
-   Placing it would take a second solver.
-5. **Is the cost a count, or a sum of prices?** It's prices here, so that length matters.
+A design from a link is saved in place of yours only once you change it. Until then it isn't among
+the steps that are kept, and it doesn't clear what you could redo.
 
 ## The rules, and how they're kept
 
@@ -102,6 +90,11 @@ It's also proved that a leg always has its crank, with its anchors on the body a
 one hole; that adding a score keeps exactly the better time and the better cost; and that a score
 earns just the medals whose goals it meets.
 
+**A reload never costs a design from the last 50 steps on a cliff.** It's proved that the part of a
+history that's picked for saving has each of those steps and each that can be redone, and none that's
+a friend's unchanged design. Their order, writing them and reading them back, and taking in another
+tab's steps are only tested. If the browser has no room for them, the page says so.
+
 The rest is only tested: how far a drop has to be to count as a fall, when a climb runs down, that
 every medal can be won, saving, links, and what the page draws and says. The proofs are about calls
 that return, so it's only tested that a turn or a climb comes to an end without a panic. Nobody has
@@ -110,7 +103,9 @@ listened to the sounds.
 ## Where the brief was silent
 
 - The body moves only up and down. A hoof may skid along its ledge, and loses its grip at the end.
-- A rising hoof swings clear of a ledge, unless it has icicles. Rods don't collide with anything.
+- A hoof that lands and skids off within one tick gets no lift.
+- A rising hoof swings clear of a ledge, unless it has icicles. Those count at their ledge, and not
+  from their drawn tips. Rods don't collide with anything.
 - The ibex falls once it has dropped 12 cm with no grip, or made two turns with no higher foothold.
 - A timing offset is a delay, so all four legs start as they're drawn.
 - The crank moves in whole degrees, and the jamming angle is the last one that it reaches. A knee's
@@ -136,7 +131,8 @@ listened to the sounds.
   at 126°.
 - Each joint needs rods to two pins that are already held. Joints that only hold each other up are
   reported as loose, even where a real linkage of that shape would work.
-- Dragging a pin cuts its rods anew, and changes the cost to match.
+- The cost is a sum of prices, and not a count. Dragging a pin cuts its rods anew, and changes the
+  cost to match.
 
 ## The code
 
@@ -144,11 +140,12 @@ It's all in site/src, with each file's tests and styles beside it.
 
 - **The rules** have no vars or views. Read `leg`, `pose`, `turn`, `footing`, `climb` and `miss` in
   that order. `triangle`, `assembly` and `route` propose the poses, and `dial`, `cost`, `gait`,
-  `cliffs`, `medals` and `notebook` go with them.
+  `cliffs`, `medals`, `notebook` and `history` go with them.
 - **The state** is in `workshop` (the design), `editor` (the tool in hand), `playback` and `camera`.
 - **The views** begin at `app`. `bench` is the workbench, and `stage` is the cliff.
 
-The page uses Stet's look, icons, tabs, menus, dialog, toasts, tooltips, shortcuts and extra/undo.
-It leaves extra/zoomable, because a drag on the board moves a pin and the cliff's camera moves by
-itself. It leaves extra/data_table, because the bill is two lines with nothing to sort, and
-extra/panes, because the columns restack on a narrow screen.
+The page uses Stet's look, icons, tabs, menus, dialog, toasts, tooltips and shortcuts. It leaves
+extra/undo, because its history can't be saved. It leaves extra/zoomable, because a drag on the
+board moves a pin and the cliff's camera moves by itself. It leaves extra/data_table, because the
+bill is two lines with nothing to sort, and extra/panes, because the columns restack on a narrow
+screen.

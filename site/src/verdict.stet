@@ -18,9 +18,9 @@ pub fn headline(climb: Climb) -> Text {
 }
 
 pub table jam_reason(cause: Cause) -> Str {
-  :stretch => "The red rods can go no further."
-  :snap => "A rod would snap across."
-  :more_turns => "It needs more than one turn to come home, if it ever does."
+  :stretch        => "The red rods can go no further."
+  :snap           => "A rod would snap across."
+  :more_turns     => "It needs more than one turn to come home, if it ever does."
   :too_many_knees => "Too many knees come into line for the game to work it out."
 }
 
@@ -28,7 +28,8 @@ pub fn jam_report(cause: Cause) -> Text {
   match cause {
     :stretch => "Rods never stretch. Try a shorter crank, or move the pin where the red rods meet."
     :snap => "{jam_reason(cause)} Keep the two pins that hold a knee from passing so close."
-    :more_turns | :too_many_knees => "{jam_reason(cause)} Move a pin, so that fewer rods come into line."
+    :more_turns | :too_many_knees =>
+      "{jam_reason(cause)} Move a pin, so that fewer rods come into line."
   }
 }
 

@@ -1,9 +1,12 @@
 // The design that's on the board, and all that follows from it.
+import json
+import page
 import storage
-import extra/undo
+import widgets/toasts
 import ./assembly { Assembly, driven_part }
 import ./cliffs { cliffs }
 import ./editor
+import ./history { History }
 import ./medals { Score }
 import ./notebook { Design, Notebook }
 import ./climb { Ibex }
@@ -14,22 +17,17 @@ import ./turn { Turn }
 live saved = storage.slot("notebook", Notebook {}, on.outside_change: catch_up())
 pub live records = @saved.value.records
 
-// A design from a link lies over the player's own until they change it, and only their own is
-// saved.
-pub data Sheet { own: Design, borrowed: Design? = none }
-
 // Each tab has its own cliff open.
 pub var cliff_index = @saved.value.open_cliff.clamp(0, cliffs.size - 1)
 
-var sheet = Sheet { own: @saved.value.design_for(@cliff_index) }
-live committed = @sheet.borrowed else @sheet.own
-pub var history = undo.History<Sheet>.new()
+pub var history = caught_up(@cliff_index, last_history(@cliff_index))
+live committed = @history.shown()
 
 // An edit starts from the design that's saved, so it can't wipe out work that this tab hasn't seen.
-tested claim if @saved.value.designs.get(@cliff_index) is some(latest) { @sheet.own == latest }
+tested claim if @saved.value.designs.get(@cliff_index) is some(latest) { @history.own() == latest }
 
 // The other cliffs that have something to undo or redo.
-var shelved = Map<Int, (Sheet, undo.History<Sheet>)>()
+var shelved = Map<Int, History>()
 
 // A change that's still being made, such as a drag. It becomes one step of history when it ends.
 var draft: Design? = none
@@ -59,49 +57,71 @@ pub fn discard_draft() { @draft = none }
 pub fn commit() {
   finished = @draft.take() else return
   if finished == @committed { return }
-  step_to(Sheet { own: finished })
-  save()
+  take_step(it => it.record(finished))
 }
 
-fn step_to(take next: Sheet) { @history.record(replace(edit @sheet, next)) }
-
 pub fn step_back() {
-  if @history.undo(edit @sheet) { save() }
+  if @history.can_undo() { take_step(it => it.undo()) }
 }
 
 pub fn step_forward() {
-  if @history.redo(edit @sheet) { save() }
+  if @history.can_redo() { take_step(it => it.redo()) }
 }
 
-fn save() {
-  (index, latest) = (@cliff_index, @sheet.own)
-  @saved.change(notebook => notebook.designs[index] = copy latest)
+fn take_step(step: fn(edit History)) {
+  // A tab that was asleep hears nothing of steps that ended on the design that they began from.
+  catch_up()
+  step(edit @history)
+
+  // The history goes first, so that it's there when another tab hears of the design.
+  (index, own) = (@cliff_index, copy @history.own())
+  is_kept = store(:local, index, @history) and store(:session, index, @history)
+  @saved.change(notebook => notebook.designs[index] = copy own)
+  if not is_kept and not @saved.has_failed {
+    toasts.show("This browser couldn’t save your steps to undo.", kind: :error)
+  }
 }
 
 pub fn open_cliff(index: Int) {
-  if @history.can_undo() or @history.can_redo() { @shelved[@cliff_index] = (@sheet, @history) }
+  if @history.can_undo() or @history.can_redo() { @shelved[@cliff_index] = @history }
   @cliff_index = index
-  (@sheet, @history) = @shelved.swap_remove(index)
-    else (Sheet { own: @saved.value.design_for(index) }, undo.History<Sheet>.new())
+  @history = caught_up(index, @shelved.swap_remove(index) else last_history(index))
   @saved.change(notebook => notebook.open_cliff = index)
-  catch_up()
+}
+
+fn catch_up() {
+  before = copy @history.own()
+  @history = caught_up(@cliff_index, @history)
+  if @history.own() != before { editor.cancel() }
 }
 
 // Another tab's change is a step of history here, so neither tab's work is lost.
-fn catch_up() {
-  latest = copy @saved.value.designs.get(@cliff_index) else return
-  if latest == @sheet.own { return }
-  editor.cancel()
-  borrowed = @sheet.borrowed
-  step_to(Sheet { own: latest })
-  if borrowed is some(other) { borrow(other) }
+fn caught_up(index: Int, take steps: History) -> History {
+  latest = @saved.value.designs.get(index) else return steps
+  steps.catch_up(load(:local, index) else History(latest), latest)
+  _ = store(:session, index, steps)
+  steps
 }
 
-pub fn borrow(other: Design) { step_to(Sheet { ..@sheet, borrowed: other }) }
+// Two tabs' histories can differ, so each keeps its own for a reload. A new tab starts from the one
+// that was saved with the cliff's design.
+fn last_history(index: Int) -> History {
+  load(:session, index) else load(:local, index) else History(@saved.value.design_for(index))
+}
+
+fn load(area: page.StorageArea, index: Int) -> History? {
+  json.try_decode<History>(try Storage.get(area, "history/{index}"))
+}
+
+fn store(area: page.StorageArea, index: Int, steps: History) -> Bool {
+  Storage.set(area, "history/{index}", json.encode(steps.kept()))
+}
+
+pub fn borrow(other: Design) { @history.borrow(other) }
 
 // Once a cliff is won, a design that was carried over from an earlier one belongs to it too.
 pub fn add_score(score: Score) {
-  (index, own) = (@cliff_index, @sheet.own)
+  (index, own) = (@cliff_index, copy @history.own())
   @saved.change(notebook => {
     notebook.add_score(index, score)
     if not notebook.designs.has(index) { notebook.designs[index] = copy own }

@@ -1,4 +1,4 @@
-import test_tabs { BrowserTab, css, open_tab }
+import test_tabs { BrowserTab, css, open_blank_tab, open_tab }
 import ./steps { choose_cliff, click_if_enabled, has_pin_at, load_pattern, open_game, text_of }
 
 with test_tabs
@@ -208,4 +208,62 @@ test "a tab that only looks on doesn't cost another its Redo" {
   again = come_back(first, each(Break.reload, Break.close))
   click_if_enabled(again, "Redo")
   expect has_pin_at(again, 44, -20)
+}
+
+test "a friend's leg that was never changed isn't among the steps that are kept" {
+  tab = open_game()
+  tab.visit(friends_link)
+  load_pattern(tab, "The rocker")
+  tab.reload()
+  tab.click("Undo")
+  expect has_pin_at(tab, 46, 6) and tab.is_disabled("Undo")
+  tab.click("Redo")
+  expect has_pin_at(tab, 44, -20) and tab.is_disabled("Redo")
+}
+
+// The page wrote this before it kept any steps.
+const old_notebook = `{"open_cliff":0,"designs":[[0,{"leg":{"pins":[`
+  + `{"at":{"x":0,"y":0},"is_anchor":true},{"at":{"x":0,"y":-10},"is_anchor":false},`
+  + `{"at":{"x":0,"y":20},"is_anchor":true},{"at":{"x":20,"y":5},"is_anchor":false},`
+  + `{"at":{"x":40,"y":20},"is_anchor":false}],"rods":[{"from":0,"to":1},{"from":1,"to":3},`
+  + `{"from":2,"to":3},{"from":1,"to":4},{"from":3,"to":4}],"hoof":4,"is_clockwise":true},`
+  + `"gait":{"delays":[90,270,0,180]}}]],"records":[[0,{"ticks":1048,"cost":37}]]}`
+
+test "a notebook from before steps were kept still opens, with its medals" {
+  tab = open_blank_tab()
+  tab.store(:local, "notebook", old_notebook)
+  tab.visit("/")
+  expect has_pin_at(tab, 40, 20) and tab.is_disabled("Undo")
+  expect text_of(tab, "#medals small") == "Best 5.8 s, 37 cogs"
+}
+
+test "a design that an old page saves, with no steps, is one more step" {
+  tab = open_game()
+  load_pattern(tab, "The rocker")
+  tab.store(:local, "notebook", old_notebook, is_heard: each(true, false))
+  tab.reload()
+  expect has_pin_at(tab, 40, 20)
+  tab.click("Undo")
+  expect has_pin_at(tab, 44, -20)
+}
+
+test "damaged steps don't cost the design" {
+  tab = open_game()
+  load_pattern(tab, "The rocker")
+  damaged = each("[", `{"steps":[]}`)
+  tab.store(:local, "history/0", damaged)
+  tab.store(:session, "history/0", damaged)
+  tab.reload()
+  expect has_pin_at(tab, 44, -20) and tab.is_disabled("Undo")
+}
+
+test "with no room to save anything, the leg can still be changed and changed back" {
+  tab = open_game()
+  load_pattern(tab, "The rocker")
+  tab.set_storage_full(true)
+  load_pattern(tab, "Chebyshev’s lambda")
+  tab.click("Trot")
+  expect has_pin_at(tab, 40, 20) and is_at(tab, "Trot")
+  for _ in 0..2 { tab.click("Undo") }
+  expect has_pin_at(tab, 44, -20)
 }
