@@ -14,7 +14,7 @@ import ./gait { Delay, Gait, Limb }
 import ./leg { Leg }
 import ./turn { Turn }
 
-live saved = storage.slot("notebook", Notebook {}, on.outside_change: catch_up())
+live saved = storage.slot("notebook", Notebook {}, on.outside_change: hear_other_tab())
 pub live records = @saved.value.records
 
 // Each tab has its own cliff open.
@@ -75,7 +75,7 @@ fn take_step(step: fn(edit History)) {
 
   // The history goes first, so that it's there when another tab hears of the design.
   (index, own) = (@cliff_index, copy @history.own())
-  is_kept = store(:local, index, @history) and store(:session, index, @history)
+  is_kept = store_history([:local, :session])
   @saved.change(notebook => notebook.designs[index] = copy own)
   if not is_kept and not @saved.has_failed {
     toasts.show("This browser couldn’t save your steps to undo.", kind: :error)
@@ -83,10 +83,16 @@ fn take_step(step: fn(edit History)) {
 }
 
 pub fn open_cliff(index: Int) {
+  keep_for_this_tab()
   if @history.can_undo() or @history.can_redo() { @shelved[@cliff_index] = @history }
   @cliff_index = index
   @history = caught_up(index, @shelved.swap_remove(index) else last_history(index))
   @saved.change(notebook => notebook.open_cliff = index)
+}
+
+fn hear_other_tab() {
+  catch_up()
+  keep_for_this_tab()
 }
 
 fn catch_up() {
@@ -98,23 +104,30 @@ fn catch_up() {
 // Another tab's change is a step of history here, so neither tab's work is lost.
 fn caught_up(index: Int, take steps: History) -> History {
   latest = @saved.value.designs.get(index) else return steps
-  steps.catch_up(load(:local, index) else History(latest), latest)
-  _ = store(:session, index, steps)
+  steps.catch_up(load_history(:local, index) else History(latest), latest)
   steps
 }
 
 // Two tabs' histories can differ, so each keeps its own for a reload. A new tab starts from the one
 // that was saved with the cliff's design.
 fn last_history(index: Int) -> History {
-  load(:session, index) else load(:local, index) else History(@saved.value.design_for(index))
+  load_history(:session, index)
+    else load_history(:local, index)
+    else History(@saved.value.design_for(index))
 }
 
-fn load(area: page.StorageArea, index: Int) -> History? {
+fn load_history(area: page.StorageArea, index: Int) -> History? {
   json.try_decode<History>(try Storage.get(area, "history/{index}"))
 }
 
-fn store(area: page.StorageArea, index: Int, steps: History) -> Bool {
-  Storage.set(area, "history/{index}", json.encode(steps.kept()))
+// A cliff with no design of its own keeps nothing, and so goes on following the one before.
+fn keep_for_this_tab() {
+  if @saved.value.designs.has(@cliff_index) { _ = store_history([:session]) }
+}
+
+fn store_history(areas: [page.StorageArea]) -> Bool {
+  text = json.encode(@history.kept())
+  areas.all(area => Storage.set(area, "history/{@cliff_index}", text))
 }
 
 pub fn borrow(other: Design) { @history.borrow(other) }

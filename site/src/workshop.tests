@@ -192,13 +192,27 @@ test "the steps that another tab took over your leg come back in order, and then
 }
 
 test "another tab can't take your leg out of your history by undoing it and starting afresh" {
-  (first, second) = (open_game(), open_game())
-  load_pattern(first, "The rocker")
+  (maker, second) = (open_game(), open_game())
+  load_pattern(maker, "The rocker")
+
+  // It makes no difference whether the tab made the leg itself, or which cliff it has open.
+  first = if each(true, false) { maker } else { open_game() }
+  choose_cliff(first, each("Kid’s Steps", "North Face"))
   second.click("Undo")
   second.click("Trot")
   first.reload()
-  for _ in 0..2 { click_if_enabled(first, "Undo") }
+  choose_cliff(first, "Kid’s Steps")
+  while not has_pin_at(first, 44, -20) and not first.is_disabled("Undo") { first.click("Undo") }
   expect has_pin_at(first, 44, -20)
+}
+
+test "a cliff that was only looked at still starts with the newest leg from the one before" {
+  tab = open_game()
+  for cliff in ["Giant’s Stair", "Kid’s Steps"] { choose_cliff(tab, cliff) }
+  load_pattern(tab, "The rocker")
+  tab.reload()
+  choose_cliff(tab, "Giant’s Stair")
+  expect has_pin_at(tab, 44, -20) and tab.is_disabled("Undo")
 }
 
 test "a tab that only looks on doesn't cost another its Redo" {
@@ -266,4 +280,14 @@ test "with no room to save anything, the leg can still be changed and changed ba
   expect has_pin_at(tab, 40, 20) and is_at(tab, "Trot")
   for _ in 0..2 { tab.click("Undo") }
   expect has_pin_at(tab, 44, -20)
+}
+
+test "the page says so if the design is safe, but there's no room for its steps" {
+  tab = open_game()
+  load_pattern(tab, "The rocker")
+  tab.visit(friends_link)
+  is_full = each(true, false)
+  tab.set_storage_full(is_full)
+  tab.click("Undo")
+  expect tab.is_visible("This browser couldn’t save your steps to undo.") == is_full
 }
