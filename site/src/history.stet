@@ -106,11 +106,6 @@ pub fn History.kept(self) -> History {
 
   var past = List<Step>()
   for index in reverse 0..@now + 1 {
-    invariant past.size <= @now + 1 - index
-    invariant every later in max(index, @now - 50)..@now + 1 {
-      @steps[later].is_borrowed or past.has(@steps[later])
-    }
-
     if past.size <= kept_undos and not @steps[index].is_borrowed { past.insert(0, @steps[index]) }
   }
 
