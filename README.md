@@ -37,8 +37,9 @@ the steps that are kept, and it doesn't clear what you could redo.
 as they were drawn, to within about 0.03 mm of rounding. That holds because the rule is checked on
 every call: floating-point code proposes the joints' places, and a proved check accepts or refuses
 them. It's also proved that a turn starts as the leg is drawn, that the anchors never move, and that
-the crank's pin has turned by that pose's degree, in its direction, to the nearest 0.01 mm. And if no
-pin is loose, a finished turn is proved to end with every pin where it began.
+the crank's pin has turned by that pose's degree, in its direction, to the nearest 0.01 mm. If no pin
+is loose, it's proved that a finished turn ends with every pin where it began, which is also checked
+on every call.
 
 **A linkage that can't finish its turn stops at the jamming angle.** The angle that's shown is the
 last whole degree that the leg can reach, so it's less than 1° short of the true jam. In judging
@@ -55,8 +56,8 @@ the game stops a leg that a real linkage would get through.
 - The rest of proposing is only tested: the crank's angle in it, which rods place a knee, which way
   the knee bends, and looking between whole degrees. So it's tested, and not proved, that the angle
   is the true one. The tests use a formula for any four bars, aimed at those that only just jam; a
-  slow model for legs of up to eight knees, and for braced ones; up to five parallel
-  cranks, which must never jam; and six, which may only be too many to work out.
+  slow model for legs of up to eight knees, and for braced ones; up to five parallel cranks, which
+  must never jam; and six, which may only be too many to work out.
 
 **A hoof grips only when it comes down onto a ledge.** These are proved for each tick of each climb:
 
@@ -75,9 +76,10 @@ the game stops a leg that a real linkage would get through.
 that on each cliff, an ibex with hooves that falls, runs down or hits icicles always has a miss. The
 miss has its hoof where that really was, which is on the leg's loop, and the nearest point of its
 ledge. That ledge is the one that was hit, or else a step up from the best foothold that the climb
-noted. Then it's also proved to be the closest: in the last turn since that foothold, no hoof came
-nearer to any such ledge. A rising hoof only counts if they all were rising. Which foothold is noted
-as the best, the words for the miss, and that the page draws the loop there, are only tested.
+noted. Unless it hit icicles, the miss is also proved to be the closest: in the last turn since that
+foothold, no hoof came nearer to a step up. A rising hoof only counts if there's no other to count.
+Which foothold is noted as the best, the words for the miss, and that the page draws the loop there,
+are only tested.
 
 **The cost is exactly the whole-number sum of rods and pins.** This is proved. A pin costs 2 cogs,
 and a rod costs 1 for each 5 cm or part of that. The crank and its axle count, and the three copies
@@ -91,9 +93,9 @@ one hole; that adding a score keeps exactly the better time and the better cost;
 earns just the medals whose goals it meets.
 
 **A reload never costs a design from the last 50 steps on a cliff.** It's proved that the part of a
-history that's picked for saving has each of those steps and each that can be redone, and none that's
-a friend's unchanged design. Their order, writing them and reading them back, and taking in another
-tab's steps are only tested. If the browser has no room for them, the page says so.
+history that's picked for saving has each of those steps and each that can be redone, apart from a
+friend's unchanged design, which it never has. Their order, writing them and reading them back, and
+taking in another tab's steps are only tested. If the browser has no room for them, the page says so.
 
 The rest is only tested: how far a drop has to be to count as a fall, when a climb runs down, that
 every medal can be won, saving, links, and what the page draws and says. The proofs are about calls
@@ -125,8 +127,7 @@ listened to the sounds.
   - **Too many knees come into line for the game to work it out,** and the search for a way on gives
     up after about 40 turns' work. These six parallel cranks stop at 270°:
     `c0.4_a-8.-8_j-8.-4_a0.-12_j0.-8_a-4.0_j-4.4_a-8.0_j-8.4_a4.-8_j4.-4_r1.3_r2.3_r4.5_r3.5_r6.7_r1.7_r8.9_r7.9_r10.11_r5.11_h3`.
-    But a rod that fails whichever way those knees bend, because none of them moves it, is still
-    blamed.
+    But if some rod fails between two pins that those knees' choices don't move, the rods are blamed.
 - Any other jam is told "The red rods can go no further", as `w10.0_a10.20_j10.10_r1.3_r2.3_h3` is
   at 126°.
 - Each joint needs rods to two pins that are already held. Joints that only hold each other up are
