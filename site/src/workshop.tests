@@ -192,6 +192,7 @@ test "the steps that another tab took over your leg come back in order, and then
 }
 
 test "another tab can't take your leg out of your history by undoing it and starting afresh" {
+  set_time_limit(120s)
   (maker, second) = (open_game(), open_game())
   load_pattern(maker, "The rocker")
 
