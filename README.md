@@ -19,6 +19,7 @@ been tried only in Chromium.
 2. Drag the pins on the blueprint to reshape the loop. Or add rods and anchors and mark a hoof,
    starting from a bare crank or from Chebyshev's or Jansen's linkage in the pattern book.
 3. Set each leg's delay, so that one hoof takes hold before another lets go.
+4. If you can't tell what to change, send the Scout.
 
 The browser keeps your medals and a design for each cliff, and the link button copies a design for
 a friend. The question mark lists the keys.
@@ -30,6 +31,35 @@ the cliff.
 
 A design from a link is saved in place of yours only once you change it. Until then it isn't among
 the steps that are kept, and it doesn't clear what you could redo.
+
+### The Scout
+
+Pick a pin with the **Scout** tool (S), and a map shows the 11 by 11 holes around it. Press **Scout**
+beside a limb in the Timing panel, and it shows every 5° of that delay, and the present one. Each
+mark tells how a climb of this cliff would go with only that change. It's the first of these that
+applies:
+
+| Mark | Meaning |
+|-|-|
+| Stripes | Barred: the hole is off the board, another pin has it, or it's past this pin's limits |
+| A star and a number | The summit, with the medals that the climb would earn, won already or not |
+| A cross | The leg can't finish its turn, even if the ibex would fall first |
+| A number | The highest ledge that any hoof grips, or 0 for the ground. A snowflake means that icicles ended the climb |
+
+The present mark has a ring. Once the map is full, the best has a frame. Summits come first, by more
+medals and then by exact time, then ledges from the highest down, the ground, and jams. Of equal
+holes it's the nearest, then the higher, then the one nearer the rock. Of equal delays it's the
+smallest change either way round the dial, then the smaller number.
+
+- Point at a mark, or go to it with the arrow keys, to read its place, cost and outcome. A hole's
+  loop is dashed on the board. Looking changes nothing, and only a real climb wins a medal.
+- Click it or press Enter to make that change, as one step of Undo. A finger can't point, so its
+  first tap on a mark looks, and its second chooses. A double click chooses only once. A barred mark
+  or the present one changes nothing, and a place can be chosen before its mark is in.
+- The map closes on Escape, with its close button, on a change of cliff or tool, when the number of
+  pins changes, or when the leg can no longer start a climb. After any other change to the design,
+  even one that's still being dragged, it starts afresh. It stays open through a climb.
+- The axle can't be scouted, nor a leg with a loose pin or no hoof.
 
 ## The rules, and how they're kept
 
@@ -130,6 +160,11 @@ listened to the sounds.
     But if some rod fails between two pins that those knees' choices don't move, the rods are blamed.
 - Any other jam is told "The red rods can go no further", as `w10.0_a10.20_j10.10_r1.3_r2.3_h3` is
   at 126°.
+- Whatever the kind of jam, the rods that stop the leg are red on the drawn leg, at every angle of
+  the crank. On the moving copy and on the ibex, they turn red at the jam.
+- The ledge that's named over the cliff is the highest grip so far. A miss can be of a lower ledge,
+  by a hind hoof.
+- Where the cliffs' tabs don't fit in one row, they wrap, so the open one is always in sight.
 - Each joint needs rods to two pins that are already held. Joints that only hold each other up are
   reported as loose, even where a real linkage of that shape would work.
 - The cost is a sum of prices, and not a count. Dragging a pin cuts its rods anew, and changes the
