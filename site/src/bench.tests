@@ -1,4 +1,4 @@
-import test_tabs { css }
+import test_tabs { BrowserTab, css }
 import ./steps { climb_at_once, open_game, text_of }
 
 with test_tabs
@@ -45,6 +45,37 @@ test "rods that really can't follow are still blamed" {
   climb_at_once(tab)
   expect text_of(tab, "#report p")
     == "Rods never stretch. Try a shorter crank, or move the pin where the red rods meet."
+}
+
+fn is_red(tab: BrowserTab, line: Str) -> Bool {
+  tab.count(css(".drawn .strained[d='{line}']")) == 1
+}
+
+test "the rods that jam are red on the drawn leg, wherever the crank is" {
+  tab = open_game(link_to("c12.0_a2.22_j12.14_j46.6_r1.3_r2.3_r1.4_r3.4_h4"))
+  expect text_of(tab, "#diagnosis") == "It jams at 14°. The red rods can go no further."
+  for angle in ["0", "13", "14", "200"] {
+    tab.type("Crank angle", angle)
+    expect tab.count(css(".drawn .strained")) == 2
+    expect is_red(tab, "M 12 0 L 12 -14") and is_red(tab, "M 2 -22 L 12 -14")
+  }
+
+  tab.click("Undo")
+  expect tab.count(css(".strained")) == 0
+}
+
+test "so are those of every other kind of jam" {
+  tab = open_game(link_to(each(kite, snapper, six_cranks)))
+  tab.type("Crank angle", "359")
+  at_the_jam = tab.count(css(".moving .strained"))
+  tab.type("Crank angle", "0")
+  expect at_the_jam > 0 and tab.count(css(".drawn .strained")) == at_the_jam
+}
+
+test "a loose pin doesn't turn the wrong rods red" {
+  tab = open_game(link_to("c12.0_j60.0_a2.22_j12.14_r1.2_r1.4_r3.4_h4"))
+  expect tab.count(css(".drawn .strained")) == 2
+  expect is_red(tab, "M 12 0 L 12 -14") and is_red(tab, "M 2 -22 L 12 -14")
 }
 
 test "a long reason doesn't move the board under a drag" {

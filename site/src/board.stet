@@ -58,9 +58,17 @@ pub view Board(degrees: Size) {
     <Blueprint cliff={workshop.cliff}/>
     <MovingCopy degrees={degrees}/>
     <HoofLoop points={workshop.hoof_loop}/>
-    <g class="drawn"><Linkage leg={workshop.leg} pose={drawn_pose(workshop.leg)}/></g>
+    <DrawnLeg/>
     <Handles/>
   </svg>
+}
+
+view DrawnLeg() {
+  live jamming = workshop.turn.jamming_rods_in(workshop.leg)
+
+  <g class="drawn">
+    <Linkage leg={workshop.leg} pose={drawn_pose(workshop.leg)} strained={@jamming}/>
+  </g>
 }
 
 view MovingCopy(degrees: Size) {

@@ -107,9 +107,10 @@ test "a leg that jams stops at its angle, however far the crank is pushed" {
   expect text_of(tab, "#diagnosis strong") == "It jams at 21°."
 
   tab.type("Crank angle", "20")
-  expect tab.count(css("#board .strained")) == 0
+  expect tab.count(css(".moving .strained")) == 0 and tab.count(css(".drawn .strained")) == 2
   tab.type("Crank angle", "200")
-  expect text_of(tab, "#crank-angle") == "21°" and tab.count(css("#board .strained")) == 2
+  expect text_of(tab, "#crank-angle") == "21°" and tab.count(css(".moving .strained")) == 2
+  expect tab.count(css(".drawn .strained")) == 2
   expect tab.attribute(css(".moving .crank"), "d") == "M 0 0 L 9.336 3.584"
 }
 

@@ -80,6 +80,8 @@ pub fn Leg.new() -> Leg {
 
 pub fn Rod.touches(self, pin: Int) -> Bool { @from == pin or @to == pin }
 
+pub fn Leg.ends_of(self, rod: Rod) -> (Hole, Hole) { (@pins[rod.from].at, @pins[rod.to].at) }
+
 // A rod is cut to the distance between its pins as they're drawn.
 pub fn Leg.length_of(self, rod: Rod) -> Int {
   distance(@pins[rod.from].at.point(), @pins[rod.to].at.point())

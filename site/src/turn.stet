@@ -172,6 +172,18 @@ pub fn Turn.strained_after(self, degrees: Size) -> List<Rod> {
   if @jam is some(jam) and degrees >= @poses.size - 1 { jam.rods } else { [] }
 }
 
+// The rods of `whole` that stop this turn of its driven part. They're matched by their holes, since
+// leaving out a loose pin renumbers the others.
+pub fn Turn.jamming_rods_in(self, whole: Leg) -> List<Rod> {
+  claim every rod in whole.rods {
+    result.has(rod)
+      == (@jam is some(jam) and any stuck in jam.rods { @leg.ends_of(stuck) == whole.ends_of(rod) })
+  }
+
+  jam = @jam else return []
+  whole.rods.filter(rod => jam.rods.any(stuck => @leg.ends_of(stuck) == whole.ends_of(rod)))
+}
+
 // The hoof's place at each degree, which is empty if no pin is the hoof.
 pub fn Turn.hoof_loop(self) -> List<Point> {
   claim if @leg.hoof is some(hoof) {
