@@ -46,7 +46,8 @@ test "a fall is replayed without being asked for, and can be played again or scr
   expect tab.count(css("#missed-ledge")) == 0
   expect becomes_true(10s, () => tab.count(css("#gap")) == 1)
   at_the_miss = text_of(tab, "#progress")
-  expect at_the_miss.starts_with("Ledge 5 of 6") and tab.attribute(css(".grip"), "cy") == "-165"
+  expect at_the_miss.starts_with("Highest grip: ledge 5 of 6")
+  expect tab.attribute(css(".grip"), "cy") == "-165" and tab.has_text(css("#report"), "ledge 4.")
 
   tab.click("Replay")
   expect tab.count(css("#gap")) == 0 and tab.count(css("#missed-ledge")) == 1

@@ -49,7 +49,7 @@ view Progress(climb: Climb) {
     } else if @ledge > @shelves {
       "Summit"
     } else {
-      "Ledge {@ledge} of {@shelves}"
+      "Highest grip: ledge {@ledge} of {@shelves}"
     }
     " · {seconds(playback.tick)}"
   </p>
