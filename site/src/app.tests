@@ -35,6 +35,18 @@ test "the page fits a phone, a tablet and a laptop" {
   }
 }
 
+test "the open cliff's tab is in sight on a phone" {
+  set_time_limit(120s)
+  tab = open_game("/?cliff=7&leg=c10.0_h1&timing=0.0.0.0")
+  for width in [320, 390, 700] {
+    tab.resize(width, 800)
+    (row, open) =
+      (tab.bounding_box(css("[role=tablist]")), tab.bounding_box(css("[aria-selected=true]")))
+    expect 0.0 <= open.x and open.x + open.width <= F64(width)
+    expect row.y <= open.y and open.y + open.height <= row.y + row.height
+  }
+}
+
 test "nothing that's pressed at random breaks the page" {
   set_time_limit(120s)
   open_game().run_random_steps(60)

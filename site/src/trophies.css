@@ -1,4 +1,5 @@
-.cliffs { flex: 1; min-width: 0; gap: 0; border: none; box-shadow: none; overflow-x: auto }
+/* The tabs wrap, since a row that scrolled could hide the open one. */
+.cliffs { flex: 1; flex-wrap: wrap; min-width: 0; gap: 0; border: none; box-shadow: none }
 
 .cliffs :global([role="tab"]) {
   flex: 1 0 auto;
@@ -6,6 +7,10 @@
   gap: 0.2rem;
   height: auto;
   padding: 0.2rem 0.6rem 0.45rem;
+}
+
+@media (width < 700px) {
+  .cliffs :global([role="tab"]) { padding-inline: 0.2rem; font-size: 0.78rem }
 }
 
 .pips { display: flex; gap: 0.25rem }
