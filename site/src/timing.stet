@@ -1,11 +1,9 @@
 // The four limbs' delays, each over a chart of when its hoof comes down.
 import ./editor
-import ./gait { Limb, Preset }
+import ./gait { Limb, Preset, notch }
 import ./geometry { full_turn }
 import ./rhythm { delayed, downstroke, lulls, runs }
 import ./workshop
-
-const notch = 5
 
 live gait = workshop.design.gait
 live lane = workshop.cliff.lane()

@@ -22,6 +22,18 @@ pub type Outcome =
 
 pub type Mark = barred(Bar) | tried(outcome: Outcome, cost: Int, hoof_loop: List<Point>)
 
+// A mark carries what it was worked out for, so that it can't be taken for another design's.
+pub type Trial {
+  pub readonly design: Design,
+  pub readonly cliff: Cliff,
+  pub readonly change: Change,
+  pub readonly mark: Mark,
+}
+
+pub fn Trial.new(design: Design, cliff: Cliff, change: Change) -> Trial {
+  Trial { design, cliff, change, mark: mark_for(design, cliff, change) }
+}
+
 // Unlike a drag, this doesn't slide a pin along its limits.
 pub fn changed(design: Design, change: Change) -> Design fails Bar {
   var leg = design.leg, gait = design.gait
