@@ -7,6 +7,7 @@ import ./commands
 import ./help { Help }
 import ./medals { score_of }
 import ./receipt { Receipt }
+import ./scout_map { ScoutMap }
 import ./sharing { ShareButton }
 import ./sound { SoundButton }
 import ./stage { Stage }
@@ -27,7 +28,10 @@ view Page() {
     <main>
       <tabs.Panel id="cliffs" class="desk">
         <Bench/>
-        <aside><Timing/><Receipt/><Medals/></aside>
+        <div class="panels">
+          <ScoutMap/>
+          <aside><Timing/><Receipt/><Medals/></aside>
+        </div>
         <Stage/>
       </tabs.Panel>
     </main>

@@ -27,7 +27,12 @@ var pressing: Int? = none
 fn press(event: PointerEvent) {
   if event.button != 0 or is_another_pointer(event) { return }
   @pressing = event.id
-  editor.press(hole_under(event), is_finger: event.touch)
+  if editor.tool != :scout { editor.press(hole_under(event), is_finger: event.touch) }
+}
+
+// The Scout waits for the whole click, since its map moves the board from under the pointer.
+fn click(event: PointerEvent) {
+  if editor.tool == :scout { editor.press(hole_under(event), is_finger: event.touch) }
 }
 
 fn is_another_pointer(event: PointerEvent) -> Bool { @pressing is some(id) and id != event.id }
@@ -44,6 +49,7 @@ fn interrupt() {
 }
 
 pub view Board(degrees: Size) {
+  // allow(a11y): The keys that do a click's work are on each pin's handle.
   <svg
     id="board"
     viewBox="{view_left} {view_top} {view_width} {view_height}"
@@ -52,6 +58,7 @@ pub view Board(degrees: Size) {
     on.pointerdown={press(event)}
     on.pointermove={if not is_another_pointer(event) { editor.point_at(hole_under(event)) }}
     on.pointerup={lift(event)}
+    on.click={click(event)}
     on.pointercancel={interrupt()}
     on.pointerleave={editor.point_away()}
   >

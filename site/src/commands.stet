@@ -1,6 +1,7 @@
 // The keyboard's shortcuts.
 import widgets/shortcuts { Command }
 import ./editor
+import ./scout
 import ./stage { begin_climb }
 import ./tools { Tool }
 
@@ -12,10 +13,11 @@ pub const commands: List<Command<Order>> = [
   Command { id: :choose(:anchor), label: "Anchor tool", keys: "a" },
   Command { id: :choose(:hoof), label: "Hoof tool", keys: "h" },
   Command { id: :choose(:erase), label: "Erase tool", keys: "e" },
+  Command { id: :choose(:scout), label: "Scout tool", keys: "s" },
   Command { id: :climb, label: "Start a climb", keys: "c" },
   Command { id: :undo, label: "Undo", keys: "mod+z" },
   Command { id: :redo, label: "Redo", keys: "mod+shift+z" },
-  Command { id: :cancel, label: "Drop what you’re holding", keys: "escape" },
+  Command { id: :cancel, label: "Drop what you’re holding, or close the map", keys: "escape" },
 ]
 
 var listener = shortcuts.Listener()
@@ -27,6 +29,9 @@ pub fn hear(event: KeyEvent) {
     :climb => begin_climb()
     :undo => editor.undo()
     :redo => editor.redo()
-    :cancel => editor.cancel()
+    :cancel => {
+      editor.cancel()
+      scout.close()
+    }
   }
 }

@@ -4,6 +4,7 @@ import ./gait { Gait }
 import ./geometry { Hole, nearest_hole }
 import ./leg { Leg, Pin, Refusal, axle }
 import ./patterns { Pattern }
+import ./scout
 import ./tools { Tool, erase_at, finger_grasp, grasp, lay_rod, pin_near, within_limits }
 import ./workshop
 
@@ -29,8 +30,8 @@ pub fn cancel() {
 pub fn press(hole: Hole, is_finger: Bool = false) {
   @pointer = hole
 
-  // Only moving gets a finger's wide grasp, since other tools have work to do close beside a pin.
-  within = if is_finger and @tool == :move { finger_grasp } else { grasp }
+  // Only these get a finger's wide grasp, since other tools have work to do close beside a pin.
+  within = if is_finger and @tool is :move | :scout { finger_grasp } else { grasp }
   pin = pin_near(workshop.leg, hole, within: within)
   match @tool {
     :move => pick_up(pin else return, hole)
@@ -38,6 +39,7 @@ pub fn press(hole: Hole, is_finger: Bool = false) {
     :anchor => alter(leg => { _ = leg.add_pin(Pin { at: hole, is_anchor: true }) })
     :hoof => if pin is some(index) { alter(leg => leg.mark_hoof(index)) }
     :erase => alter(leg => erase_at(edit leg, hole))
+    :scout => scout.open(:pin(pin else return))
   }
 }
 

@@ -15,7 +15,7 @@ live pin_under_pointer = if editor.pointer is some(hole) {
 
 fn hole_of(pin: Int) -> Hole { workshop.leg.pins[pin].at }
 
-fn name_of(pin: Int) -> Str {
+pub fn name_of(pin: Int) -> Str {
   if workshop.leg.hoof == pin { return "Hoof" }
   if pin == axle { return "Axle" }
   if pin == crank_pin { return "Crank pin" }

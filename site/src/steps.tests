@@ -1,5 +1,5 @@
 // Steps and questions that the page tests share. Places are holes of the board, with y running up.
-import test_tabs { BrowserTab, css, open_tab }
+import test_tabs { BrowserTab, becomes_true, css, open_tab }
 
 // A few frames a second are enough for a test, and much quicker.
 pub fn open_game(address: Str = "/") -> BrowserTab {
@@ -45,3 +45,18 @@ pub fn text_of(tab: BrowserTab, selector: Str) -> Text { tab.texts(css(selector)
 pub fn has_pin_at(tab: BrowserTab, x: Int, y: Int) -> Bool {
   tab.count(css("#board .handle[cx='{x}'][cy='{-y}']")) == 1
 }
+
+pub fn scout_pin(tab: BrowserTab, pin: Str) {
+  tab.press("s")
+  tab.press_in(pin, "enter")
+}
+
+pub fn wait_for_marks(tab: BrowserTab) {
+  expect becomes_true(
+    5s,
+    () => tab.count(css("#marks")) == 1 and tab.count(css("#marks .untried")) == 0,
+  )
+}
+
+// A place is written as "(7, 0)" or "90°".
+pub fn mark_at(place: Str) -> Text { css("#marks [aria-label^='{place}:']") }

@@ -46,6 +46,10 @@ fn changes_around(present: Change) -> List<Change> {
   changes
 }
 
+pub fn Survey.is_for(self, other: Survey) -> Bool {
+  @design == other.design and @cliff == other.cliff and @present == other.present
+}
+
 // The map fills in outward from the present place.
 pub fn Survey.next_change(self) -> Change? {
   @changes.filter(change => not @marks.has(change)).min_by(change => remoteness(@present, change))

@@ -10,6 +10,6 @@
 .segmented button[aria-pressed="true"] { color: var(--brass) }
 .actions { display: flex }
 
-@container (width < 34rem) {
-  .segmented button { flex-direction: column; gap: 0; height: auto; padding: 0.25rem 0.45rem; font-size: 0.75rem }
+@container (width < 36rem) {
+  .segmented button { flex-direction: column; gap: 0; height: auto; padding: 0.25rem 0.3rem; font-size: 0.75rem }
 }

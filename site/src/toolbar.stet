@@ -11,6 +11,7 @@ table icon_for(tool: Tool) -> icons.Drawing {
   :anchor => icons.bolt
   :hoof   => icons.footprints
   :erase  => icons.eraser
+  :scout  => icons.binoculars
 }
 
 pub view Toolbar() {

@@ -9,6 +9,7 @@ pub table Tool | label: Str | advice: Str {
   anchor       | "Anchor"   | "Click on the body to fix a pin there."
   hoof         | "Hoof"     | "Click the moving pin that should be the hoof."
   erase        | "Erase"    | "Click a pin or a rod to take it off."
+  scout        | "Scout"    | "Click a pin to map how a climb would go from the holes around it."
 }
 
 // A press this close to a part counts as a press on it.

@@ -1,5 +1,4 @@
 import ./cliffs { cliffs }
-import ./gait { Preset }
 import ./ladders { attempt, ladder }
 import ./notation { known_leg, read_gait, write_leg }
 

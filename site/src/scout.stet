@@ -1,0 +1,77 @@
+// What the Scout has been sent to look at, and what it has found for the design on the board.
+import worker
+import widgets/toasts
+import ./editor
+import ./leg { axle }
+import ./playback
+import ./survey { Subject, Survey }
+import ./tools { Tool }
+import ./trial { Trial }
+import ./workshop
+
+// The map closes if any of these changes.
+data Setting { cliff_index: Int, tool: Tool, pin_count: Int, can_start: Bool }
+
+live setting = Setting {
+  cliff_index: workshop.cliff_index,
+  tool: editor.tool,
+  pin_count: workshop.leg.pins.size,
+  can_start: playback.can_start,
+}
+
+var errand: (Subject, Setting)? = none
+pub live subject = if @errand is some((asked, then)) and then == @setting { asked } else { none }
+
+live blank = @subject.map(asked => Survey(workshop.design, workshop.cliff, asked))
+var found: Survey? = none
+
+// Marks go as soon as the design changes, without waiting for the task below to start again.
+pub live survey = if @found is some(so_far) and @blank is some(fresh) and so_far.is_for(fresh) {
+  @found
+} else {
+  @blank
+}
+
+tested claim if @survey is some(shown) {
+  shown.design == workshop.design and shown.cliff == workshop.cliff
+}
+
+pub fn open(asked: Subject) {
+  if asked == :pin(axle) {
+    return refuse("The axle doesn’t move, so it can’t be scouted.")
+  }
+
+  if not playback.can_start {
+    return refuse("To be scouted, the leg needs a hoof and no loose pins.")
+  }
+
+  @errand = (asked, @setting)
+  Window.scroll_into_view("scout")
+}
+
+fn refuse(reason: Str) { toasts.show(reason, kind: :warning) }
+
+pub fn close() { @errand = none }
+
+// Otherwise the map would come back with the setting that it was opened in.
+task stay_closed {
+  run while @errand is not none and @subject is none
+
+  @errand = none
+}
+
+task fill_in {
+  restart on @blank
+
+  @found = @blank
+  Survey { design, cliff, .. } = @blank else return
+  while @found?.next_change() is some(change) {
+    // If the worker can't be loaded, the page does the work, with a pause before each mark.
+    trial = await worker.run(() => Trial(design, cliff, change)) else {
+      await sleep(1ms)
+      Trial(design, cliff, change)
+    }
+
+    if edit @found is some(so_far) { so_far.add(trial) }
+  }
+}

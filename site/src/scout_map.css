@@ -1,0 +1,55 @@
+#scout { padding: 0.4rem 0.6rem 0.6rem }
+
+header { display: flex; align-items: center; justify-content: space-between }
+#scout h2 { margin: 0 }
+p { margin: 0.4rem 0 }
+
+/* The map mustn't shift under the pointer as these lines change. */
+#conclusion { min-height: 2lh }
+
+#marks { display: grid; grid-template-columns: repeat(11, minmax(0, 1fr)); gap: 1px; max-width: 26rem }
+
+.mark {
+  position: relative;
+  display: grid;
+  place-content: center;
+  min-width: 0;
+  min-height: 0;
+  aspect-ratio: 1;
+  padding: 0;
+  border-radius: 3px;
+  background: #ffffff0a;
+  font: 600 0.8rem / 1 var(--font-sans);
+  touch-action: manipulation;
+}
+
+.mark span { display: flex; align-items: center; justify-content: center }
+.mark :global(svg) { width: 0.65rem; height: 0.65rem }
+
+.summit { background: var(--brass); color: var(--outline) }
+.summit :global(svg) { fill: currentColor }
+.ledge { background: #1d4a7a; color: white }
+.ground { background: #12283d; color: #b9d3ee }
+.icy :global(svg) { color: #a5ecff }
+.jam { background: #4a1d18; color: #ff9d94 }
+.jam :global(svg) { width: 1rem; height: 1rem }
+.barred { background: repeating-linear-gradient(135deg, #ffffff38 0 1px, transparent 1px 5px) }
+
+/* The present mark has a ring, and the best has a frame. */
+.present::before, .best::after {
+  content: "";
+  position: absolute;
+  z-index: 1;
+  inset: -1px;
+  border: 2px solid white;
+  box-shadow: 0 0 0 1px black, inset 0 0 0 1px black;
+  pointer-events: none;
+}
+
+.present::before { border-radius: 50% }
+.best::after { inset: -3px; border-width: 3px; border-color: var(--trace) }
+
+.legend { display: flex; flex-wrap: wrap; gap: 0.4rem 0.6rem; margin: 0; padding: 0; list-style: none }
+.legend li { display: flex; align-items: center; gap: 0.3rem; margin: 0; color: var(--muted-foreground); font-size: 0.8rem }
+.legend .mark { width: 1.25rem; font-size: 0.7rem }
+.legend .best::after { inset: 0 }
