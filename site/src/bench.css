@@ -31,4 +31,7 @@ footer { padding: 0.6rem 0.9rem 0.5rem }
 
 @media (width < 700px) {
   .sheet { flex: none; aspect-ratio: 142 / 124 }
+
+  /* The board goes next to the Scout's map, so that a mark and its loop can be seen together. */
+  .sheet:has(:global(.bounds)) { order: 1 }
 }

@@ -5,6 +5,7 @@ import ./geometry { Hole, board_bottom, board_left, board_right, board_top, near
 import ./handles { Handles }
 import ./linkage { HoofLoop, Linkage }
 import ./pose { drawn_pose }
+import ./scout_map { ScoutedHoles }
 import ./workshop
 
 const margin = 6
@@ -66,6 +67,7 @@ pub view Board(degrees: Size) {
     <MovingCopy degrees={degrees}/>
     <HoofLoop points={workshop.hoof_loop}/>
     <DrawnLeg/>
+    <ScoutedHoles/>
     <Handles/>
   </svg>
 }

@@ -1,4 +1,5 @@
 // What the Scout has been sent to look at, and what it has found for the design on the board.
+import page
 import worker
 import widgets/toasts
 import ./editor
@@ -6,7 +7,7 @@ import ./leg { axle }
 import ./playback
 import ./survey { Subject, Survey }
 import ./tools { Tool }
-import ./trial { Trial }
+import ./trial { Change, Trial }
 import ./workshop
 
 // The map closes if any of these changes.
@@ -36,6 +37,25 @@ tested claim if @survey is some(shown) {
   shown.design == workshop.design and shown.cliff == workshop.cliff
 }
 
+// These are positions on the map. Whichever of the pointer and the focus moved last is followed.
+pub var focused: Int? = none
+var hovered: Int? = none
+
+pub live examined: Change? = if (@hovered else @focused) is some(position) {
+  @survey?.changes.get(position)
+} else {
+  none
+}
+
+pub fn note_focus(position: Int?) {
+  @focused = position
+  @hovered = none
+}
+
+pub fn note_hover(position: Int?) { @hovered = position }
+
+pub fn focus_on(position: Int) { Window.focus("mark-{position}") }
+
 pub fn open(asked: Subject) {
   if asked == :pin(axle) {
     return refuse("The axle doesn’t move, so it can’t be scouted.")
@@ -46,12 +66,25 @@ pub fn open(asked: Subject) {
   }
 
   @errand = (asked, @setting)
+  note_focus(none)
+  focus_on_present()
   Window.scroll_into_view("scout")
+}
+
+fn focus_on_present() {
+  if @survey is some(shown) { focus_on(shown.present_position()) }
 }
 
 fn refuse(reason: Str) { toasts.show(reason, kind: :warning) }
 
-pub fn close() { @errand = none }
+// The keyboard goes back to where the map was opened from.
+pub fn close() {
+  if @subject is some(:pin(pin)) and page.exists("#scout :focus") {
+    Window.focus_match("#board .handle", pin)
+  }
+
+  @errand = none
+}
 
 // Otherwise the map would come back with the setting that it was opened in.
 task stay_closed {

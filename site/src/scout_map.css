@@ -4,8 +4,9 @@ header { display: flex; align-items: center; justify-content: space-between }
 #scout h2 { margin: 0 }
 p { margin: 0.4rem 0 }
 
-/* The map mustn't shift under the pointer as these lines change. */
+/* Nothing may shift under the pointer as these lines change. */
 #conclusion { min-height: 2lh }
+#reading { min-height: 1lh; margin-top: 0; font-size: 0.82rem }
 
 #marks { display: grid; grid-template-columns: repeat(11, minmax(0, 1fr)); gap: 1px; max-width: 26rem }
 
@@ -48,6 +49,12 @@ p { margin: 0.4rem 0 }
 
 .present::before { border-radius: 50% }
 .best::after { inset: -3px; border-width: 3px; border-color: var(--trace) }
+
+.examined, .mark:focus-visible { z-index: 2; outline: 2px dashed white; outline-offset: 0; box-shadow: 0 0 0 2px black }
+
+.bounds, #scouted-loop { fill: none; stroke: white; pointer-events: none }
+.bounds { stroke-width: 0.25 }
+#scouted-loop { stroke-width: 0.6; stroke-dasharray: 1.6 1.1 }
 
 .legend { display: flex; flex-wrap: wrap; gap: 0.4rem 0.6rem; margin: 0; padding: 0; list-style: none }
 .legend li { display: flex; align-items: center; gap: 0.3rem; margin: 0; color: var(--muted-foreground); font-size: 0.8rem }

@@ -1,9 +1,10 @@
 // The Scout's map, with a button for each change that it tries.
 import icons { Icon }
 import ./handles { name_of }
+import ./plot { path_through }
 import ./scout
 import ./scout_words { conclusion, describe }
-import ./survey { Survey }
+import ./survey { Survey, holes_across, reach }
 import ./trial { Change, Mark, Outcome }
 
 pub view ScoutMap() {
@@ -15,10 +16,28 @@ pub view ScoutMap() {
           <Icon name={icons.x}/>
         </button>
       </header>
+      <p id="reading">{describe(survey, scout.examined else survey.present)}</p>
       <Marks survey={survey}/>
       <p id="conclusion" role="status">{conclusion(survey)}</p>
       <Legend/>
     </section>
+  }
+}
+
+// This is drawn on the board: the map's edges, and the loop of the hole that's being looked at.
+pub view ScoutedHoles() {
+  if scout.survey is some(survey) and survey.present is :move(_, x, y) {
+    <rect
+      class="bounds"
+      x={F64(x - reach) - 0.5}
+      y={F64(-y - reach) - 0.5}
+      width={holes_across}
+      height={holes_across}
+    />
+    if scout.examined is some(change)
+        and survey.marks.get(change) is some(:tried(_, _, hoof_loop)) {
+      <path id="scouted-loop" d={path_through(hoof_loop)}/>
+    }
   }
 }
 
@@ -29,10 +48,27 @@ fn title(present: Change) -> Text {
   }
 }
 
+fn steer(event: KeyEvent, from: Int) {
+  column = from % holes_across
+  to = match event.key {
+    "ArrowLeft" => if column > 0 { from - 1 } else { from }
+    "ArrowRight" => if column < holes_across - 1 { from + 1 } else { from }
+    "ArrowUp" => from - holes_across
+    "ArrowDown" => from + holes_across
+    else => return
+  }
+
+  event.prevent_default()
+  if 0 <= to < holes_across * holes_across { scout.focus_on(to) }
+}
+
 view Marks(survey: Survey) {
   live best = survey.best()
 
-  <div id="marks" role="group" aria-label="Marks">
+  // The map is one stop for the Tab key.
+  live tab_stop = scout.focused else survey.present_position()
+
+  <div id="marks" role="group" aria-label="Marks" on.pointerleave={scout.note_hover(none)}>
     for index, change in survey.changes key index {
       mark: read Mark? = survey.marks.get(change)
       label = describe(survey, change)
@@ -41,8 +77,14 @@ view Marks(survey: Survey) {
         class="plain mark {kind_of(mark)}"
         class.present={change == survey.present}
         class.best={change == @best}
+        class.examined={change == scout.examined}
+        tabindex={if index == @tab_stop { 0 } else { -1 }}
         aria-current={change == survey.present}
         aria-label={if change == @best { "{label}, the best" } else { label }}
+        on.focus={scout.note_focus(index)}
+        on.blur={scout.note_focus(none)}
+        on.pointermove={if not event.touch { scout.note_hover(index) }}
+        on.keydown={steer(event, index)}
       >
         if mark is some(:tried(outcome, _, _)) { <Sign outcome={outcome}/> }
       </button>

@@ -50,6 +50,10 @@ pub fn Survey.is_for(self, other: Survey) -> Bool {
   @design == other.design and @cliff == other.cliff and @present == other.present
 }
 
+pub fn Survey.present_position(self) -> Int {
+  @changes.find(@present) else panic("a map always has its present mark")
+}
+
 // The map fills in outward from the present place.
 pub fn Survey.next_change(self) -> Change? {
   @changes.filter(change => not @marks.has(change)).min_by(change => remoteness(@present, change))
