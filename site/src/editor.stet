@@ -3,6 +3,7 @@ import widgets/toasts
 import ./gait { Gait }
 import ./geometry { Hole, nearest_hole }
 import ./leg { Leg, Pin, Refusal, axle }
+import ./notebook { Design }
 import ./patterns { Pattern }
 import ./scout
 import ./tools { Tool, erase_at, finger_grasp, grasp, lay_rod, pin_near, within_limits }
@@ -102,6 +103,13 @@ pub fn start_from(pattern: Pattern) { alter(leg => leg = pattern.leg()) }
 pub fn choose_gait(gait: Gait) {
   cancel()
   workshop.draft_gait(gait)
+  workshop.commit()
+}
+
+pub fn adopt(design: Design) {
+  cancel()
+  workshop.draft_leg(design.leg)
+  workshop.draft_gait(design.gait)
   workshop.commit()
 }
 

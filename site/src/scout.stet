@@ -7,7 +7,7 @@ import ./leg { axle }
 import ./playback
 import ./survey { Subject, Survey }
 import ./tools { Tool }
-import ./trial { Change, Trial }
+import ./trial { Change, Trial, changed }
 import ./workshop
 
 // The map closes if any of these changes.
@@ -67,8 +67,10 @@ pub fn open(asked: Subject) {
 
   @errand = (asked, @setting)
   note_focus(none)
-  focus_on_present()
+
+  // Scrolling comes first, or the focus would center the map and push the board out of sight.
   Window.scroll_into_view("scout")
+  focus_on_present()
 }
 
 fn focus_on_present() {
@@ -84,6 +86,13 @@ pub fn close() {
   }
 
   @errand = none
+}
+
+pub fn choose(change: Change) {
+  chosen = changed(workshop.design, change) catch _ { return }
+  if chosen == workshop.design { return }
+  editor.adopt(chosen)
+  focus_on_present()
 }
 
 // Otherwise the map would come back with the setting that it was opened in.

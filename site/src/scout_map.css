@@ -5,8 +5,10 @@ header { display: flex; align-items: center; justify-content: space-between }
 p { margin: 0.4rem 0 }
 
 /* Nothing may shift under the pointer as these lines change. */
-#conclusion { min-height: 2lh }
-#reading { min-height: 1lh; margin-top: 0; font-size: 0.82rem }
+#reading, #conclusion { min-height: 2lh; font-size: 14px; line-height: 1.25 }
+#reading { display: flex; align-items: center; margin: 0 0 0.2rem }
+
+.hint { margin-bottom: 0; font-size: 0.8rem }
 
 #marks { display: grid; grid-template-columns: repeat(11, minmax(0, 1fr)); gap: 1px; max-width: 26rem }
 

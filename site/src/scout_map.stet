@@ -20,6 +20,9 @@ pub view ScoutMap() {
       <Marks survey={survey}/>
       <p id="conclusion" role="status">{conclusion(survey)}</p>
       <Legend/>
+      <p class="muted hint">
+        "Click a mark to choose it. A finger taps once to look, and again to choose."
+      </p>
     </section>
   }
 }
@@ -62,6 +65,30 @@ fn steer(event: KeyEvent, from: Int) {
   if 0 <= to < holes_across * holes_across { scout.focus_on(to) }
 }
 
+// A finger can't point, so its first tap on a mark only looks.
+type Press = mouse | first_tap | second_tap
+
+var press = Press.mouse
+
+fn note_press(event: PointerEvent, position: Int) {
+  @press = if not event.touch {
+    :mouse
+  } else if scout.focused == position {
+    :second_tap
+  } else {
+    :first_tap
+  }
+}
+
+// Choosing a hole shifts the map, so the rest of a double click would choose another.
+fn click(event: PointerEvent, position: Int, change: Change) {
+  match replace(edit @press, :mouse) {
+    :first_tap => scout.focus_on(position)
+    :second_tap => scout.choose(change)
+    :mouse => if event.click_count <= 1 { scout.choose(change) }
+  }
+}
+
 view Marks(survey: Survey) {
   live best = survey.best()
 
@@ -79,11 +106,15 @@ view Marks(survey: Survey) {
         class.best={change == @best}
         class.examined={change == scout.examined}
         tabindex={if index == @tab_stop { 0 } else { -1 }}
+        aria-disabled={mark is some(:barred(_))}
         aria-current={change == survey.present}
         aria-label={if change == @best { "{label}, the best" } else { label }}
         on.focus={scout.note_focus(index)}
         on.blur={scout.note_focus(none)}
         on.pointermove={if not event.touch { scout.note_hover(index) }}
+        on.pointerdown={note_press(event, index)}
+        on.pointercancel={@press = :mouse}
+        on.click={click(event, index, change)}
         on.keydown={steer(event, index)}
       >
         if mark is some(:tried(outcome, _, _)) { <Sign outcome={outcome}/> }

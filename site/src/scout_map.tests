@@ -1,5 +1,5 @@
-import test_tabs { BrowserTab, css, open_tab }
-import ./steps { climb_at_once, mark_at, open_game, scout_pin, text_of, wait_for_marks }
+import test_tabs { BrowserTab, css, open_blank_tab, open_tab, wait }
+import ./steps { climb_at_once, has_pin_at, mark_at, open_game, scout_pin, text_of, wait_for_marks }
 
 with test_tabs
 
@@ -55,4 +55,63 @@ test "the arrows go from mark to mark as far as the edges, and Escape goes back 
   expect text_of(tab, "#reading") == "(103, 5): barred, since it’s off the board"
   tab.press("escape")
   expect tab.is_focused("Hoof at 98, 0") and tab.count(css("#scouted-loop, .bounds")) == 0
+}
+
+test "choosing the best is one step to undo, and only a climb wins its medals" {
+  set_time_limit(180s)
+  tab = open_game()
+  scout_pin(tab, "Crank pin at 7, 0")
+  wait_for_marks(tab)
+  first_map = text_of(tab, "#scout")
+  tab.double_click(css("#marks .best"))
+  expect has_pin_at(tab, 12, -4)
+  wait_for_marks(tab)
+  expect text_of(tab, "#scout h2") == "Crank pin at (12, -4)"
+    and tab.count(css("#marks .barred")) == 50
+  expect text_of(tab, "#conclusion") == "Nothing here does better." and tab.count(css(".won")) == 0
+
+  climb_at_once(tab)
+  expect text_of(tab, "#report h2") == "Summit in 4.6 s!" and tab.count(css("#medals .won")) == 2
+  expect text_of(tab, "#conclusion") == "Nothing here does better."
+  tab.click("Undo")
+  wait_for_marks(tab)
+  expect has_pin_at(tab, 7, 0) and tab.is_disabled("Undo") and text_of(tab, "#scout") == first_map
+}
+
+test "Enter chooses a mark and saves it, but a barred one or the present one changes nothing" {
+  tab = open_game("/?cliff=2&leg=c11.3_a9.3_j25.31_r1.3_r2.3_h3&timing=90.270.0.180")
+  scout_pin(tab, "Crank pin at 11, 3")
+  wait(400ms)
+  before = all_but_the_map(tab)
+  for place in ["(14, 1)", "(9, 3)", "(11, 3)"] { tab.press_in(mark_at(place), "enter") }
+  expect has_pin_at(tab, 11, 3) and all_but_the_map(tab) == before
+
+  tab.press_in(mark_at("(14, 0)"), "enter")
+  expect tab.is_focused(mark_at("(14, 0)"))
+  tab.reload()
+  expect has_pin_at(tab, 14, 0)
+}
+
+test "on a phone, one tap shows a mark beside its loop, and a second chooses it" {
+  set_time_limit(120s)
+  tab = open_blank_tab()
+  tab.add_touch_screen()
+  tab.resize(360, 800)
+  tab.set_reduced_motion(true)
+  tab.visit("/")
+  tab.tap("Scout")
+  tab.tap("Hoof at 46, 6")
+  wait_for_marks(tab)
+  expect not tab.overflows_horizontally(css("html, #scout"))
+
+  for place in ["(41, 1)", "(48, 7)"] {
+    tab.tap(mark_at(place))
+    expect text_of(tab, "#reading").starts_with(place) and tab.is_disabled("Undo")
+  }
+
+  expect tab.bounding_box(css("#scouted-loop")).y >= 0.0
+  marks = tab.bounding_box(css("#marks"))
+  expect marks.y + marks.height <= 800.0 and marks.width / 11.0 >= 24.0
+  tab.tap(mark_at("(48, 7)"))
+  expect has_pin_at(tab, 48, 7)
 }
