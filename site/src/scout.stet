@@ -81,8 +81,11 @@ fn refuse(reason: Str) { toasts.show(reason, kind: :warning) }
 
 // The keyboard goes back to where the map was opened from.
 pub fn close() {
-  if @subject is some(:pin(pin)) and page.exists("#scout :focus") {
-    Window.focus_match("#board .handle", pin)
+  if @subject is some(asked) and page.exists("#scout :focus") {
+    match asked {
+      :pin(pin) => Window.focus_match("#board .handle", pin)
+      :delay(limb) => Window.focus("scout-{limb.name}")
+    }
   }
 
   @errand = none

@@ -1,6 +1,7 @@
 import test_tabs { BrowserTab, css, wait }
 import ./steps {
-  choose_cliff, click_at, load_pattern, mark_at, open_game, scout_pin, text_of, wait_for_marks,
+  choose_cliff, click_at, hold, load_pattern, mark_at, open_game, point, scout_pin, text_of,
+  wait_for_marks,
 }
 
 with test_tabs
@@ -104,4 +105,26 @@ test "another tab's change starts the map afresh, with none of the old marks" {
   expect tab.count(css("#marks .untried")) == 121 and text_of(tab, "#conclusion") == "Scouting…"
   wait_for_marks(tab)
   expect tab.name_of(css("#marks .present")) == "(0, -10): summit in 5.8 s, 1 medal, 37 cogs"
+}
+
+test "a map of delays follows a pin that's still being dragged, and goes back with it" {
+  set_time_limit(120s)
+  tab = open_game()
+  tab.click("Scout the near fore delay")
+  wait(100ms)
+  expect tab.name_of(css("#marks .present")) == "90°: ledge 5, 39 cogs"
+  hold(tab, (7, 0), (11, 0))
+  wait(100ms)
+  expect tab.name_of(css("#marks .present")) == "90°: summit in 4.7 s, 2 medals, 40 cogs"
+  point(tab, 7, 0)
+  tab.pointer_up()
+  wait(100ms)
+  expect tab.name_of(css("#marks .present")) == "90°: ledge 5, 39 cogs"
+}
+
+test "a leg that can't climb gets no map of its delays either" {
+  tab = open_game("/?cliff=1&leg=c10.0_j30.0_r1.2_h2&timing=90.270.0.180")
+  tab.click("Scout the far hind delay")
+  expect tab.is_visible("To be scouted, the leg needs a hoof and no loose pins.")
+    and not is_open(tab)
 }

@@ -10,7 +10,7 @@ p { margin: 0.4rem 0 }
 
 .hint { margin-bottom: 0; font-size: 0.8rem }
 
-#marks { display: grid; grid-template-columns: repeat(11, minmax(0, 1fr)); gap: 1px; max-width: 26rem }
+#marks { display: grid; grid-template-columns: repeat(var(--columns), minmax(0, 1fr)); gap: 1px; max-width: 26rem }
 
 .mark {
   position: relative;
@@ -26,6 +26,7 @@ p { margin: 0.4rem 0 }
   touch-action: manipulation;
 }
 
+.mark small { margin-bottom: 1px; color: inherit; font-size: 0.6rem; font-weight: 400; line-height: 1; text-align: center }
 .mark span { display: flex; align-items: center; justify-content: center }
 .mark :global(svg) { width: 0.65rem; height: 0.65rem }
 
@@ -50,6 +51,7 @@ p { margin: 0.4rem 0 }
 }
 
 .present::before { border-radius: 50% }
+.present:has(small)::before { inset: -2px; border-radius: 35% }
 .best::after { inset: -3px; border-width: 3px; border-color: var(--trace) }
 
 .examined, .mark:focus-visible { z-index: 2; outline: 2px dashed white; outline-offset: 0; box-shadow: 0 0 0 2px black }

@@ -51,18 +51,23 @@ fn title(present: Change) -> Text {
   }
 }
 
-fn steer(event: KeyEvent, from: Int) {
-  column = from % holes_across
+fn columns(survey: Survey) -> Int {
+  if survey.present is :delay(_, _) { 9 } else { holes_across }
+}
+
+// Holes stop at the map's edges, while delays run on from one row to the next.
+fn steer(event: KeyEvent, survey: Survey, from: Int) {
+  (across, runs_on) = (columns(survey), survey.present is :delay(_, _))
   to = match event.key {
-    "ArrowLeft" => if column > 0 { from - 1 } else { from }
-    "ArrowRight" => if column < holes_across - 1 { from + 1 } else { from }
-    "ArrowUp" => from - holes_across
-    "ArrowDown" => from + holes_across
+    "ArrowLeft" => if runs_on or from % across > 0 { from - 1 } else { from }
+    "ArrowRight" => if runs_on or from % across < across - 1 { from + 1 } else { from }
+    "ArrowUp" => from - across
+    "ArrowDown" => from + across
     else => return
   }
 
   event.prevent_default()
-  if 0 <= to < holes_across * holes_across { scout.focus_on(to) }
+  if 0 <= to < survey.changes.size { scout.focus_on(to) }
 }
 
 // A finger can't point, so its first tap on a mark only looks.
@@ -92,10 +97,20 @@ fn click(event: PointerEvent, position: Int, change: Change) {
 view Marks(survey: Survey) {
   live best = survey.best()
 
-  // The map is one stop for the Tab key.
-  live tab_stop = scout.focused else survey.present_position()
+  // The map is one stop for the Tab key. A mark that's removed never says that it lost the focus.
+  live tab_stop = if scout.focused is some(position) and position < survey.changes.size {
+    position
+  } else {
+    survey.present_position()
+  }
 
-  <div id="marks" role="group" aria-label="Marks" on.pointerleave={scout.note_hover(none)}>
+  <div
+    id="marks"
+    role="group"
+    aria-label="Marks"
+    style.--columns="{columns(survey)}"
+    on.pointerleave={scout.note_hover(none)}
+  >
     for index, change in survey.changes key index {
       mark: read Mark? = survey.marks.get(change)
       label = describe(survey, change)
@@ -115,8 +130,9 @@ view Marks(survey: Survey) {
         on.pointerdown={note_press(event, index)}
         on.pointercancel={@press = :mouse}
         on.click={click(event, index, change)}
-        on.keydown={steer(event, index)}
+        on.keydown={steer(event, survey, index)}
       >
+        if change is :delay(_, degrees) { <small>"{degrees}°"</small> }
         if mark is some(:tried(outcome, _, _)) { <Sign outcome={outcome}/> }
       </button>
     }

@@ -115,3 +115,34 @@ test "on a phone, one tap shows a mark beside its loop, and a second chooses it"
   tab.tap(mark_at("(48, 7)"))
   expect has_pin_at(tab, 48, 7)
 }
+
+test "a limb's delay is scouted from the Timing panel" {
+  set_time_limit(120s)
+  tab = open_game("/?cliff=6&leg=w-3.4_a4.11_j54.-9_r1.3_r2.3_h3&timing=350.195.130.0")
+  tab.press_in("Scout the far hind delay", "enter")
+  wait_for_marks(tab)
+  expect text_of(tab, "#scout h2") == "Far hind, 0° late" and tab.is_focused(mark_at("0°"))
+  expect tab.texts(css("#marks .summit span")) == List.filled(20, Text("3"))
+  expect tab.texts(css("#marks .ledge span")) == List.filled(52, Text("4"))
+  expect text_of(tab, "#conclusion") == "Best is 320°: summit in 5.8 s, 3 medals, 32 cogs."
+
+  for key in ["down", "left"] { tab.press(key) }
+  expect text_of(tab, "#reading") == "40°: ledge 4, 32 cogs"
+    and tab.count(css("#scouted-loop")) == 0
+  tab.click(css("#marks .best"))
+  expect text_of(tab, ".limb .number") == "350° late | 195° late | 130° late | 320° late"
+  tab.click("Close the map")
+  expect tab.is_focused("Scout the far hind delay")
+}
+
+test "the mark of a delay between the notches goes once another is chosen" {
+  tab = open_game("/?cliff=1&leg=c10.0_h1&timing=358.0.0.0")
+  tab.click("Scout the near fore delay")
+  expect tab.count(css("#marks .mark")) == 73 and text_of(tab, "#marks .present") == "358°"
+  for key in ["left", "enter"] { tab.press(key) }
+  expect tab.count(css("#marks .mark")) == 72 and tab.is_focused(mark_at("355°"))
+
+  // The map can still be got into after the mark that had the focus has gone.
+  for key in ["ctrl+z", "right", "ctrl+shift+z"] { tab.press(key) }
+  expect tab.count(css("#marks .mark")) == 72 and tab.count(css("#marks [tabindex='0']")) == 1
+}

@@ -1,10 +1,12 @@
 .segmented { display: flex; width: 100% }
 .segmented button { flex: 1; padding-inline: 0 }
 
-.limb { display: grid; grid-template-columns: 1fr auto; align-items: center; margin-top: 0.55rem }
+.limb { display: grid; grid-template-columns: 1fr auto auto; align-items: center; column-gap: 0.3rem; margin-top: 0.4rem }
+.limb span { white-space: nowrap }
+.limb button { height: auto; min-height: 1.5rem; padding: 0 0.35rem; font-size: 0.78rem }
 
 /* The slider lies over its chart, which stands in for its track. */
-.limb svg, .limb input { grid-area: 2 / 1 / 3 / 3 }
+.limb svg, .limb input { grid-area: 2 / 1 / 3 / 4 }
 svg { display: block; width: 100%; height: 0.65rem; border-radius: 3px; background: #ffffff14 }
 path { stroke: var(--limb) }
 

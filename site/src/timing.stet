@@ -3,6 +3,7 @@ import ./editor
 import ./gait { Limb, Preset, notch }
 import ./geometry { full_turn }
 import ./rhythm { delayed, downstroke, lulls, runs }
+import ./scout
 import ./workshop
 
 live gait = workshop.design.gait
@@ -46,6 +47,14 @@ view LimbDelay(limb: Limb) {
   <div class="limb {limb.name}">
     <span>{limb.label}</span>
     <span class="number muted">"{@delay}° late"</span>
+    <button
+      id="scout-{limb.name}"
+      class="small"
+      aria-label="Scout the {limb.label.lower_ascii()} delay"
+      on.click={scout.open(:delay(limb))}
+    >
+      "Scout"
+    </button>
     <Chart flags={delayed(@stroke, @gait, limb)}/>
     <input
       type="range"
