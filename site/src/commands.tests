@@ -43,6 +43,7 @@ test "the instructions open and close" {
   tab = open_game()
   tab.click("How to play")
   expect tab.has_text(css("dialog"), "Start a climb")
+    and tab.has_text(css("dialog"), "Send the Scout.")
   tab.click("Back to the bench")
   expect tab.count(css("dialog")) == 0
 }

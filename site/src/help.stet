@@ -23,7 +23,8 @@ pub view Help() {
           <shortcuts.Sheet commands={commands}/>
           <p class="muted">
             "Tab goes from pin to pin. With the Move tool, the arrows nudge that pin. With the "
-            "others, they move a crosshair, and Enter clicks there. Shift takes longer steps."
+            "others, they move a crosshair, and Enter clicks there. Shift takes longer steps. "
+            "On the Scout’s map, the arrows go from mark to mark, and Enter chooses one."
           </p>
         </div>
       </div>
@@ -55,6 +56,12 @@ view Rules() {
     <li>
       <strong>"Learn from the fall. "</strong>
       "The replay stops at the nearest miss, and stays there while you reshape the loop."
+    </li>
+    <li>
+      <strong>"Send the Scout. "</strong>
+      "Pick a pin with the Scout tool, or press Scout beside a delay. Each mark on the map tells how "
+      "a climb would go with just that change. Point at one to read it, and click to choose it. "
+      "Only a real climb wins a medal."
     </li>
   </ol>
 }

@@ -23,7 +23,7 @@ footer {
   display: flex;
   flex-direction: column;
   gap: 0.5rem;
-  min-height: 12.4rem;
+  min-height: 13.6rem;
   padding: 0.7rem 0.9rem 0.8rem;
   outline: none;
 }
@@ -31,6 +31,7 @@ footer {
 h2 { margin: 0 0 0.2rem; font-size: 1.35rem }
 #report { flex: 1 }
 #report p { margin: 0 }
+#report small { display: block; margin-top: 0.15rem }
 
 input { width: 100%; min-height: 0; margin: 0 }
 

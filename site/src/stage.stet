@@ -77,6 +77,9 @@ view Report() {
     } else if climb.ending is :jammed(_) and climb.ibex.turn.jam_cause() is some(cause) {
       <p>{verdict.jam_report(cause)}</p>
     }
+    if climb.ending != :summit {
+      <small class="muted">"The Scout can try small changes to a pin or a delay for you."</small>
+    }
   } else {
     <h2>{workshop.cliff.name}</h2>
     <p>{workshop.cliff.hint}</p>

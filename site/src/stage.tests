@@ -1,5 +1,5 @@
 import test_tabs { css, wait }
-import ./steps { drag, load_pattern, open_game, text_of }
+import ./steps { climb_at_once, drag, load_pattern, open_game, text_of }
 
 with test_tabs
 
@@ -29,6 +29,18 @@ test "the first cliff's hint is good advice" {
   tab.click(css(".go"))
   tab.click("Skip to the end")
   expect text_of(tab, "#report h2") == "Summit in 4.7 s!"
+}
+
+test "the report points to the Scout after a fall or a jam, and not after a summit" {
+  (leg, headline, has_failed) = each(
+    ("c7.0_a2.22_j28.28_j46.6", "It lost its footing", true),
+    ("c12.0_a2.22_j12.14_j46.6", "It jammed at 14°", true),
+    ("c11.0_a2.22_j28.28_j46.6", "Summit in 4.7 s!", false),
+  )
+  tab = open_game("/?cliff=1&leg={leg}_r1.3_r2.3_r1.4_r3.4_h4&timing=90.270.0.180")
+  climb_at_once(tab)
+  expect text_of(tab, "#report h2") == headline
+  expect tab.has_text(css("#report"), "The Scout can try") == has_failed
 }
 
 test "an unfinished leg can't climb" {
