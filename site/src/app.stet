@@ -6,6 +6,7 @@ import ./bench { Bench }
 import ./commands
 import ./help { Help }
 import ./medals { score_of }
+import ./playback
 import ./receipt { Receipt }
 import ./scout_map { ScoutMap }
 import ./sharing { ShareButton }
@@ -17,6 +18,9 @@ import ./workshop
 
 // No handler or task records a score that it didn't get from a climb.
 claim before workshop.add_score(score) { score_of returned some(score) }
+
+// The Scout's climbs have scores too, but only a climb that's played on the cliff records one.
+claim never uses workshop.add_score except [playback.run_on_to]
 
 view Page() {
   <div class="game dark" on.keydown={commands.hear(event)}>

@@ -221,6 +221,14 @@ pub fn Climb.last_tick(self) -> Size { @stances.size - 1 }
 
 // The highest ledge that any hoof has gripped by this tick, where the ground is 0.
 pub fn Climb.highest_ledge(self, tick: Size) -> Int {
+  claim every stance in @stances[..=tick] {
+    every hoof in stance.hooves { (hoof.grip else 0) <= result }
+  }
+
+  claim result == 0 or any stance in @stances[..=tick] {
+    any hoof in stance.hooves { hoof.grip == result }
+  }
+
   var highest = 0
   for stance in @stances[..=tick] {
     for hoof in stance.hooves { highest = max(highest, hoof.grip else 0) }

@@ -82,7 +82,7 @@ pub fn finish() {
 }
 
 // A win counts from its last tick, since the player may not wait for the finale.
-fn run_on_to(moment: F64) {
+pub fn run_on_to(moment: F64) {
   had_ended = @tick == @last_tick
   @clock = moment
   if had_ended or @tick < @last_tick { return }

@@ -3,7 +3,7 @@ import ./cliffs { Cliff }
 import ./gait { Delay, Limb, notch }
 import ./geometry { full_turn }
 import ./notebook { Design }
-import ./trial { Change, Mark, Trial }
+import ./trial { Change, Mark, Trial, mark_for }
 
 // A map of holes goes this many centimeters each way from its pin.
 pub const reach = 5
@@ -22,6 +22,19 @@ pub type Survey {
   pub readonly changes: List<Change>,
   pub readonly marks: Map<Change, Mark>,
 }
+  // A map never has a mark that was worked out for another design, cliff or place.
+  claim every change, mark in @marks { mark == mark_for(@design, @cliff, change) }
+  claim @changes.has(@present) and every change in @changes { is_around(@present, change) }
+
+spec fn is_around(present: Change, change: Change) -> Bool {
+  match (present, change) {
+    (:move(pin, from_x, from_y), :move(moved, x, y)) =>
+      moved == pin and (x - from_x).abs() <= 5 and (y - from_y).abs() <= 5
+    (:delay(limb, now), :delay(delayed, degrees)) =>
+      delayed == limb and (degrees % 5 == 0 or degrees == now)
+    else => false
+  }
+}
 
 pub fn Survey.new(design: Design, cliff: Cliff, subject: Subject) -> Survey {
   present: Change = match subject {
@@ -33,12 +46,38 @@ pub fn Survey.new(design: Design, cliff: Cliff, subject: Subject) -> Survey {
 }
 
 fn changes_around(present: Change) -> List<Change> {
+  claim every change: Change { result.has(change) == is_around(present, change) }
+
   var changes = List<Change>()
   match present {
-    :move(pin, x, y) => for up in reverse -reach..reach + 1 {
-      for across in -reach..=reach { changes.push(:move(pin, x + across, y + up)) }
+    :move(pin, x, y) => for row in 0..holes_across {
+      invariant every change: Change {
+        changes.has(change)
+          == (is_around(present, change)
+            and change is :move(_, _, its_y)
+            and its_y > y + reach - row)
+      }
+
+      spec rows_above = changes
+      for column in 0..holes_across {
+        invariant every change: Change {
+          changes.has(change)
+            == (rows_above.has(change)
+              or (change is :move(its_pin, its_x, its_y)
+                and its_pin == pin
+                and its_y == y + reach - row
+                and x - reach <= its_x < x - reach + column))
+        }
+
+        changes.push(:move(pin, x - reach + column, y + reach - row))
+      }
     }
     :delay(limb, now) => for degrees in 0..full_turn {
+      invariant every change: Change {
+        changes.has(change)
+          == (is_around(present, change) and change is :delay(_, its) and its < degrees)
+      }
+
       if degrees % notch == 0 or degrees == now { changes.push(:delay(limb, degrees)) }
     }
   }
@@ -65,8 +104,49 @@ pub fn Survey.add(edit self, trial: Trial) {
   @marks[trial.change] = trial.mark
 }
 
+spec fn beats(a: Mark, b: Mark) -> Bool {
+  :tried(first, _, _) = a else return false
+  :tried(second, _, _) = b else return true
+  match (first, second) {
+    (:summit(medals, ticks), :summit(other_medals, other_ticks)) =>
+      medals > other_medals or (medals == other_medals and ticks < other_ticks)
+    (:ledge(highest, _), :ledge(other_highest, _)) => highest > other_highest
+    (:summit(_, _), _) | (:ledge(_, _), :jam(_)) => true
+    else => false
+  }
+}
+
+spec fn wins_tie(present: Change, a: Change, b: Change) -> Bool {
+  match (present, a, b) {
+    (:move(_, x, y), :move(_, a_x, a_y), :move(_, b_x, b_y)) => {
+      to_a = (a_x - x) * (a_x - x) + (a_y - y) * (a_y - y)
+      to_b = (b_x - x) * (b_x - x) + (b_y - y) * (b_y - y)
+      to_a < to_b or (to_a == to_b and (a_y > b_y or (a_y == b_y and a_x > b_x)))
+    }
+    (:delay(_, now), :delay(_, first), :delay(_, second)) => {
+      to_a = min((first - now).floor_mod(360), (now - first).floor_mod(360))
+      to_b = min((second - now).floor_mod(360), (now - second).floor_mod(360))
+      to_a < to_b or (to_a == to_b and first < second)
+    }
+    else => false
+  }
+}
+
+spec fn Survey.is_ahead(self, a: Change, b: Change) -> Bool {
+  beats(@marks[a], @marks[b]) or (not beats(@marks[b], @marks[a]) and wins_tie(@present, a, b))
+}
+
 // There's no best until the map is full.
 pub fn Survey.best(self) -> Change? {
+  claim (result is not none) == every change in @changes { @marks.has(change) }
+  claim if result is some(best) {
+    (best == @present or @changes.has(best))
+      and every change in @changes { not @is_ahead(change, best) }
+  }
+
+  // The player is only sent away from the present mark for one that really does better.
+  claim if result is some(best) and best != @present { beats(@marks[best], @marks[@present]) }
+
   var best = @present
   for change in @changes {
     (theirs, ours) = (rank(try @marks.get(change)), rank(try @marks.get(best)))
