@@ -1,7 +1,7 @@
-import test_tabs { BrowserTab, css, wait }
+import test_tabs { BrowserTab, css, open_tab, wait }
 import ./steps {
-  choose_cliff, click_at, hold, load_pattern, mark_at, open_game, point, scout_pin, text_of,
-  wait_for_marks,
+  choose_cliff, click_at, climb_at_once, hold, load_pattern, mark_at, open_game, point, scout_pin,
+  text_of, wait_for_marks,
 }
 
 with test_tabs
@@ -127,4 +127,49 @@ test "a leg that can't climb gets no map of its delays either" {
   tab.click("Scout the far hind delay")
   expect tab.is_visible("To be scouted, the leg needs a hoof and no loose pins.")
     and not is_open(tab)
+}
+
+// What a climb on the page came to, in the words of a mark.
+fn real_climb(tab: BrowserTab) -> Text {
+  climb_at_once(tab)
+  cost = text_of(tab, "#cost")
+  if text_of(tab, "#report h2").strip_prefix("Summit in ") is some(time) {
+    medals = tab.count(css("#medals .won")).with_noun("medal")
+    return "summit in {time.replace("!", "")}, {medals}, {cost}"
+  }
+
+  tab.type("Moment of the climb", tab.attribute("Moment of the climb", "max") else "")
+  grip = text_of(tab, "#progress").replace("Highest grip: ", "").cut_text(" of ").0
+  "{grip}, {cost}"
+}
+
+test "a mark is what comes of choosing it and pressing Climb" {
+  set_time_limit(120s)
+  (opener, place) = each(
+    ("Crank pin at 7, 0", "(6, 0)"),
+    ("Crank pin at 7, 0", "(8, 1)"),
+    ("Anchor at 2, 22", "(2, 21)"),
+    ("Joint at 28, 28", "(29, 28)"),
+    ("Scout the far hind delay", "170°"),
+  )
+  tab = open_game()
+  scout_pin(tab, opener)
+  wait(150ms)
+  foretold = tab.name_of(mark_at(place))
+  tab.click(mark_at(place))
+  tab.press("escape")
+  expect foretold == "{place}: {real_climb(tab)}"
+}
+
+test "a map that's open leaves the replay where it was" {
+  (scouting, plain) = (open_game(), open_tab("/", browser: "another"))
+  for tab in [scouting, plain] {
+    climb_at_once(tab)
+    tab.type("Moment of the climb", "300")
+  }
+
+  scouting.click("Scout the near fore delay")
+  wait(200ms)
+  expect scouting.count(css("#marks .ledge")) > 0
+  expect text_of(scouting, "#stage") == text_of(plain, "#stage")
 }
