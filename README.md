@@ -59,7 +59,8 @@ smallest change either way round the dial, then the smaller number.
 - The map closes on Escape, with its close button, on a change of cliff or tool, when the number of
   pins changes, or when the leg can no longer start a climb. After any other change to the design,
   even one that's still being dragged, it starts afresh. It stays open through a climb.
-- The axle can't be scouted, nor a leg with a loose pin or no hoof.
+- The axle can't be scouted, nor a leg with a loose pin or no hoof. Picking the axle leaves an open
+  map as it is.
 
 ## The rules, and how they're kept
 
@@ -127,6 +128,22 @@ history that's picked for saving has each of those steps and each that can be re
 friend's unchanged design, which it never has. Their order, writing them and reading them back, and
 taking in another tab's steps are only tested. If the browser has no room for them, the page says so.
 
+**A Scout's mark is what you'd get by making that one change and pressing Climb.**
+
+- It's proved that a trial changes just that pin or delay, and that a hole is barred just when it's
+  off the board, taken or past the pin's limits. Which of those is given as the reason is only tested.
+- It's proved that any other mark comes from the game's own climb of the changed design, with that
+  climb's medals, time, jam, highest grip and icicles, and the changed leg's cost.
+- It's proved that a map holds only marks for its own design and cliff, which is also checked as each
+  mark comes in, and that it covers just the holes or delays around its present mark.
+- It's proved that a best is named just when the map is full, that no mark comes before it in the
+  order given above, and that it's the present mark unless another really does better.
+- That the map on show is for the design and the cliff on the page, with its present mark in the
+  right place, is only tested. So are the dashed loop, the words, choosing and closing.
+
+**Looking changes nothing.** The compiler checks that only the playing of a climb can record a score.
+That the design, Undo and the replay are left alone is only tested.
+
 The rest is only tested: how far a drop has to be to count as a fall, when a climb runs down, that
 every medal can be won, saving, links, and what the page draws and says. The proofs are about calls
 that return, so it's only tested that a turn or a climb comes to an end without a panic. Nobody has
@@ -176,12 +193,17 @@ It's all in site/src, with each file's tests and styles beside it.
 
 - **The rules** have no vars or views. Read `leg`, `pose`, `turn`, `footing`, `climb` and `miss` in
   that order. `triangle`, `assembly` and `route` propose the poses, and `dial`, `cost`, `gait`,
-  `cliffs`, `medals`, `notebook` and `history` go with them.
-- **The state** is in `workshop` (the design), `editor` (the tool in hand), `playback` and `camera`.
-- **The views** begin at `app`. `bench` is the workbench, and `stage` is the cliff.
+  `cliffs`, `medals`, `notebook` and `history` go with them. The Scout's are `trial` and `survey`.
+- **The state** is in `workshop` (the design), `editor` (the tool in hand), `playback`, `camera` and
+  `scout`. That works out its marks in a worker, or on the page itself if the worker can't be loaded,
+  which has only been tried by hand.
+- **The views** begin at `app`. `bench` is the workbench, `stage` is the cliff, and `scout_map` is the
+  Scout's map.
 
 The page uses Stet's look, icons, tabs, menus, dialog, toasts, tooltips and shortcuts. It leaves
 extra/undo, because its history can't be saved. It leaves extra/zoomable, because a drag on the
 board moves a pin and the cliff's camera moves by itself. It leaves extra/data_table, because the
 bill is two lines with nothing to sort, and extra/panes, because the columns restack on a narrow
-screen.
+screen. The Scout's map isn't a dialog or a floating panel, which would block or cover the board and
+the cliff. It leaves extra/data_table/grid, since its marks are places and not rows of records, and
+widgets/list_keys, which moves along only one axis.
