@@ -20,6 +20,7 @@ been tried only in Chromium.
    starting from a bare crank or from Chebyshev's or Jansen's linkage in the pattern book.
 3. Set each leg's delay, so that one hoof takes hold before another lets go.
 4. If you can't tell what to change, send the Scout.
+5. Once you've won, tinker as you like. Press your best in the Medals panel to bring its design back.
 
 The browser keeps your medals and a design for each cliff, and the link button copies a design for
 a friend. The question mark lists the keys.
@@ -31,6 +32,23 @@ the cliff.
 
 A design from a link is saved in place of yours only once you change it. Until then it isn't among
 the steps that are kept, and it doesn't clear what you could redo.
+
+### Bringing back your best
+
+Each cliff keeps the design of its best climb, through edits, reloads and closed tabs, and every tab
+sees it. Pressing the result puts that leg and timing on the board, as one step of Undo, and starts
+no climb. If they're on the board already, nothing changes.
+
+- A button always gives one real climb's time and cost. The best time and the best cost can come
+  from different climbs, and then there are two buttons, **Fastest** and **Cheapest**, in place of
+  **Best**.
+- Times are compared exactly, and not by the tenths shown. Of two climbs that are equally fast, the
+  cheaper is better, and of two that are equally cheap, the faster. One that ties in both replaces
+  nothing.
+- A friend's design that sets a best is kept with it, and replaces your own only when you bring it
+  back. While it's still on the board from its link, pressing the best changes nothing.
+- A best from before designs were kept is plain text, until climbs have equaled or beaten both its
+  time and its cost. A climb that does so for only one of them gets its own button beneath.
 
 ### The Scout
 
@@ -45,6 +63,9 @@ applies:
 | A star and a number | The summit, with the medals that the climb would earn, won already or not |
 | A cross | The leg can't finish its turn, even if the ibex would fall first |
 | A number | The highest ledge that any hoof grips, or 0 for the ground. A snowflake means that icicles ended the climb |
+
+A higher ledge has a lighter blue, on a scale from that cliff's first ledge to its last below the
+summit.
 
 The present mark has a ring. Once the map is full, the best has a frame. Summits come first, by more
 medals and then by exact time, then ledges from the highest down, the ground, and jams. Of equal
@@ -178,7 +199,8 @@ listened to the sounds.
 - Any other jam is told "The red rods can go no further", as `w10.0_a10.20_j10.10_r1.3_r2.3_h3` is
   at 126°.
 - Whatever the kind of jam, the rods that stop the leg are red on the drawn leg, at every angle of
-  the crank. On the moving copy and on the ibex, they turn red at the jam.
+  the crank. They're also thicker, with white stripes, so they can be told without color. On the
+  moving copy and on the ibex, they change at the jam.
 - The ledge that's named over the cliff is the highest grip so far. A miss can be of a lower ledge,
   by a hind hoof.
 - Where the cliffs' tabs don't fit in one row, they wrap, so the open one is always in sight.
