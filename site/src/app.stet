@@ -3,9 +3,9 @@ import widgets/tabs
 import widgets/toasts
 import widgets/tooltips
 import ./bench { Bench }
+import ./bests { win_of }
 import ./commands
 import ./help { Help }
-import ./medals { score_of }
 import ./playback
 import ./receipt { Receipt }
 import ./scout_map { ScoutMap }
@@ -16,11 +16,11 @@ import ./timing { Timing }
 import ./trophies { CliffTabs, Medals }
 import ./workshop
 
-// No handler or task records a score that it didn't get from a climb.
-claim before workshop.add_score(score) { score_of returned some(score) }
+// No handler or task records a score, or a design with it, that it didn't get from a climb.
+claim before workshop.add_win(win) { win_of returned some(win) }
 
 // The Scout's climbs have scores too, but only a climb that's played on the cliff records one.
-claim never uses workshop.add_score except [playback.run_on_to]
+claim never uses workshop.add_win except [playback.run_on_to]
 
 view Page() {
   <div class="game dark" on.keydown={commands.hear(event)}>

@@ -1,4 +1,5 @@
 // The climb that's being shown, and how far it has got.
+import ./bests { win_of }
 import ./climb { Climb }
 import ./medals { score_of }
 import ./miss { miss_in }
@@ -86,7 +87,7 @@ pub fn run_on_to(moment: F64) {
   had_ended = @tick == @last_tick
   @clock = moment
   if had_ended or @tick < @last_tick { return }
-  if @climb is some(climb) and score_of(climb) is some(score) { workshop.add_score(score) }
+  if @climb is some(climb) and win_of(climb) is some(win) { workshop.add_win(win) }
 }
 
 pub fn replay() {

@@ -1,9 +1,12 @@
 // The row of cliffs, and the medals that have been won on them.
 import icons { Icon }
 import widgets/tabs
+import widgets/toasts
+import ./bests { Offer, account_for }
 import ./cliffs { cliffs }
 import ./editor
-import ./medals { Medal, medals_for }
+import ./medals { Medal, Score, medals_for }
+import ./notebook { Design }
 import ./playback { seconds }
 import ./workshop
 
@@ -51,6 +54,26 @@ fn goal(medal: Medal) -> Text {
   }
 }
 
+fn in_words(score: Score) -> Text { "{seconds(score.ticks)}, {score.cost} cogs" }
+
+// On a phone the board is out of sight from here, so the page says what has happened.
+fn bring_back(design: Design) {
+  if design == workshop.design { return }
+  editor.adopt(design)
+  toasts.show("That ibex is back on the board.")
+}
+
+view BringBack(offer: Offer) {
+  <button on.click={bring_back(offer.win.design)}>
+    <Icon name={icons.history}/>
+    <span>
+      <span class="result">"{offer.title.label} {in_words(offer.win.score)}"</span>
+      " "
+      <span class="muted">"Bring back this design"</span>
+    </span>
+  </button>
+}
+
 pub view Medals() {
   live record = workshop.records.get(workshop.cliff_index)
   live won = medals_for(workshop.cliff, @record)
@@ -58,10 +81,11 @@ pub view Medals() {
   <section class="panel" id="medals">
     <h2>
       "Medals"
-      if @record is some(best) {
-        <small>"Best {seconds(best.ticks)}, {best.cost} cogs"</small>
+      if @record is some(best) and not account_for(workshop.offers, best) {
+        <small class="result">"Best {in_words(best)}"</small>
       }
     </h2>
+    for offer in workshop.offers { <BringBack offer={offer}/> }
     <ul>
       for medal in Medal.all {
         <li class.won={@won.has(medal)}>

@@ -22,7 +22,7 @@ test "medals come only from the summit, and outlast a worse climb and a reload" 
 
   tab.reload()
   expect text_of(tab, "#medals .won") == "Get a hoof on top | Beat Gerald’s 5.5 s"
-  expect text_of(tab, "#medals small") == "Best 4.7 s, 37 cogs"
+  expect text_of(tab, "#medals .result") == "Fastest 4.7 s, 40 cogs | Cheapest 5.8 s, 37 cogs"
   expect tab.count(css(".pips .won")) == 2 and has_pin_at(tab, 40, 20)
 }
 
@@ -33,14 +33,14 @@ test "the score pays for an idle anchor, even if it's erased on the way up" {
   click_at(tab, -10, -20)
   climb_at_once(tab)
   expect text_of(tab, "#cost") == "39 cogs"
-    and text_of(tab, "#medals small") == "Best 5.8 s, 39 cogs"
+    and text_of(tab, "#medals .result") == "Best 5.8 s, 39 cogs"
 
   tab.click(css(".go"))
   tab.click("Erase")
   click_at(tab, -10, -20)
   wait(10s)
   expect text_of(tab, "#cost") == "37 cogs"
-    and text_of(tab, "#medals small") == "Best 5.8 s, 39 cogs"
+    and text_of(tab, "#medals .result") == "Best 5.8 s, 39 cogs"
 }
 
 test "a leg goes on to the next cliff, and after that each cliff keeps its own" {

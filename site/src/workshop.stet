@@ -4,10 +4,10 @@ import page
 import storage
 import widgets/toasts
 import ./assembly { Assembly, driven_part }
+import ./bests { Cabinet, Offer, Win }
 import ./cliffs { cliffs }
 import ./editor
 import ./history { History }
-import ./medals { Score }
 import ./notebook { Design, Notebook }
 import ./climb { Ibex }
 import ./gait { Delay, Gait, Limb }
@@ -16,6 +16,15 @@ import ./turn { Turn }
 
 live saved = storage.slot("notebook", Notebook {}, on.outside_change: hear_other_tab())
 pub live records = @saved.value.records
+
+// This isn't in the notebook, since a tab that's still running an older page would drop it from that.
+live cabinet = storage.slot("bests", Cabinet {})
+
+pub live offers: List<Offer> = if @records.get(@cliff_index) is some(record) {
+  @cabinet.value.offers(@cliff_index, record)
+} else {
+  []
+}
 
 // Each tab has its own cliff open.
 pub var cliff_index = @saved.value.open_cliff.clamp(0, cliffs.size - 1)
@@ -133,10 +142,12 @@ fn store_history(areas: [page.StorageArea]) -> Bool {
 pub fn borrow(other: Design) { @history.borrow(other) }
 
 // Once a cliff is won, a design that was carried over from an earlier one belongs to it too.
-pub fn add_score(score: Score) {
+pub fn add_win(win: Win) {
   (index, own) = (@cliff_index, copy @history.own())
   @saved.change(notebook => {
-    notebook.add_score(index, score)
+    notebook.add_score(index, win.score)
     if not notebook.designs.has(index) { notebook.designs[index] = copy own }
   })
+
+  @cabinet.change(it => it.add(index, win))
 }
