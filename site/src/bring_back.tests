@@ -251,3 +251,9 @@ test "a best is large enough for a finger, on a phone that it fits" {
   tab.tap(button_for(first_best))
   expect tab.attribute("Walk", "aria-pressed") == "true"
 }
+
+test "the help says how to bring a best back" {
+  tab = open_game()
+  tab.click("How to play")
+  expect tab.has_text(css("dialog"), "Bring back your best. Press a result in the Medals panel")
+}

@@ -63,5 +63,10 @@ view Rules() {
       "a climb would go with just that change. Point at one to read it, and click to choose it. "
       "Only a real climb wins a medal."
     </li>
+    <li>
+      <strong>"Bring back your best. "</strong>
+      "Press a result in the Medals panel, and the leg and timing that made it go back on the board. "
+      "If your fastest climb isn’t your cheapest, both are there. Undo returns to what you had."
+    </li>
   </ol>
 }
