@@ -72,6 +72,19 @@ test "so are those of every other kind of jam" {
   expect at_the_jam > 0 and tab.count(css(".drawn .strained")) == at_the_jam
 }
 
+test "the rods that jam are thick and striped too, and the crank and the others aren't" {
+  tab = open_game(link_to("c12.0_a2.22_j12.14_j46.6_r1.3_r2.3_r1.4_r3.4_h4"))
+  for sign in ["thick", "stripes"] {
+    expect tab.count(css(".drawn .{sign}")) == 2
+    for line in ["M 12 0 L 12 -14", "M 2 -22 L 12 -14"] {
+      expect tab.count(css(".drawn .{sign}[d='{line}']")) == 1
+    }
+  }
+
+  tab.click("Undo")
+  expect tab.count(css(".thick, .stripes")) == 0
+}
+
 test "a loose pin doesn't turn the wrong rods red" {
   tab = open_game(link_to("c12.0_j60.0_a2.22_j12.14_r1.2_r1.4_r3.4_h4"))
   expect tab.count(css(".drawn .strained")) == 2

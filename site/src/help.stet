@@ -42,7 +42,8 @@ view Rules() {
     </li>
     <li>
       <strong>"Rods never stretch. "</strong>
-      "If they can’t follow the crank all the way round, the leg jams."
+      "If they can’t follow the crank all the way round, the leg jams. The rods that stop it are "
+      "striped red and white."
     </li>
     <li>
       <strong>"Come down onto a ledge. "</strong>

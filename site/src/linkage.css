@@ -7,7 +7,11 @@ path {
 .rod-edge { stroke: var(--outline); stroke-width: 2.5 }
 .rod { stroke: var(--rod); stroke-width: 1.6 }
 .rod.crank { stroke: var(--crank) }
-.rod.strained { stroke: var(--alarm) }
+
+/* Red is close to the crank's copper, so a rod that jams is also thick and striped. */
+.rod.strained { stroke: var(--alarm); stroke-width: 2.4 }
+.rod-edge.thick { stroke-width: 3.4 }
+.stripes { stroke: white; stroke-width: 2.4; stroke-linecap: butt; stroke-dasharray: 0.9 1.5 }
 
 .joint, .anchor { fill: var(--steel); stroke: var(--outline); stroke-width: 0.5 }
 

@@ -13,8 +13,10 @@ pub view Linkage(leg: Leg, pose: Pose, strained: [Rod] = []) {
     }
     for index, rod in leg.rods key index {
       line = path_through([pose.pins[rod.from], pose.pins[rod.to]])
-      <path class="rod-edge" d={line}/>
-      <path class="rod" class.crank={rod == crank} class.strained={strained.has(rod)} d={line}/>
+      is_strained = strained.has(rod)
+      <path class="rod-edge" class.thick={is_strained} d={line}/>
+      <path class="rod" class.crank={rod == crank} class.strained={is_strained} d={line}/>
+      if is_strained { <path class="stripes" d={line}/> }
     }
     for index, pin in leg.pins key index {
       <g transform={moved_to(pose.pins[index])}>

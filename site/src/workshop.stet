@@ -17,7 +17,8 @@ import ./turn { Turn }
 live saved = storage.slot("notebook", Notebook {}, on.outside_change: hear_other_tab())
 pub live records = @saved.value.records
 
-// This isn't in the notebook, since a tab that's still running an older page would drop it from that.
+// This isn't in the notebook, since a tab that's still running an older page would drop it from
+// that.
 live cabinet = storage.slot("bests", Cabinet {})
 
 pub live offers: List<Offer> = if @records.get(@cliff_index) is some(record) {
