@@ -32,12 +32,18 @@ p { margin: 0.4rem 0 }
 
 .summit { background: var(--brass); color: var(--outline) }
 .summit :global(svg) { fill: currentColor }
-.ledge { background: #1d4a7a; color: white }
 .ground { background: #12283d; color: #b9d3ee }
 .icy :global(svg) { color: #a5ecff }
 .jam { background: #4a1d18; color: #ff9d94 }
 .jam :global(svg) { width: 1rem; height: 1rem }
 .barred { background: repeating-linear-gradient(135deg, #ffffff38 0 1px, transparent 1px 5px) }
+
+/* A higher ledge is lighter. The lightest still suits white numbers, and is far darker than a summit. */
+.ledge {
+  --up: calc(var(--height, 0) / 100);
+  background: lch(calc(21 + 26 * var(--up)) 36 calc(285 - 45 * var(--up)));
+  color: white;
+}
 
 /* The present mark has a ring, and the best has a frame. */
 .present::before, .best::after {

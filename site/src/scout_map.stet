@@ -1,5 +1,6 @@
 // The Scout's map, with a button for each change that it tries.
 import icons { Icon }
+import ./cliffs { Cliff }
 import ./handles { name_of }
 import ./plot { path_through }
 import ./scout
@@ -19,7 +20,7 @@ pub view ScoutMap() {
       <p id="reading">{describe(survey, scout.examined else survey.present)}</p>
       <Marks survey={survey}/>
       <p id="conclusion" role="status">{conclusion(survey)}</p>
-      <Legend/>
+      <Legend cliff={survey.cliff}/>
       <p class="muted hint">
         "Click a mark to choose it. A finger taps once to look, and again to choose."
       </p>
@@ -120,6 +121,7 @@ view Marks(survey: Survey) {
         class.present={change == survey.present}
         class.best={change == @best}
         class.examined={change == scout.examined}
+        style.--height="{height_of(mark, survey.cliff)}"
         tabindex={if index == @tab_stop { 0 } else { -1 }}
         aria-disabled={mark is some(:barred(_))}
         aria-current={change == survey.present}
@@ -148,6 +150,15 @@ table kind_of(mark: read Mark?) -> Literal {
   some(:tried(:ledge(_, _), _, _))  => "ledge"
 }
 
+fn top_ledge(cliff: Cliff) -> Int { cliff.ledges.size - 2 }
+
+// A ledge's shade goes by this, which is 0 for the first ledge and 100 for the last below the
+// summit.
+fn height_of(mark: read Mark?, cliff: Cliff) -> Int {
+  some(:tried(:ledge(highest, _), _, _)) = mark else return 0
+  if highest <= 1 { 0 } else { (highest - 1) * 100 / (top_ledge(cliff) - 1) }
+}
+
 view Sign(outcome: Outcome) {
   match outcome {
     :summit(medals, _) => <span><Icon name={icons.star}/>{medals}</span>
@@ -159,10 +170,13 @@ view Sign(outcome: Outcome) {
   }
 }
 
-view Legend() {
+view Legend(cliff: Cliff) {
   <ul class="legend">
     <li><i class="mark summit"><span><Icon name={icons.star}/>"2"</span></i>"summit, medals"</li>
-    <li><i class="mark ledge">"4"</i>"ledge"</li>
+    <li>
+      <i class="mark ledge">"1"</i>"to"
+      <i class="mark ledge" style.--height="100">{top_ledge(cliff)}</i>"ledge"
+    </li>
     <li><i class="mark ground">"0"</i>"ground"</li>
     <li>
       <i class="mark ledge"><span class="icy"><Icon name={icons.snowflake}/></span></i>"icicles"

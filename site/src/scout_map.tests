@@ -146,3 +146,28 @@ test "the mark of a delay between the notches goes once another is chosen" {
   for key in ["ctrl+z", "right", "ctrl+shift+z"] { tab.press(key) }
   expect tab.count(css("#marks .mark")) == 72 and tab.count(css("#marks [tabindex='0']")) == 1
 }
+
+// The numbers of the ledges that are shaded for this height.
+fn ledges_at(tab: BrowserTab, height: Int) -> List<Text> {
+  tab.texts(css("#marks .ledge[style*='--height: {height};'] span"))
+}
+
+test "each ledge on the map is shaded by its height on that cliff" {
+  set_time_limit(120s)
+  tab = open_game()
+  scout_pin(tab, "Crank pin at 7, 0")
+  wait_for_marks(tab)
+  for (ledge, height) in [("1", 0), ("3", 40), ("5", 80)] {
+    marks = tab.texts(css("#marks .ledge span")).filter(number => number == ledge)
+    expect not marks.is_empty() and ledges_at(tab, height) == marks
+  }
+
+  expect text_of(tab, ".legend .ledge:not(:has(svg))") == "1 | 6"
+
+  // The Zigzag has nine ledges, where Kid's Steps has six.
+  tab.visit("/?cliff=6&leg=w-3.4_a4.11_j54.-9_r1.3_r2.3_h3&timing=350.195.130.0")
+  tab.click("Scout the far hind delay")
+  wait_for_marks(tab)
+  expect ledges_at(tab, 37) == List.filled(52, Text("4"))
+  expect text_of(tab, ".legend .ledge:not(:has(svg))") == "1 | 9"
+}
