@@ -45,6 +45,8 @@ pub fn History.can_undo(self) -> Bool { @now > 0 }
 pub fn History.can_redo(self) -> Bool { @now < @steps.size - 1 }
 
 pub fn History.undo(edit self) {
+  claim if old @can_undo() { @shown() == (old @steps)[old @now - 1].design }
+
   if @can_undo() { @now -= 1 }
 }
 
@@ -53,6 +55,10 @@ pub fn History.redo(edit self) {
 }
 
 pub fn History.record(edit self, design: Design) {
+  // One Undo takes an edit back, even over a friend's design, or with no room for more steps.
+  claim @shown() == design and not @steps[@now].is_borrowed
+  claim @can_undo() and @steps[@now - 1].design == old @shown()
+
   @edits += 1
   @steps.truncate(@now + 1)
   @step_to(Step { design, edit_number: @edits })
