@@ -22,16 +22,16 @@ been tried only in Chromium.
 4. If you can't tell what to change, send the Scout.
 5. Once you've won, tinker as you like. Press your best in the Medals panel to bring its design back.
 
-The browser keeps your medals and a design for each cliff, and the link button copies a design for
-a friend. The question mark lists the keys.
+The browser keeps your medals, your bests and a design for each cliff, and the link button copies a
+design for a friend. The question mark lists the keys.
 
 Each cliff has its own steps to undo. The last 50 of them, and all that can be redone, outlast a
 reload or a closed tab. A change from another tab is one of those steps. If two tabs' steps differ,
 each keeps its own through a reload, and a new tab starts from those of the tab that last changed
 the cliff.
 
-A design from a link is saved in place of yours only once you change it. Until then it isn't among
-the steps that are kept, and it doesn't clear what you could redo.
+A design from a link is saved in place of yours only once you change it, or bring it back as a best.
+Until then it isn't among the steps that are kept, and it doesn't clear what you could redo.
 
 ### Bringing back your best
 
@@ -149,6 +149,23 @@ history that's picked for saving has each of those steps and each that can be re
 friend's unchanged design, which it never has. Their order, writing them and reading them back, and
 taking in another tab's steps are only tested. If the browser has no room for them, the page says so.
 
+**A design that's brought back climbs in exactly the time, and costs exactly the cogs, that were
+pressed.**
+
+- It's proved that a win holds the design that climbed, which gets the same time and cost on that
+  cliff again, and that the page adds no win but a climb's.
+- It's proved that a win is kept whole, that it replaces the fastest or the cheapest just when it's
+  better, and that it leaves the other cliffs' alone.
+- It's proved that what's offered is one of that cliff's kept wins, and that after a climb equals or
+  beats a record, some offer does so too.
+- That a win goes to the cliff that it climbed, saving it and reading it back, the button's words,
+  and that pressing it puts that design on the board are only tested. A saved win isn't climbed
+  again to check it, so a change to a cliff or to how the ibex climbs would have to deal with those.
+
+**One Undo gives back what was on the board before.** It's proved of a cliff's history that an edit
+goes right after the design that was shown, even a friend's, and that Undo shows the step before.
+That bringing back a best is one such edit is only tested.
+
 **A Scout's mark is what you'd get by making that one change and pressing Climb.**
 
 - It's proved that a trial changes just that pin or delay, and that a hole is barred just when it's
@@ -167,8 +184,9 @@ That the design, Undo and the replay are left alone is only tested.
 
 The rest is only tested: how far a drop has to be to count as a fall, when a climb runs down, that
 every medal can be won, saving, links, and what the page draws and says. The proofs are about calls
-that return, so it's only tested that a turn or a climb comes to an end without a panic. Nobody has
-listened to the sounds.
+that return, so it's only tested that a turn or a climb comes to an end without a panic. Tests read which
+rods are striped and how high each ledge is shaded, but how those look was only checked in pictures.
+Nobody has listened to the sounds.
 
 ## Where the brief was silent
 
@@ -215,7 +233,8 @@ It's all in site/src, with each file's tests and styles beside it.
 
 - **The rules** have no vars or views. Read `leg`, `pose`, `turn`, `footing`, `climb` and `miss` in
   that order. `triangle`, `assembly` and `route` propose the poses, and `dial`, `cost`, `gait`,
-  `cliffs`, `medals`, `notebook` and `history` go with them. The Scout's are `trial` and `survey`.
+  `cliffs`, `medals`, `bests`, `notebook` and `history` go with them. The Scout's are `trial` and
+  `survey`.
 - **The state** is in `workshop` (the design), `editor` (the tool in hand), `playback`, `camera` and
   `scout`. That works out its marks in a worker, or on the page itself if the worker can't be loaded,
   which has only been tried by hand.
