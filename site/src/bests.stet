@@ -63,6 +63,13 @@ pub fn Cabinet.add(edit self, cliff: Int, win: Win) {
     other == cliff or @bests.get(other) == (old @bests).get(other)
   }
 
+  // A player who equals or beats a record always has a design to bring back that does as well.
+  claim every record: Score {
+    offers = @offers(cliff, record)
+    (win.score.ticks > record.ticks or any it in offers { it.win.score.ticks <= record.ticks })
+      and (win.score.cost > record.cost or any it in offers { it.win.score.cost <= record.cost })
+  }
+
   @bests.get_or_insert(cliff, Bests { fastest: win, cheapest: win }).add(win)
 }
 
