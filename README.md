@@ -85,108 +85,113 @@ smallest change either way round the dial, then the smaller number.
 
 ## The rules, and how they're kept
 
-**Rods never stretch.** It's proved that in every pose of a turn, each rod's ends are as far apart
-as they were drawn, to within about 0.03 mm of rounding. That holds because the rule is checked on
-every call: floating-point code proposes the joints' places, and a proved check accepts or refuses
-them. It's also proved that a turn starts as the leg is drawn, that the anchors never move, and that
-the crank's pin has turned by that pose's degree, in its direction, to the nearest 0.01 mm. If no pin
-is loose, it's proved that a finished turn ends with every pin where it began, which is also checked
-on every call.
+The proofs are about the game's calculations. Under every rule below, these are only tested:
+
+- **The page:** what it draws and says, that each button acts on the design and the cliff on show,
+  and that a win goes to its own cliff as soon as the summit is shown.
+- **Saving:** reloads, links and other tabs. If the browser has no room, the page says so. If two
+  windows save at nearly the same moment, a win can be lost. REVIEWS.md has that and the other known
+  bugs.
+- **Finishing:** that working out a turn or a climb always comes to an end, without a crash.
+
+**Rods never stretch.**
+
+- Proved: at each whole degree of the crank, every rod is as long as it was drawn, to within about
+  0.03 mm. The game first works out where the joints should go, and this is checked on every call,
+  before it moves them there.
+- Proved: a turn starts as the leg is drawn, the anchors never move, and the crank turns by the right
+  angle in the right direction.
+- Proved, and also checked on every call: if no pin is loose, a finished turn ends where it began.
 
 **A linkage that can't finish its turn stops at the jamming angle.** The angle that's shown is the
-last whole degree that the leg can reach, so it's less than 1° short of the true jam. In judging
-that, each rod may give by a ten-millionth of a millimeter. The next section has three cases where
-the game stops a leg that a real linkage would get through.
+last whole degree that the leg can reach, if each rod may give by a ten-millionth of a millimeter.
+The next section has three cases where the game stops a leg that a real linkage would get through.
 
-- It's proved that the crank stops early only if what was proposed next would stretch a rod or snap
-  one across, that just those rods are named, and that driving it further doesn't move the leg.
-- It's proved that the red rods are only blamed if each of them would stretch in that proposal, and
-  that a snap is only given as the reason if no rod would. The other two reasons, and which one wins
-  if several apply, are only tested.
-- It's proved that in that proposal, the two rods that place each knee do meet if they can. That
-  leaves out a knee whose holders are in one spot.
-- The rest of proposing is only tested: the crank's angle in it, which rods place a knee, which way
-  the knee bends, and looking between whole degrees. So it's tested, and not proved, that the angle
-  is the true one. The tests use a formula for any four bars, aimed at those that only just jam; a
-  slow model for legs of up to eight knees, and for braced ones; up to five parallel cranks, which
-  must never jam; and six, which may only be too many to work out.
+- Proved: the crank stops early only if the next position that the game worked out would stretch a
+  rod or snap one across. Just those rods are marked, and driving the crank further moves nothing.
+- Proved: in that position, the two rods that place a joint do meet if they can, unless their other
+  ends are in one spot.
+- Proved: "The red rods can go no further" is the reason only if each of them would stretch there,
+  and a snap is the reason only if no rod would.
+- Only tested: that the game worked out the right position. So it isn't proved that the angle is the
+  true one, or that a leg which can turn is never stopped. The tests compare it with a formula for
+  four bars and a slow model for larger legs, and try up to six parallel cranks.
+- Only tested: the other two reasons for a jam, and which is given if several apply.
 
-**A hoof grips only when it comes down onto a ledge.** These are proved for each tick of each climb:
+**A hoof grips only when it comes down onto a ledge.** A climb goes in ticks, each one degree of the
+crank, and a hoof moves in a straight line for each tick.
 
-- The four hooves are the marked pin of the player's leg, each on its own axle and late by its own
-  delay.
-- A hoof with a grip is exactly on its ledge, and a tick before was higher up or had that same grip.
-- A hoof goes in a straight line for each tick. If that comes down onto a ledge, the hoof doesn't
-  sink through, and grips if it ends there. That leaves out one that's off the ledge's end by then.
-- The body is only held up by a hoof that would otherwise come down through a ledge. With no grip,
-  it drops until it's sitting on the ground, and no further.
-- The climb ends as soon as a hoof grips the summit, which is the only way to win, or else as soon
-  as any limb gets to the jamming angle or a hoof comes up through a ledge that has icicles. A leg
-  that jams at 0° still gets one tick. It never ends in a fall while a hoof has a grip.
+- Proved: the four hooves are the marked pin of your leg, each on its own axle with its own delay.
+- Proved: a hoof with a grip is exactly on its ledge, and a tick before was higher up or had that
+  same grip.
+- Proved: a hoof that comes down onto a ledge doesn't sink through it, and grips if it ends the tick
+  there. That leaves out a hoof that has passed the ledge's end by then.
+- Proved: the body is held up only by a hoof that would otherwise sink through a ledge. With no grip,
+  it drops, but never below sitting on the ground. A climb never ends in a fall while a hoof grips.
+- Proved: the only way to win is to grip the summit. A climb ends as soon as that happens, a leg
+  jams, or a hoof comes up through a ledge that has icicles. It always lasts at least one tick.
+- Only tested: how long a drop counts as a fall, and when an ibex that gets no higher runs down.
 
-**When it falls, the replay draws the hoof's loop against the ledge that it missed.** It's proved
-that on each cliff, an ibex with hooves that falls, runs down or hits icicles always has a miss. The
-miss has its hoof where that really was, which is on the leg's loop, and the nearest point of its
-ledge. That ledge is the one that was hit, or else a step up from the best foothold that the climb
-noted. Unless it hit icicles, the miss is also proved to be the closest: in the last turn since that
-foothold, no hoof came nearer to a step up. A rising hoof only counts if there's no other to count.
-Which foothold is noted as the best, the words for the miss, and that the page draws the loop there,
-are only tested.
+**When it falls, the replay draws the hoof's loop against the ledge that it missed.**
 
-**The cost is exactly the whole-number sum of rods and pins.** This is proved. A pin costs 2 cogs,
-and a rod costs 1 for each 5 cm or part of that. The crank and its axle count, and the three copies
-of the leg are free. It's proved that only a climb to the summit has a score, that its cost is the
-bill of the leg that climbed, and that the page adds no other score. That the Climb button sends up
-the design on the board, and that the score goes to that cliff as soon as the summit is shown, are
-only tested.
+- Proved: an ibex that falls, runs down or hits icicles always has a miss to show. The miss has the
+  hoof where it really was, on its loop, and the nearest point of the ledge.
+- Proved: after icicles, that's the ledge that was hit. Otherwise it's a step up from the ibex's best
+  foothold, and no hoof came nearer to a step up in the last turn since that foothold. A rising hoof
+  counts only if there's no other.
+- Only tested: which foothold was the best.
 
-It's also proved that a leg always has its crank, with its anchors on the body and no two pins in
-one hole; that adding a score keeps exactly the better time and the better cost; and that a score
-earns just the medals whose goals it meets.
+**The cost is exactly the whole-number sum of rods and pins.** A pin costs 2 cogs, and a rod costs 1
+for each 5 cm or part of that. The crank and its axle count, and the three copies of the leg are free.
 
-**A reload never costs a design from the last 50 steps on a cliff.** It's proved that the part of a
-history that's picked for saving has each of those steps and each that can be redone, apart from a
-friend's unchanged design, which it never has. Their order, writing them and reading them back, and
-taking in another tab's steps are only tested. If the browser has no room for them, the page says so.
+- Proved: the bill is that sum, and a win costs the bill of the leg that climbed.
+- Proved: a leg always has its crank, its anchors are on the body, and no two pins share a hole.
+
+**Only a real climb wins a medal.**
+
+- Proved: only a climb to the summit has a score, which earns just the medals whose goals it meets.
+- Proved: adding a score to a cliff's record keeps exactly the better time and the better cost.
+- Proved: the step that records a win is only given a real climb's, and only while a climb is played,
+  so never the Scout's.
+- Only tested: what that step then saves, and that every medal can be won.
 
 **A design that's brought back climbs in exactly the time, and costs exactly the cogs, that were
-pressed.**
+pressed.** A saved win isn't climbed again to check it, so a change to a cliff or to how the ibex
+climbs could break this for the wins that players already have.
 
-- It's proved that a win holds the design that climbed, which gets the same time and cost on that
-  cliff again, and that the page adds no win but a climb's.
-- It's proved that a win is kept whole, that it replaces the fastest or the cheapest just when it's
-  better, and that it leaves the other cliffs' alone.
-- It's proved that what's offered is one of that cliff's kept wins, and that after a climb equals or
-  beats a record, some offer does so too.
-- That a win goes to the cliff that it climbed, saving it and reading it back, the button's words,
-  and that pressing it puts that design on the board are only tested. A saved win isn't climbed
-  again to check it, so a change to a cliff or to how the ibex climbs would have to deal with those.
+- Proved: a win holds the design that climbed, which gets the same time and cost on that cliff again.
+- Proved: a win replaces a cliff's fastest or cheapest just when it's better, and leaves the other
+  cliffs' alone.
+- Proved: only that cliff's own wins are offered. After a climb equals or beats the best time or the
+  best cost, one of them does so too.
 
-**One Undo gives back what was on the board before.** It's proved of a cliff's history that an edit
-goes right after the design that was shown, even a friend's, and that Undo shows the step before.
-That bringing back a best is one such edit is only tested.
+**One Undo gives back what was on the board before.**
+
+- Proved: Undo after an edit shows the design from before it, even if that was a friend's.
+- Only tested: that bringing back a best, or choosing a Scout's mark, is a single edit.
+
+**A reload never costs a design from the last 50 steps on a cliff.**
+
+- Proved: the steps that are picked for saving include those 50 and all that can be redone. They
+  never include a friend's unchanged design.
+- Only tested: their order, and which of them is on the board after a reload.
 
 **A Scout's mark is what you'd get by making that one change and pressing Climb.**
 
-- It's proved that a trial changes just that pin or delay, and that a hole is barred just when it's
-  off the board, taken or past the pin's limits. Which of those is given as the reason is only tested.
-- It's proved that any other mark comes from the game's own climb of the changed design, with that
-  climb's medals, time, jam, highest grip and icicles, and the changed leg's cost.
-- It's proved that a map holds only marks for its own design and cliff, which is also checked as each
-  mark comes in, and that it covers just the holes or delays around its present mark.
-- It's proved that a best is named just when the map is full, that no mark comes before it in the
-  order given above, and that it's the present mark unless another really does better.
-- That the map on show is for the design and the cliff on the page, with its present mark in the
-  right place, is only tested. So are the dashed loop, the words, choosing and closing.
+- Proved: a hole is barred just when it's off the board, taken or past the pin's limits.
+- Proved: any other mark gives the outcome and the cost of the game's own climb, with just that pin
+  or delay changed.
+- Proved, and checked as each mark comes in: a map has only marks for its own design and cliff.
+- Proved: a best is named just when the map is full. No mark on the map comes before it in the order
+  given above, and it's the present mark unless another really does better.
+- Only tested: that a map leaves out no hole or delay and has each in the right place, the reason
+  that's given for a barred hole, and the dashed loop.
 
-**Looking changes nothing.** The compiler checks that only the playing of a climb can record a score.
-That the design, Undo and the replay are left alone is only tested.
+**Looking at the Scout's map changes nothing.** That it wins no medal is proved, as above. That it
+leaves the design, Undo and the replay alone is only tested.
 
-The rest is only tested: how far a drop has to be to count as a fall, when a climb runs down, that
-every medal can be won, saving, links, and what the page draws and says. The proofs are about calls
-that return, so it's only tested that a turn or a climb comes to an end without a panic. Tests read which
-rods are striped and how high each ledge is shaded, but how those look was only checked in pictures.
-Nobody has listened to the sounds.
+How the jamming rods' stripes and the ledges' shades look was only checked in pictures. Nobody has
+listened to the sounds.
 
 ## Where the brief was silent
 
