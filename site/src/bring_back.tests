@@ -1,7 +1,7 @@
 // Pressing a best result in the Medals panel.
 import test_tabs { BrowserTab, css, open_blank_tab, wait }
 import ./steps {
-  choose_cliff, climb_at_once, drag, has_pin_at, load_pattern, open_game, scout_pin, text_of,
+  choose_cliff, climb_at_once, design_in, drag, has_pin_at, load_pattern, open_game, scout_pin, text_of,
   wait_for_marks,
 }
 
@@ -17,12 +17,6 @@ fn buttons(tab: BrowserTab) -> Text { text_of(tab, "#medals button .result") }
 fn button_for(result: Str) -> Text { "{result} Bring back this design" }
 
 fn bring_back(tab: BrowserTab, result: Str) { tab.click(button_for(result)) }
-
-// The board's design, as a link gives it.
-fn design(tab: BrowserTab) -> Text {
-  tab.click("Copy a link")
-  (tab.copied() else "").cut_text("leg=").1 else panic("no link was copied")
-}
 
 fn starting_leg_at(x: Int, y: Int) -> Text {
   "c{x}.{y}_a2.22_j28.28_j46.6_r1.3_r2.3_r1.4_r3.4_h4&timing=90.270.0.180"
@@ -57,11 +51,11 @@ test "a best brings back its leg and its timing as one step, and starts no climb
   bring_back(tab, first_best)
   expect tab.is_visible("That ibex is back on the board.")
   wait(1s)
-  expect design(tab) == starting_leg_at(11, 0) and tab.count(css("#progress")) == 0
+  expect design_in(tab) == starting_leg_at(11, 0) and tab.count(css("#progress")) == 0
 
   if each(false, true) { tab.reload() }
   tab.click("Undo")
-  expect design(tab) == "c7.0_a6.-24_j44.-20_r1.3_r2.3_h3&timing=180.0.0.180"
+  expect design_in(tab) == "c7.0_a6.-24_j44.-20_r1.3_r2.3_h3&timing=180.0.0.180"
   tab.click("Redo")
   climb_at_once(tab)
   expect text_of(tab, "#report h2") == "Summit in 4.7 s!"
@@ -76,7 +70,7 @@ test "a better climb takes the best's place, and a worse one doesn't" {
   climb_at(tab, (11, 0), (5, -5))
   expect buttons(tab) == first_best
   bring_back(tab, first_best)
-  expect design(tab) == starting_leg_at(11, 0)
+  expect design_in(tab) == starting_leg_at(11, 0)
 }
 
 test "better goes by the exact time, and an exact tie keeps the earlier design" {
@@ -87,13 +81,13 @@ test "better goes by the exact time, and an exact tie keeps the earlier design" 
   climb_at(tab, (9, 0), (10, 0))
   load_pattern(tab, "The rocker")
   bring_back(tab, "Best 5.7 s, 39 cogs")
-  expect design(tab) == starting_leg_at(10, 0)
+  expect design_in(tab) == starting_leg_at(10, 0)
 
   climb_at(tab, (10, 0), (12, 0))
   climb_at(tab, (12, 0), (13, 1))
   expect text_of(tab, "#report h2") == "Summit in 4.7 s!" and text_of(tab, "#cost") == "39 cogs"
   bring_back(tab, "Best 4.7 s, 39 cogs")
-  expect design(tab) == starting_leg_at(12, 0)
+  expect design_in(tab) == starting_leg_at(12, 0)
 }
 
 test "when the fastest isn't the cheapest, each brings back a design that does as it says" {
@@ -117,7 +111,7 @@ test "a best outlasts the steps of Undo, a reload and its tab, and belongs to it
   for _ in 0..60 { tab.click("Reverse the crank") }
   tab.reload()
   bring_back(tab, first_best)
-  expect design(tab) == starting_leg_at(11, 0)
+  expect design_in(tab) == starting_leg_at(11, 0)
   tab.close()
 
   another = open_game()
@@ -138,7 +132,7 @@ test "two tabs that climb at once each see the other's best" {
   }
 
   bring_back(second, "Fastest 4.7 s, 40 cogs")
-  expect design(second) == starting_leg_at(11, 0)
+  expect design_in(second) == starting_leg_at(11, 0)
   second.click("Undo")
   expect has_pin_at(second, 40, 20)
 }
@@ -153,11 +147,11 @@ test "a friend's design is kept with the best that it set, and is yours once it'
   // It's still on the board, so a press now changes nothing.
   if each(false, true) { bring_back(tab, best) }
   tab.reload()
-  expect text_of(tab, "#report h2") == "The Zigzag" and design(tab) == starting_leg_at(7, 0)
+  expect text_of(tab, "#report h2") == "The Zigzag" and design_in(tab) == starting_leg_at(7, 0)
   bring_back(tab, best)
-  expect design(tab) == friends
+  expect design_in(tab) == friends
   tab.reload()
-  expect design(tab) == friends
+  expect design_in(tab) == friends
 }
 
 // The page wrote this after a climb at (11, 0), before it kept any best's design.
@@ -187,7 +181,7 @@ test "a best from before designs were kept can't be pressed until a climb equals
   expect text_of(tab, "#medals .result") == first_best
   load_pattern(tab, "The rocker")
   bring_back(tab, first_best)
-  expect design(tab) == starting_leg_at(11, 0)
+  expect design_in(tab) == starting_leg_at(11, 0)
 }
 
 test "an old best that two climbs made stays as text until both halves have a design" {
@@ -225,7 +219,7 @@ test "with no room to save it, a best can still be brought back in its own tab" 
   climb_at(tab, (7, 0), (11, 0))
   load_pattern(tab, "The rocker")
   bring_back(tab, first_best)
-  expect design(tab) == starting_leg_at(11, 0)
+  expect design_in(tab) == starting_leg_at(11, 0)
 }
 
 test "a best is pressed by a key, and keeps the focus" {

@@ -1,0 +1,113 @@
+// Two windows that save at the same moment.
+import test_tabs { BrowserTab, css, open_tab }
+import ./steps { choose_cliff, climb_at_once, design_in, has_pin_at, text_of }
+
+with test_tabs
+
+// Each is in a browser of its own, so that it only hears of the other's saves from `at_once`.
+fn open_windows() -> (BrowserTab, BrowserTab) {
+  (open_tab("/", browser: "first"), open_tab("/", browser: "last"))
+}
+
+fn saved_in(tab: BrowserTab) -> Map<Text, Text?> {
+  Map.of(tab.stored_keys(:local), key => (copy key, tab.stored(:local, key)))
+}
+
+// Neither window hears of the other's saves until the steps are over. Then, as in a real browser,
+// each key holds what was last written to it.
+fn at_once(first: BrowserTab, last: BrowserTab, steps: fn()) {
+  before = saved_in(first)
+  steps()
+  var written = Map<Text, Text?>()
+  for tab in [first, last] {
+    for key in before.keys() + tab.stored_keys(:local) {
+      text = tab.stored(:local, key)
+      if text != (before.get(key) else none) { written[key] = text }
+    }
+  }
+
+  for tab in [first, last] {
+    for key in written.keys().sorted() {
+      if tab.stored(:local, key) != written[key] { tab.store(:local, key, written[key]) }
+    }
+  }
+}
+
+const winner = "c11.0_a2.22_j28.28_j46.6_r1.3_r2.3_r1.4_r3.4_h4&timing=90.270.0.180"
+const lambda = "c0.-10_a0.20_j20.5_j40.20_r1.3_r2.3_r1.4_r3.4_h4&timing=90.270.0.180"
+const zigzagger = "w-3.4_a4.11_j54.-9_r1.3_r2.3_h3&timing=350.195.130.320"
+
+// The first window has the winner on Kid's Steps, and both have heard of that.
+fn open_with_winner() -> (BrowserTab, BrowserTab) {
+  (first, second) = open_windows()
+  at_once(first, second, () => {
+    for x in 7..11 { first.press_in("Crank pin at {x}, 0", "right") }
+  })
+
+  (first, second)
+}
+
+fn at_once_either_way(a: BrowserTab, b: BrowserTab, steps: fn()) {
+  if each(true, false) { at_once(a, b, steps) } else { at_once(b, a, steps) }
+}
+
+fn expect_best(tab: BrowserTab, result: Str, design: Str) {
+  expect tab.texts(css("#medals button .result")).has(result)
+  tab.click("{result} Bring back this design")
+  expect design_in(tab) == design
+}
+
+test "wins on two cliffs at once both keep their medals and their designs" {
+  set_time_limit(120s)
+  (first, second) = open_with_winner()
+  at_once(second, first, () => second.visit("/?cliff=6&leg={zigzagger}"))
+  at_once_either_way(first, second, () => {
+    for tab in [first, second] { climb_at_once(tab) }
+  })
+
+  is_reloaded = each(false, true)
+  for tab in [first, second] {
+    if is_reloaded { tab.reload() }
+    choose_cliff(tab, "Kid’s Steps")
+    expect tab.count(css("#medals .won")) == 2
+    expect_best(tab, "Best 4.7 s, 40 cogs", winner)
+    choose_cliff(tab, "The Zigzag")
+    expect tab.count(css("#medals .won")) == 3
+    expect_best(tab, "Best 5.8 s, 32 cogs", zigzagger)
+  }
+}
+
+test "of two wins on one cliff at once, one is the fastest and the other the cheapest" {
+  set_time_limit(120s)
+  (first, second) = open_with_winner()
+  at_once(second, first, () => second.visit("/?cliff=1&leg={lambda}"))
+  at_once_either_way(first, second, () => {
+    for tab in [first, second] { climb_at_once(tab) }
+  })
+
+  is_reloaded = each(false, true)
+  for tab in [first, second] {
+    if is_reloaded { tab.reload() }
+    expect_best(tab, "Fastest 4.7 s, 40 cogs", winner)
+    expect_best(tab, "Cheapest 5.8 s, 37 cogs", lambda)
+  }
+}
+
+test "a win and another window's edit at once both outlast a reload" {
+  set_time_limit(120s)
+  (first, second) = open_with_winner()
+  at_once(second, first, () => choose_cliff(second, "Giant’s Stair"))
+  at_once_either_way(first, second, () => {
+    climb_at_once(first)
+    second.press_in("Hoof at 46, 6", "right")
+  })
+
+  for tab in [first, second] {
+    tab.reload()
+    choose_cliff(tab, "Kid’s Steps")
+    expect tab.count(css("#medals .won")) == 2
+    expect text_of(tab, "#medals .result") == "Best 4.7 s, 40 cogs"
+    choose_cliff(tab, "Giant’s Stair")
+    expect has_pin_at(tab, 47, 6)
+  }
+}
