@@ -1,6 +1,7 @@
 // Two windows that save at the same moment.
 import test_tabs { BrowserTab, css, open_tab }
-import ./steps { choose_cliff, climb_at_once, design_in, has_pin_at, text_of }
+import ./cliffs { cliffs }
+import ./steps { choose_cliff, climb_at_once, design_in, has_pin_at, load_pattern, text_of }
 
 with test_tabs
 
@@ -110,4 +111,96 @@ test "a win and another window's edit at once both outlast a reload" {
     choose_cliff(tab, "Giant’s Stair")
     expect has_pin_at(tab, 47, 6)
   }
+}
+
+// These are all the ways in which a window saves. A win is by a link's design, so that it also
+// saves the one that its cliff had carried over.
+type Deed =
+  | win(cliff: Int, design: Text, result: Text)
+  | change(cliff: Int, pattern: Text, hoof: (Int, Int))
+  | take_back(cliff: Int)
+  | look_at(cliff: Int)
+
+const deeds: List<Deed> = [
+  :win(0, winner, "4.7 s, 40 cogs"),
+  :win(0, lambda, "5.8 s, 37 cogs"),
+  :win(5, zigzagger, "5.8 s, 32 cogs"),
+  :change(0, "The rocker", (44, -20)),
+  :change(5, "Jansen’s strandbeest", (63, -34)),
+  :take_back(1),
+  :look_at(2),
+]
+
+fn prepare(tab: BrowserTab, deed: Deed) {
+  match deed {
+    :win(cliff, design, _) => tab.visit("/?cliff={cliff + 1}&leg={design}")
+    :change(cliff, _, _) => choose_cliff(tab, cliffs[cliff].name)
+    :take_back(cliff) => {
+      choose_cliff(tab, cliffs[cliff].name)
+      for gait in ["Trot", "Bound"] { tab.click(gait) }
+    }
+    :look_at(_) => {}
+  }
+}
+
+fn carry_out(tab: BrowserTab, deed: Deed) {
+  match deed {
+    :win(_, _, _) => climb_at_once(tab)
+    :change(_, pattern, _) => load_pattern(tab, pattern)
+    :take_back(_) => tab.click("Undo")
+    :look_at(cliff) => choose_cliff(tab, cliffs[cliff].name)
+  }
+}
+
+fn expect_kept(tab: BrowserTab, deed: Deed) {
+  match deed {
+    :win(cliff, design, result) => {
+      choose_cliff(tab, cliffs[cliff].name)
+      offered = tab.texts(css("#medals button .result")).filter(text => text.ends_with(result))
+      expect offered.size == 1 and tab.count(css("#medals .won")) > 0
+      before = design_in(tab)
+      expect_best(tab, offered[0], design)
+      if before != design { tab.click("Undo") }
+    }
+    :change(cliff, _, (x, y)) => {
+      choose_cliff(tab, cliffs[cliff].name)
+      expect has_pin_at(tab, x, y)
+    }
+    :take_back(cliff) => {
+      choose_cliff(tab, cliffs[cliff].name)
+      expect tab.attribute("Trot", "aria-pressed") == "true" and not tab.is_disabled("Redo")
+    }
+    :look_at(_) => {}
+  }
+}
+
+test "whatever two windows save at once, neither undoes the other's work" {
+  set_time_limit(120s)
+  (early, late) = (deeds[each(0..deeds.size)], deeds[each(0..deeds.size)])
+  if early == late { return }
+  (first, last) = open_windows()
+  at_once(first, last, () => prepare(first, early))
+  at_once(first, last, () => prepare(last, late))
+  at_once(first, last, () => {
+    carry_out(first, early)
+    carry_out(last, late)
+  })
+
+  // A new tab has only what was saved.
+  for tab in [open_tab("/", browser: "first"), last] {
+    for deed in [early, late] { expect_kept(tab, deed) }
+  }
+}
+
+test "if two windows change one cliff at once, the change that's replaced is an Undo away" {
+  (first, last) = open_windows()
+  at_once(first, last, () => {
+    load_pattern(first, "The rocker")
+    load_pattern(last, "Jansen’s strandbeest")
+  })
+
+  if each(false, true) { first.reload() }
+  expect has_pin_at(first, 63, -34) and has_pin_at(last, 63, -34)
+  first.click("Undo")
+  expect has_pin_at(first, 44, -20)
 }
