@@ -30,6 +30,10 @@ reload or a closed tab. A change from another tab is one of those steps. If two 
 each keeps its own through a reload, and a new tab starts from those of the tab that last changed
 the cliff.
 
+Windows may save at the same moment. Every win is kept, and so is an edit on each cliff. If two edit
+one cliff at once, the later edit stays, and the other is one Undo away in its own window. What an
+older version of the page saved still counts, but that version doesn't see this one's saves.
+
 A design from a link is saved in place of yours only once you change it, or bring it back as a best.
 Until then it isn't among the steps that are kept, and it doesn't clear what you could redo.
 
@@ -89,9 +93,8 @@ The proofs are about the game's calculations. Under every rule below, these are 
 
 - **The page:** what it draws and says, that each button acts on the design and the cliff on show,
   and that a win goes to its own cliff as soon as the summit is shown.
-- **Saving:** reloads, links and other tabs. If the browser has no room, the page says so. If two
-  windows save at nearly the same moment, a win can be lost. REVIEWS.md has that and the other known
-  bugs.
+- **Saving:** reloads, links and other tabs, even two that save at once. If the browser has no room,
+  the page says so, and tries again at its next save.
 - **Finishing:** that working out a turn or a climb always comes to an end, without a crash.
 
 **Rods never stretch.**
@@ -238,11 +241,11 @@ It's all in site/src, with each file's tests and styles beside it.
 
 - **The rules** have no vars or views. Read `leg`, `pose`, `turn`, `footing`, `climb` and `miss` in
   that order. `triangle`, `assembly` and `route` propose the poses, and `dial`, `cost`, `gait`,
-  `cliffs`, `medals`, `bests`, `notebook` and `history` go with them. The Scout's are `trial` and
-  `survey`.
-- **The state** is in `workshop` (the design), `editor` (the tool in hand), `playback`, `camera` and
-  `scout`. That works out its marks in a worker, or on the page itself if the worker can't be loaded,
-  which has only been tried by hand.
+  `cliffs`, `medals`, `bests`, `notebook`, `ledger` and `history` go with them. The Scout's are
+  `trial` and `survey`.
+- **The state** is in `workshop` (the design), `saves` (what the browser keeps), `editor` (the tool in
+  hand), `playback`, `camera` and `scout`. That works out its marks in a worker, or on the page itself
+  if the worker can't be loaded, which has only been tried by hand.
 - **The views** begin at `app`. `bench` is the workbench, `stage` is the cliff, and `scout_map` is the
   Scout's map.
 

@@ -47,7 +47,7 @@ fn Bests.add(edit self, win: Win) {
   if (score.cost, score.ticks) < (cheap.cost, cheap.ticks) { @cheapest = win }
 }
 
-// This is what the browser keeps. Its keys are positions in the list of cliffs.
+// Its keys are positions in the list of cliffs.
 pub data Cabinet { bests: Map<Int, Bests> = Map() }
 pub Cabinet is Json
 

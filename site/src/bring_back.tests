@@ -1,8 +1,8 @@
 // Pressing a best result in the Medals panel.
 import test_tabs { BrowserTab, css, open_blank_tab, wait }
 import ./steps {
-  choose_cliff, climb_at_once, design_in, drag, has_pin_at, load_pattern, open_game, scout_pin, text_of,
-  wait_for_marks,
+  choose_cliff, climb_at_once, design_in, drag, has_pin_at, load_pattern, open_game, scout_pin,
+  text_of, wait_for_marks,
 }
 
 with test_tabs

@@ -12,8 +12,8 @@ pub fn Design.new() -> Design {
   Design { leg: Pattern.apprentice.leg(), gait: Preset.walk.gait }
 }
 
-// This is what the browser keeps. Its keys are positions in the list of cliffs, so a new cliff has
-// to go at the end of that.
+// Its keys are positions in the list of cliffs. They're saved, so a new cliff has to go at the end
+// of that.
 pub data Notebook {
   open_cliff: Int = 0,
   designs: Map<Int, Design> = Map(),

@@ -186,7 +186,8 @@ test "whatever two windows save at once, neither undoes the other's work" {
     carry_out(last, late)
   })
 
-  // A new tab has only what was saved.
+  // A reload takes a link's design off the board, and a new tab has only what was saved.
+  last.reload()
   for tab in [open_tab("/", browser: "first"), last] {
     for deed in [early, late] { expect_kept(tab, deed) }
   }

@@ -1,40 +1,38 @@
 // The design that's on the board, and all that follows from it.
 import json
 import page
-import storage
 import widgets/toasts
 import ./assembly { Assembly, driven_part }
-import ./bests { Cabinet, Offer, Win }
+import ./bests { Offer, Win }
 import ./cliffs { cliffs }
 import ./editor
 import ./history { History }
-import ./notebook { Design, Notebook }
+import ./notebook { Design }
 import ./climb { Ibex }
 import ./gait { Delay, Gait, Limb }
 import ./leg { Leg }
+import ./saves { saves }
 import ./turn { Turn }
 
-live saved = storage.slot("notebook", Notebook {}, on.outside_change: hear_other_tab())
-pub live records = @saved.value.records
-
-// This isn't in the notebook, since a tab that's still running an older page would drop it from
-// that.
-live cabinet = storage.slot("bests", Cabinet {})
+live saved = saves(on.outside_change: hear_other_tab())
+pub live records = @saved.notebook.records
 
 pub live offers: List<Offer> = if @records.get(@cliff_index) is some(record) {
-  @cabinet.value.offers(@cliff_index, record)
+  @saved.cabinet.offers(@cliff_index, record)
 } else {
   []
 }
 
 // Each tab has its own cliff open.
-pub var cliff_index = @saved.value.open_cliff.clamp(0, cliffs.size - 1)
+pub var cliff_index = @saved.notebook.open_cliff.clamp(0, cliffs.size - 1)
 
 pub var history = caught_up(@cliff_index, last_history(@cliff_index))
 live committed = @history.shown()
 
 // An edit starts from the design that's saved, so it can't wipe out work that this tab hasn't seen.
-tested claim if @saved.value.designs.get(@cliff_index) is some(latest) { @history.own() == latest }
+tested claim if @saved.notebook.designs.get(@cliff_index) is some(latest) {
+  @history.own() == latest
+}
 
 // The other cliffs that have something to undo or redo.
 var shelved = Map<Int, History>()
@@ -84,9 +82,8 @@ fn take_step(step: fn(edit History)) {
   step(edit @history)
 
   // The history goes first, so that it's there when another tab hears of the design.
-  (index, own) = (@cliff_index, copy @history.own())
   is_kept = store_history([:local, :session])
-  @saved.change(notebook => notebook.designs[index] = copy own)
+  @saved.draw(@cliff_index, @history.own())
   if not is_kept and not @saved.has_failed {
     toasts.show("This browser couldn’t save your steps to undo.", kind: :error)
   }
@@ -97,7 +94,7 @@ pub fn open_cliff(index: Int) {
   if @history.can_undo() or @history.can_redo() { @shelved[@cliff_index] = @history }
   @cliff_index = index
   @history = caught_up(index, @shelved.swap_remove(index) else last_history(index))
-  @saved.change(notebook => notebook.open_cliff = index)
+  @saved.open(index)
 }
 
 fn hear_other_tab() {
@@ -113,7 +110,7 @@ fn catch_up() {
 
 // Another tab's change is a step of history here, so neither tab's work is lost.
 fn caught_up(index: Int, take steps: History) -> History {
-  latest = @saved.value.designs.get(index) else return steps
+  latest = @saved.notebook.designs.get(index) else return steps
   steps.catch_up(load_history(:local, index) else History(latest), latest)
   steps
 }
@@ -123,7 +120,7 @@ fn caught_up(index: Int, take steps: History) -> History {
 fn last_history(index: Int) -> History {
   load_history(:session, index)
     else load_history(:local, index)
-    else History(@saved.value.design_for(index))
+    else History(@saved.notebook.design_for(index))
 }
 
 fn load_history(area: page.StorageArea, index: Int) -> History? {
@@ -132,7 +129,7 @@ fn load_history(area: page.StorageArea, index: Int) -> History? {
 
 // A cliff with no design of its own keeps nothing, and so goes on following the one before.
 fn keep_for_this_tab() {
-  if @saved.value.designs.has(@cliff_index) { _ = store_history([:session]) }
+  if @saved.notebook.designs.has(@cliff_index) { _ = store_history([:session]) }
 }
 
 fn store_history(areas: [page.StorageArea]) -> Bool {
@@ -144,11 +141,6 @@ pub fn borrow(other: Design) { @history.borrow(other) }
 
 // Once a cliff is won, a design that was carried over from an earlier one belongs to it too.
 pub fn add_win(win: Win) {
-  (index, own) = (@cliff_index, copy @history.own())
-  @saved.change(notebook => {
-    notebook.add_score(index, win.score)
-    if not notebook.designs.has(index) { notebook.designs[index] = copy own }
-  })
-
-  @cabinet.change(it => it.add(index, win))
+  @saved.add_win(@cliff_index, win)
+  @saved.carry(@cliff_index, @history.own())
 }
