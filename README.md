@@ -142,7 +142,10 @@ crank, and a hoof moves in a straight line for each tick.
 - Proved: after icicles, that's the ledge that was hit. Otherwise it's a step up from the ibex's best
   foothold, and no hoof came nearer to a step up in the last turn since that foothold. A rising hoof
   counts only if there's no other.
-- Only tested: which foothold was the best.
+- Proved: after a fall or a run-down, a hoof whose downstroke passes the ledge's level is short of it
+  or beyond it, on the side that it passed. Any other hoof that wasn't rising really is below, above,
+  short of or beyond the ledge, whichever is named.
+- Only tested: which foothold was the best, and the advice that's given for a miss.
 
 **The cost is exactly the whole-number sum of rods and pins.** A pin costs 2 cogs, and a rod costs 1
 for each 5 cm or part of that. The crank and its axle count, and the three copies of the leg are free.
@@ -227,6 +230,10 @@ listened to the sounds.
 - Whatever the kind of jam, the rods that stop the leg are red on the drawn leg, at every angle of
   the crank. They're also thicker, with white stripes, so they can be told without color. On the
   moving copy and on the ibex, they change at the jam.
+- A hoof whose downstroke passes a ledge's level came down short of it or beyond it, on the side that
+  it passed, or at the end that it skidded off. Only another can be "too low" or "above". A
+  downstroke is the way that the hoof really went, with the body moving too, until it next rose or
+  the climb ended. The distance that's shown is the nearest that it came.
 - The ledge that's named over the cliff is the highest grip so far. A miss can be of a lower ledge,
   by a hind hoof.
 - Where the cliffs' tabs don't fit in one row, they wrap, so the open one is always in sight.

@@ -83,13 +83,14 @@ spec fn gap_at(climb: Climb, tick: Int, leg: Int, index: Int) -> Int {
 // A hoof whose downstroke passes the ledge's level is short of it or beyond it. Any other really is
 // on the side of the ledge that's named.
 spec fn Miss.is_truly_told(self, climb: Climb) -> Bool {
-  if any tick: Int { @passes_level_at(climb, tick) } {
-    return every tick: Int {
-      not @passes_level_at(climb, tick)
-        or is_side_passed(@fault, climb.ledges[@ledge], @at(climb, tick - 1), @at(climb, tick))
-    }
+  if not any tick: Int { @passes_level_at(climb, tick) } { return @is_on_named_side() }
+  every tick: Int {
+    not @passes_level_at(climb, tick)
+      or is_side_passed(@fault, climb.ledges[@ledge], @at(climb, tick - 1), @at(climb, tick))
   }
+}
 
+spec fn Miss.is_on_named_side(self) -> Bool {
   match @fault {
     :too_low => @hoof.y <= @target.y
     :too_high => @hoof.y > @target.y
@@ -101,13 +102,14 @@ spec fn Miss.is_truly_told(self, climb: Climb) -> Bool {
 
 // The hoof comes down to the ledge's level in this tick, and never rises between that and the miss.
 spec fn Miss.passes_level_at(self, climb: Climb, tick: Int) -> Bool {
-  (first, last) = (min(tick, @tick) - 1, max(tick, @tick))
-  0 <= first
-    and last < climb.stances.size
+  @never_rises(climb, min(tick, @tick) - 1, max(tick, @tick))
     and @at(climb, tick - 1).y > @target.y >= @at(climb, tick).y
-    and every earlier in first..=last {
-      every later in earlier..=last { @at(climb, later).y <= @at(climb, earlier).y }
-    }
+}
+
+spec fn Miss.never_rises(self, climb: Climb, first: Int, last: Int) -> Bool {
+  0 <= first and last < climb.stances.size and every earlier in first..=last {
+    every later in earlier..=last { @at(climb, later).y <= @at(climb, earlier).y }
+  }
 }
 
 spec fn Miss.at(self, climb: Climb, tick: Int) -> Point {
@@ -142,8 +144,11 @@ pub fn miss_in(climb: Climb) -> Miss? {
       ..measure(climb, limb, ledge, climb.last_tick()),
       fault: :icicles,
     }
-    :fell | :stalled => nearest_miss(climb)
-      else Miss { ..try nearest_miss(climb, may_be_rising: true), fault: :rising }
+    :fell | :stalled => if nearest_miss(climb) is some(miss) {
+      Miss { ..miss, fault: miss.stroke_fault(climb) }
+    } else {
+      Miss { ..try nearest_miss(climb, may_be_rising: true), fault: :rising }
+    }
   }
 }
 
@@ -203,7 +208,7 @@ fn nearest_miss(climb: Climb, may_be_rising: Bool = false) -> Miss? {
 
 fn measure(climb: Climb, limb: Limb, ledge: Int, tick: Size) -> Miss {
   claim result.is_from(climb) and (result.limb, result.ledge, result.tick) == (limb, ledge, tick)
-  claim result.gap() == gap_at(climb, tick, Int(limb), ledge) and result.fault != :rising
+  claim result.gap() == gap_at(climb, tick, Int(limb), ledge) and result.is_on_named_side()
 
   Ledge { y, left, right, .. } = climb.ledges[ledge]
   hoof = climb.stances[tick].hooves[Int(limb)].at
@@ -217,6 +222,63 @@ fn fault_of(across: Int, up: Int) -> Fault {
   }
 
   if up > 0 { :too_high } else { :too_low }
+}
+
+// The nearest tick can be above or below the ledge, though the hoof went by beside it.
+fn Miss.stroke_fault(self, climb: Climb) -> Fault {
+  proved require @is_from(climb) and @is_coming_down(climb, @tick) and @is_on_named_side()
+  claim result != :rising and Miss { ..self, fault: result }.is_truly_told(climb)
+
+  tick = @passing_tick(climb) else return @fault
+  side_passed(climb.ledges[@ledge], @hoof_at(climb, tick - 1), @hoof_at(climb, tick))
+}
+
+// When the hoof's downstroke got to the ledge's level, if it did.
+fn Miss.passing_tick(self, climb: Climb) -> Int? {
+  proved require @is_from(climb) and @is_coming_down(climb, @tick)
+  claim every tick: Int { @passes_level_at(climb, tick) == (result == tick) }
+
+  var tick: Int = @tick
+  while @hoof_at(climb, tick).y > @target.y {
+    invariant @tick <= tick and @never_rises(climb, @tick - 1, tick)
+    invariant tick == @tick or @at(climb, tick - 1).y > @target.y
+
+    tick += 1
+    if not @is_coming_down(climb, tick) { return none }
+  }
+
+  while @hoof_at(climb, tick - 1).y <= @target.y {
+    invariant @never_rises(climb, min(tick, @tick) - 1, max(tick, @tick))
+    invariant @at(climb, tick).y <= @target.y
+    invariant tick <= @tick or @at(climb, tick - 1).y > @target.y
+
+    tick -= 1
+    if not @is_coming_down(climb, tick) { return none }
+  }
+
+  tick
+}
+
+// A hoof that lands and skids off within the tick has missed at the end that it left by.
+fn side_passed(ledge: Ledge, from: Point, to: Point) -> Fault {
+  require from.y > ledge.y >= to.y
+  claim is_side_passed(result, ledge, from, to)
+
+  is_short = if ledge.is_crossed(from, to) {
+    to.x < ledge.left
+  } else {
+    (to.x - from.x) * (from.y - ledge.y) < (ledge.left - from.x) * (from.y - to.y)
+  }
+
+  if is_short { :too_near } else { :too_far }
+}
+
+fn Miss.is_coming_down(self, climb: Climb, tick: Int) -> Bool {
+  1 <= tick < climb.stances.size and @hoof_at(climb, tick).y <= @hoof_at(climb, tick - 1).y
+}
+
+fn Miss.hoof_at(self, climb: Climb, tick: Int) -> Point {
+  climb.stances[tick].hooves[Int(@limb)].at
 }
 
 // The hoof's loop, where the body was holding it at the moment of the miss.

@@ -30,6 +30,12 @@ test "a ledge that the hoof only rises past is measured from the way down" {
   expect miss.fault == :too_far and miss.gap() == 4000
 }
 
+test "a hoof that's nearest while it's over the ledge, and then slips past its end, is short of it" {
+  climb = attempt("w11.0_a2.22_j28.28_j64.11_r1.3_r2.3_r1.4_r3.4_h4", :trot, cliffs[6].ledges)
+  miss = miss_of(climb)
+  expect miss.hoof == miss.target.raised(309) and miss.fault == :too_near
+}
+
 test "a ledge that the fore hooves have used can still be missed by a hind one" {
   climb = attempt(wheel, :walk, ladder([70, 99, 300]))
   expect climb.highest_ledge(climb.last_tick()) == 2
