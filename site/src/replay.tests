@@ -37,3 +37,13 @@ test "a hoof that never gets above the ledge is too low" {
   expect report(2, starting_pins, (46, 6))
     == "The near fore hoof was 6.3 cm too low for ledge 3. Make the loop taller."
 }
+
+test "a fore hoof's near miss of the summit is shown, though a hind hoof has had the last ledge" {
+  tab = climb_with(4, lambdas_pins, (50, 28))
+  expect text_of(tab, "#report p")
+    == "The far fore hoof came down 0.8 cm short of the summit. Push the downstroke further out."
+  expect text_of(tab, "#report h2") == "It lost its footing"
+  expect text_of(tab, "#progress").ends_with("· 7.2 s")
+  tab.press_in("Moment of the climb", "end")
+  expect text_of(tab, "#progress").ends_with("· 7.9 s")
+}
