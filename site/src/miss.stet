@@ -41,7 +41,13 @@ spec fn Miss.explains(self, climb: Climb) -> Bool {
 }
 
 spec fn Miss.is_step_up(self, climb: Climb) -> Bool {
-  @tick > climb.effort.best_tick and @target.y - @limb.axle_height > climb.effort.best_foothold
+  @tick > climb.effort.best_tick and would_gain(climb, @limb, @ledge)
+}
+
+// A grip on this ledge would have won, or been the best foothold yet.
+spec fn would_gain(climb: Climb, limb: Limb, index: Int) -> Bool {
+  index == climb.ledges.size - 1
+    or climb.ledges[index].y - limb.axle_height > climb.effort.best_foothold
 }
 
 // No hoof came closer to a step up. One that was rising only counts if they all were.
@@ -59,14 +65,14 @@ spec fn is_unbeaten(miss: Miss?, climb: Climb, may_be_rising: Bool) -> Bool {
   }
 }
 
-// The tick is in the last turn since the best foothold, and the ledge would have been a better one.
+// The tick is in the last turn since the best foothold, and the ledge would have been a step up.
 spec fn is_chance(climb: Climb, tick: Int, leg: Int, index: Int, may_be_rising: Bool) -> Bool {
-  ledge = climb.ledges.get(index) else return false
   hoof = climb.stances.get(tick)?.hooves.get(leg) else return false
   before = climb.stances.get(tick - 1)?.hooves.get(leg) else return false
   tick > climb.effort.best_tick
     and tick >= climb.stances.size - 360
-    and ledge.y - Limb.all[leg].axle_height > climb.effort.best_foothold
+    and 0 <= index < climb.ledges.size
+    and would_gain(climb, Limb.all[leg], index)
     and (may_be_rising or hoof.at.y <= before.at.y)
 }
 
