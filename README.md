@@ -140,8 +140,8 @@ crank, and a hoof moves in a straight line for each tick.
 - Proved: an ibex that falls, runs down or hits icicles always has a miss to show. The miss has the
   hoof where it really was, on its loop, and the nearest point of the ledge.
 - Proved: after icicles, that's the ledge that was hit. Otherwise it's a step up from the ibex's best
-  foothold, and no hoof came nearer to a step up in the last turn since that foothold. A rising hoof
-  counts only if there's no other.
+  foothold, and no hoof came nearer to a step up in the last turn since that foothold. The summit is a
+  step up for every hoof. A rising hoof counts only if there's no other.
 - Proved: after a fall or a run-down, a hoof whose downstroke passes the ledge's level is short of it
   or beyond it, on the side that it passed. Any other hoof that wasn't rising really is below, above,
   short of or beyond the ledge, whichever is named.

@@ -158,9 +158,9 @@ pub fn miss_in(climb: Climb) -> Miss? {
   }
 }
 
-// Only a ledge that would have been a step up counts, and only in the last turn since the last
-// step. A hoof that's rising can't grip, so it doesn't count however close it comes, unless the
-// ibex fell with all four on their way up.
+// Only the summit or a higher foothold counts as a step up, and only in the last turn since the
+// last step. A hoof that's rising can't grip, so it doesn't count however close it comes, unless
+// the ibex fell with all four on their way up.
 fn nearest_miss(climb: Climb, may_be_rising: Bool = false) -> Miss? {
   spec must_find_one = may_be_rising
     and climb.ending is :fell | :stalled
@@ -175,6 +175,7 @@ fn nearest_miss(climb: Climb, may_be_rising: Bool = false) -> Miss? {
   claim is_best_so_far(result, climb, may_be_rising, (0, 0, 0))
 
   var nearest: Miss? = none
+  summit = climb.ledges.size - 1
   first_tick = max(climb.effort.best_tick, climb.last_tick() - full_turn) + 1
 
   // Of two misses that are as close, the later one says more about the fall.
@@ -184,8 +185,7 @@ fn nearest_miss(climb: Climb, may_be_rising: Bool = false) -> Miss? {
     for leg, hoof in climb.stances[tick].hooves {
       invariant is_best_so_far(nearest, climb, may_be_rising, (tick, leg, 0))
 
-      // At worst it finds the last hoof and the last ledge, since the summit is a step up for a
-      // hind hoof.
+      // At worst it finds the last hoof and the last ledge, since that's the summit.
       invariant if nearest is some(found) {
         found.is_from(climb) and found.is_step_up(climb)
       } else {
@@ -201,7 +201,8 @@ fn nearest_miss(climb: Climb, may_be_rising: Bool = false) -> Miss? {
           not must_find_one or leg < 3 or index < climb.ledges.size
         }
 
-        if foothold(Limb.all[leg], ledge.y) <= climb.effort.best_foothold { continue }
+        is_higher = foothold(Limb.all[leg], ledge.y) > climb.effort.best_foothold
+        if not is_higher and index != summit { continue }
         miss = measure(climb, Limb.all[leg], index, tick)
         if nearest is some(other) and other.gap() <= miss.gap() { continue }
         nearest = miss
