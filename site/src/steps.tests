@@ -1,5 +1,5 @@
 // Steps and questions that the page tests share. Places are holes of the board, with y running up.
-import test_tabs { BrowserTab, becomes_true, css, open_tab }
+import test_tabs { BrowserTab, becomes_true, css, open_blank_tab, open_tab }
 
 // A few frames a second are enough for a test, and much quicker.
 pub fn open_game(address: Str = "/") -> BrowserTab {
@@ -8,6 +8,20 @@ pub fn open_game(address: Str = "/") -> BrowserTab {
   tab.click("Stop the crank")
   tab
 }
+
+// With reduced motion, the crank is still and the page scrolls at once.
+pub fn open_phone(width: Int, height: Int) -> BrowserTab {
+  tab = open_blank_tab()
+  tab.add_touch_screen()
+  tab.resize(width, height)
+  tab.set_reduced_motion(true)
+  tab.visit("/")
+  tab.set_frame_rate(10)
+  tab
+}
+
+// How far down the page has been scrolled.
+pub fn scrolled(tab: BrowserTab) -> F64 { -tab.bounding_box(css(".game")).y }
 
 pub fn point(tab: BrowserTab, x: Int, y: Int) { tab.point_at(css("#board"), F64(x), F64(-y)) }
 
