@@ -1,6 +1,9 @@
 // A finger on a delay's slider.
-import test_tabs { BrowserTab, css }
-import ./steps { climb_at_once, drag, has_pin_at, open_phone, scrolled, text_of, wait_for_marks }
+import test_tabs { BrowserTab, css, wait }
+import ./steps {
+  climb_at_once, design_in, drag, has_pin_at, open_phone, scroll_to_middle, scrolled, text_of,
+  wait_for_marks,
+}
 
 with test_tabs
 
@@ -70,4 +73,56 @@ test "an interrupted drag puts the delay back at once, and a finished one sets i
   climb_at_once(tab)
   tab.press_in("Moment of the climb", "end")
   expect text_of(tab, "#progress").starts_with("Highest grip: ledge 3 of")
+}
+
+// Each way that a finger may go: the delays that it moves to, how far above the slider it is at
+// each, and whether that scrolls the page.
+const ways: List<(List<(Int, F64)>, Bool)> = [
+  ([], false),
+  ([(200, 0.0)], false),
+  ([(200, 0.0), (90, 0.0)], false),
+  ([(200, 0.0), (200, 120.0)], false),
+  ([(190, 200.0)], true),
+  ([(190, -200.0)], true),
+  ([(190, 200.0), (20, 0.0)], true),
+]
+
+test "whatever a finger does on a slider, the delay on show is the one that's saved" {
+  set_time_limit(120s)
+  start = each(90, 290)
+  is_interrupted = each(false, true)
+  tab = open_phone(390, 600)
+  for (moves, scrolls) in ways {
+    scroll_to_middle(tab, slider, 600)
+    touch(tab, start)
+    before = scrolled(tab)
+    for (degrees, up) in moves { slide(tab, degrees, up: up) }
+    if is_interrupted { tab.cancel_touch() } else { tab.finger_up() }
+    expect (scrolled(tab) != before) == scrolls
+
+    delay = if is_interrupted or scrolls { 90 } else { moves.last()?.0 else start }
+    expect_shown(tab, delay)
+
+    // Escape drops any change that's still being made, as Climb does.
+    tab.press("escape")
+    expect design_in(tab).ends_with("timing={delay}.270.0.180")
+    if delay != 90 { tab.click("Undo") }
+    expect_shown(tab, 90)
+    expect tab.is_disabled("Undo")
+  }
+}
+
+test "a scroll from a slider lets a climb go on, and a tap that changes the delay calls it off" {
+  set_time_limit(120s)
+  tab = open_with_winner()
+  tab.click("Climb")
+  touch(tab, 290)
+  slide(tab, 290, up: 150.0)
+  tab.finger_up()
+  wait(200ms)
+  expect tab.count(css("#progress")) == 1
+
+  touch(tab, 290)
+  tab.finger_up()
+  expect tab.count(css("#progress")) == 0
 }

@@ -23,6 +23,13 @@ pub fn open_phone(width: Int, height: Int) -> BrowserTab {
 // How far down the page has been scrolled.
 pub fn scrolled(tab: BrowserTab) -> F64 { -tab.bounding_box(css(".game")).y }
 
+pub fn scroll_to_middle(tab: BrowserTab, target: Str, screen_height: Int) {
+  // The pointer has to be over the target first, which may itself scroll the page.
+  tab.hover(target)
+  box = tab.bounding_box(target)
+  tab.scroll_by(target, 0.0, box.y + (box.height - F64(screen_height)) / 2.0)
+}
+
 pub fn point(tab: BrowserTab, x: Int, y: Int) { tab.point_at(css("#board"), F64(x), F64(-y)) }
 
 pub fn hold(tab: BrowserTab, from: (Int, Int), to: (Int, Int)) {
