@@ -37,6 +37,12 @@ older version of the page saved still counts, but that version doesn't see this 
 A design from a link is saved in place of yours only once you change it, or bring it back as a best.
 Until then it isn't among the steps that are kept, and it doesn't clear what you could redo.
 
+### On a phone
+
+A tap or a finished drag on a delay's slider sets it, as one step of Undo. A touch that becomes a
+scroll, or is interrupted, puts the delay back at once, leaves nothing to undo, and lets a climb go
+on. Starting a climb in the middle of a drag puts it back too, so the climb has the timing on show.
+
 ### Bringing back your best
 
 Each cliff keeps the design of its best climb, through edits, reloads and closed tabs, and every tab

@@ -130,7 +130,7 @@ task play {
 
 // A miss stays up, so that the player can fit the loop to the ledge as they edit.
 task drop_outdated_climb {
-  run while @is_outdated and @miss is none
+  run while @is_outdated and @miss is none and not workshop.is_tentative
 
   reset()
 }

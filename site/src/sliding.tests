@@ -126,3 +126,14 @@ test "a scroll from a slider lets a climb go on, and a tap that changes the dela
   tab.finger_up()
   expect tab.count(css("#progress")) == 0
 }
+
+test "a swipe on the diagonal, which both scrolls and slides, changes no delay" {
+  tab = open_phone(390, 600)
+  scroll_to_middle(tab, slider, 600)
+  tab.finger_down(slider, 100.0, 10.0)
+  tab.finger_move(slider, 200.0, -90.0)
+  expect_shown(tab, 90)
+  tab.finger_up()
+  expect_shown(tab, 90)
+  expect tab.is_disabled("Undo")
+}

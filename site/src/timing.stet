@@ -44,6 +44,14 @@ pub view Timing() {
 view LimbDelay(limb: Limb) {
   live delay = @gait.delays[Int(limb)]
 
+  // A browser's slider can go on following a finger that has begun to scroll, so it's replaced.
+  var interruptions = 0
+
+  fn interrupt() {
+    workshop.discard_draft()
+    @interruptions += 1
+  }
+
   <div class="limb {limb.name}">
     <span>{limb.label}</span>
     <span class="number muted">"{@delay}° late"</span>
@@ -57,6 +65,7 @@ view LimbDelay(limb: Limb) {
     </button>
     <Chart flags={delayed(@stroke, @gait, limb)}/>
     <input
+      key={@interruptions}
       type="range"
       aria-label="{limb.label} delay"
       min="0"
@@ -65,6 +74,9 @@ view LimbDelay(limb: Limb) {
       value={@delay}
       on.input={workshop.draft_delay(limb, value)}
       on.change={workshop.commit()}
+      on.pointerdown={if event.touch or event.pen { workshop.mark_tentative() }}
+      on.pointerup={workshop.commit()}
+      on.pointercancel={interrupt()}
     />
   </div>
 }

@@ -41,6 +41,9 @@ var shelved = Map<Int, History>()
 var draft: Design? = none
 pub live design = @draft else @committed
 
+// A finger moves a slider as soon as it lands, though it may only be about to scroll the page.
+pub var is_tentative = false
+
 pub live cliff = cliffs[@cliff_index]
 pub live leg = @design.leg
 pub live loose_pins = Assembly(@leg).loose_pins
@@ -60,9 +63,15 @@ pub fn draft_delay(limb: Limb, delay: Delay) {
   draft_gait(gait)
 }
 
-pub fn discard_draft() { @draft = none }
+pub fn mark_tentative() { @is_tentative = true }
+
+pub fn discard_draft() {
+  @draft = none
+  @is_tentative = false
+}
 
 pub fn commit() {
+  @is_tentative = false
   finished = @draft.take() else return
   if finished == @committed { return }
   take_step(it => it.record(finished))
