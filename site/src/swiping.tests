@@ -1,6 +1,9 @@
 // A finger on the board.
-import test_tabs { BrowserTab, css }
-import ./steps { has_pin_at, open_phone, scroll_to_middle, scrolled }
+import test_tabs { BrowserTab, css, open_tab }
+import ./steps {
+  click_at, design_in, has_pin_at, open_game, open_phone, scroll_to_middle, scrolled, text_of,
+}
+import ./tools { Tool }
 
 with test_tabs
 
@@ -41,4 +44,63 @@ test "on a small phone held sideways, swipes get past the board both ways, and a
   }
 
   expect has_pin_at(tab, 46, 6) and tab.is_disabled("Undo")
+}
+
+// These are on the bare sheet, the body, a rod, the axle and a pin that can move.
+const places = [(80, 0), (-10, -20), (37, 17), (0, 0), (28, 28)]
+
+fn touch(tab: BrowserTab, place: (Int, Int)) { tab.finger_down(board, F64(place.0), F64(-place.1)) }
+
+test "with any tool, a swipe on the board scrolls and does nothing else, unless it has hold of a pin" {
+  set_time_limit(120s)
+  tool = Tool.all[each(0..Tool.all.size)]
+  tab = open_phone(568, 320)
+  tab.click(tool.label)
+  for place in places {
+    for up in [12, -25] {
+      scroll_to_middle(tab, board, 320)
+      before = scrolled(tab)
+      touch(tab, place)
+      tab.finger_move(board, F64(place.0), F64(-place.1 - up))
+      tab.finger_up()
+
+      has_hold = (place == (28, 28) and tool is :move | :rod) or (place == (0, 0) and tool == :rod)
+      expect (scrolled(tab) == before) == has_hold
+      if has_hold { tab.press("ctrl+z") }
+      expect tab.count(css(".toasts [data-kind], #scout, .new-rod")) == 0
+      expect tab.is_disabled("Undo")
+    }
+  }
+}
+
+test "a rod that's in hand is laid where the finger lands, and the page stays still" {
+  tab = open_phone(568, 320)
+  tab.click("Rod")
+  scroll_to_middle(tab, board, 320)
+  before = scrolled(tab)
+  touch(tab, (46, 6))
+  tab.finger_up()
+  touch(tab, (80, 0))
+  tab.finger_move(board, 80.0, -20.0)
+  tab.finger_up()
+  expect has_pin_at(tab, 80, 0) and scrolled(tab) == before
+}
+
+fn outcome(tab: BrowserTab) -> (Text, Text, Int, Text) {
+  (warnings, map) = (text_of(tab, ".toasts [data-kind=warning]"), text_of(tab, "#scout h2"))
+  (warnings, map, tab.count(css(".new-rod")), design_in(tab))
+}
+
+test "with any tool, a tap on the board does what a click does" {
+  set_time_limit(120s)
+  tool = Tool.all[each(0..Tool.all.size)]
+  (tapped, clicked) = (open_tab("/", browser: "phone"), open_game())
+  tapped.click("Stop the crank")
+  for tab in [tapped, clicked] { tab.click(tool.label) }
+  for place in places {
+    touch(tapped, place)
+    tapped.finger_up()
+    click_at(clicked, place.0, place.1)
+    expect outcome(tapped) == outcome(clicked)
+  }
 }
