@@ -39,6 +39,9 @@ Until then it isn't among the steps that are kept, and it doesn't clear what you
 
 ### On a phone
 
+A swipe on the board scrolls the page and changes nothing, unless it drags a pin or lays a rod. Those
+never scroll. So a finger's other work on the board is done as it lifts, and not as it lands.
+
 A tap or a finished drag on a delay's slider sets it, as one step of Undo. A touch that becomes a
 scroll, or is interrupted, puts the delay back at once, leaves nothing to undo, and lets a climb go
 on. Starting a climb in the middle of a drag puts it back too, so the climb has the timing on show.

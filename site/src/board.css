@@ -2,9 +2,12 @@ svg {
   display: block;
   width: 100%;
   height: 100%;
-  touch-action: none;
+  touch-action: manipulation;
   user-select: none;
 }
+
+/* A touch's moves go to the element that it began on, so that mustn't be one that a drag redraws. */
+svg > :global(:not(.handle)) { pointer-events: none }
 
 .moving {
   --rod: #9cc7f2;

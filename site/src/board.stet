@@ -25,10 +25,21 @@ fn hole_under(event: PointerEvent) -> Hole {
 // The pointer that's pressed on the board. Other fingers are ignored until it lifts.
 var pressing: Int? = none
 
+// Where a finger has landed without taking hold of anything. It may be about to scroll the page, so
+// the tool isn't used until it lifts.
+var tapping: Hole? = none
+
 fn press(event: PointerEvent) {
   if event.button != 0 or is_another_pointer(event) { return }
   @pressing = event.id
-  if editor.tool != :scout { editor.press(hole_under(event), is_finger: event.touch) }
+  hole = hole_under(event)
+  may_scroll = (event.touch or event.pen) and not editor.would_hold(hole, is_finger: event.touch)
+  @tapping = if may_scroll { hole } else { none }
+  if not may_scroll { use_tool(event, hole) }
+}
+
+fn use_tool(event: PointerEvent, hole: Hole) {
+  if editor.tool != :scout { editor.press(hole, is_finger: event.touch) }
 }
 
 // The Scout waits for the whole click, since its map moves the board from under the pointer.
@@ -41,11 +52,13 @@ fn is_another_pointer(event: PointerEvent) -> Bool { @pressing is some(id) and i
 fn lift(event: PointerEvent) {
   if @pressing != event.id { return }
   @pressing = none
+  if @tapping.take() is some(hole) { use_tool(event, hole) }
   editor.release(hole_under(event))
 }
 
 fn interrupt() {
   @pressing = none
+  @tapping = none
   editor.cancel()
 }
 
@@ -61,6 +74,7 @@ pub view Board(degrees: Size) {
     on.pointerup={lift(event)}
     on.click={click(event)}
     on.pointercancel={interrupt()}
+    on.touchmove={if @pressing is not none and @tapping is none { event.prevent_default() }}
     on.pointerleave={editor.point_away()}
   >
     <Blueprint cliff={workshop.cliff}/>

@@ -28,12 +28,25 @@ pub fn cancel() {
   @gesture = :idle
 }
 
-pub fn press(hole: Hole, is_finger: Bool = false) {
-  @pointer = hole
-
+fn pin_pressed(hole: Hole, is_finger: Bool) -> Int? {
   // Only these get a finger's wide grasp, since other tools have work to do close beside a pin.
   within = if is_finger and @tool is :move | :scout { finger_grasp } else { grasp }
-  pin = pin_near(workshop.leg, hole, within: within)
+  pin_near(workshop.leg, hole, within: within)
+}
+
+// Whether a press here would drag a pin or lay a rod.
+pub fn would_hold(hole: Hole, is_finger: Bool) -> Bool {
+  pin = pin_pressed(hole, is_finger)
+  match @tool {
+    :move => pin is not none and pin != axle
+    :rod => pin is not none or @gesture is :laying_rod(_)
+    :anchor | :hoof | :erase | :scout => false
+  }
+}
+
+pub fn press(hole: Hole, is_finger: Bool = false) {
+  @pointer = hole
+  pin = pin_pressed(hole, is_finger)
   match @tool {
     :move => pick_up(pin else return, hole)
     :rod => if @gesture is :laying_rod(from) { finish_rod(from, hole) } else { begin_rod(pin) }

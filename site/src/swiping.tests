@@ -1,5 +1,5 @@
 // A finger on the board.
-import test_tabs { BrowserTab, css, open_tab }
+import test_tabs { BrowserTab, css, open_tab, wait }
 import ./steps {
   click_at, design_in, has_pin_at, open_game, open_phone, scroll_to_middle, scrolled, text_of,
 }
@@ -57,7 +57,7 @@ test "with any tool, a swipe on the board scrolls and does nothing else, unless 
   tab = open_phone(568, 320)
   tab.click(tool.label)
   for place in places {
-    for up in [12, -25] {
+    for up in [12, -18] {
       scroll_to_middle(tab, board, 320)
       before = scrolled(tab)
       touch(tab, place)
@@ -95,6 +95,7 @@ test "with any tool, a tap on the board does what a click does" {
   set_time_limit(120s)
   tool = Tool.all[each(0..Tool.all.size)]
   (tapped, clicked) = (open_tab("/", browser: "phone"), open_game())
+  tapped.set_frame_rate(10)
   tapped.click("Stop the crank")
   for tab in [tapped, clicked] { tab.click(tool.label) }
   for place in places {
@@ -102,5 +103,8 @@ test "with any tool, a tap on the board does what a click does" {
     tapped.finger_up()
     click_at(clicked, place.0, place.1)
     expect outcome(tapped) == outcome(clicked)
+
+    // Toasts would cover the next place.
+    wait(6s)
   }
 }
