@@ -59,3 +59,11 @@ test "changing the design calls off a climb" {
   wait(10s)
   expect tab.count(css("#progress")) == 0 and text_of(tab, "#report h2") == "Kid’s Steps"
 }
+
+test "the margin agrees with the two times that are shown" {
+  leg = "c10.-2_a4.21_j26.28_j47.8_r1.3_r2.3_r1.4_r3.4_h4"
+  tab = open_game("/?cliff=1&leg={leg}&timing=45.160.265.100")
+  climb_at_once(tab)
+  expect text_of(tab, "#report h2") == "Summit in 7.3 s!" and tab.is_visible("Beat Gerald’s 5.5 s")
+  expect text_of(tab, "#report p").starts_with("Gerald beat you by 1.8 s. ")
+}
