@@ -245,6 +245,8 @@ listened to the sounds.
   the climb ended. The distance that's shown is the nearest that it came.
 - The ledge that's named over the cliff is the highest grip so far. A miss can be of a lower ledge,
   by a hind hoof.
+- The margin over Gerald is the difference between the two times that are shown, or "a whisker" if
+  they're the same. Who won, and the medal, go by the exact time.
 - Where the cliffs' tabs don't fit in one row, they wrap, so the open one is always in sight.
 - Each joint needs rods to two pins that are already held. Joints that only hold each other up are
   reported as loose, even where a real linkage of that shape would work.

@@ -62,7 +62,14 @@ pub live has_new_loop = @climb is some(climb)
   and climb.ibex.turn.leg != workshop.leg
   and not workshop.hoof_loop.is_empty()
 
-pub fn seconds(ticks: Int) -> Text { "{(F64(ticks) / ticks_per_second).to_fixed(1)} s" }
+pub type Seconds = Decimal(1)
+
+// A time, rounded as it's shown.
+pub fn shown_time(ticks: Int) -> Seconds {
+  Seconds.read((F64(ticks) / ticks_per_second).to_fixed(1)) else panic("it has just one decimal")
+}
+
+pub fn seconds(ticks: Int) -> Text { "{shown_time(ticks)} s" }
 
 pub fn start() {
   if not @can_start { return }

@@ -4,7 +4,7 @@ import ./climb { Climb }
 import ./geometry { cm, in_cm }
 import ./medals { Score }
 import ./miss { Fault, Miss }
-import ./playback { seconds }
+import ./playback { seconds, shown_time }
 import ./turn { Cause }
 
 pub fn headline(climb: Climb) -> Text {
@@ -34,8 +34,8 @@ pub fn jam_report(cause: Cause) -> Text {
 }
 
 pub fn race_result(cliff: Cliff, score: Score) -> Text {
-  lead = seconds((cliff.climber_ticks - score.ticks).abs())
-  margin = if lead == seconds(0) { "a whisker" } else { lead }
+  lead = (shown_time(cliff.climber_ticks) - shown_time(score.ticks)).abs()
+  margin = if lead == 0.0 { "a whisker" } else { "{lead} s" }
   if score.ticks < cliff.climber_ticks {
     "You beat Gerald by {margin}."
   } else {
