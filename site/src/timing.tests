@@ -38,3 +38,9 @@ test "a downstroke outside the ledges' lane doesn't count" {
   expect tab.count(css("#board .sample[x='61'][width='18']")) == 1
   expect chart(tab, "#lulls") == "M 0 0.5 H 360"
 }
+
+test "a leg that jams is said to, though its hoof does come down in the lane" {
+  tab = open_game("/?cliff=1&leg=c10.0_a0.10_j30.30_r1.3_r2.3_h3&timing=90.270.0.180")
+  expect text_of(tab, "#diagnosis strong") == "It jams at 270°."
+  expect text_of(tab, "#lulls") == "The leg can’t finish its turn."
+}
