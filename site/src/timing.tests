@@ -44,3 +44,19 @@ test "a leg that jams is said to, though its hoof does come down in the lane" {
   expect text_of(tab, "#diagnosis strong") == "It jams at 270°."
   expect text_of(tab, "#lulls") == "The leg can’t finish its turn."
 }
+
+test "the panel says that the leg can't finish its turn just when the board says that it jams" {
+  leg = each(
+    "w10.0_a10.20_j10.10_r1.3_r2.3_h3",
+    "c9.8_a10.7_j-7.-12_r1.3_r2.3_h3",
+    "w10.0_a10.20_j10.10_r1.3_r2.3",
+    "c10.0_h1",
+    "c10.0",
+  )
+  tab = open_game("/?cliff=1&leg={leg}&timing=90.270.0.180")
+  jams = text_of(tab, "#diagnosis strong").starts_with("It jams")
+  for gait in ["Trot", "Pronk"] {
+    tab.click(gait)
+    expect (text_of(tab, "#lulls") == "The leg can’t finish its turn.") == jams
+  }
+}
