@@ -239,6 +239,7 @@ listened to the sounds.
 - Whatever the kind of jam, the rods that stop the leg are red on the drawn leg, at every angle of
   the crank. They're also thicker, with white stripes, so they can be told without color. On the
   moving copy and on the ibex, they change at the jam.
+- For a leg that jams, the Timing panel says that it can't finish its turn, and counts no degrees.
 - A hoof whose downstroke passes a ledge's level came down short of it or beyond it, on the side that
   it passed, or at the end that it skidded off. Only another can be "too low" or "above". A
   downstroke is the way that the hoof really went, with the body moving too, until it next rose or

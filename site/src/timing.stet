@@ -31,7 +31,9 @@ pub view Timing() {
     <div id="lulls">
       <Chart flags={@gaps}/>
       <p class="muted">
-        if @idle_degrees == 0 {
+        if workshop.turn.jam_angle() is not none {
+          "The leg can’t finish its turn."
+        } else if @idle_degrees == 0 {
           "Some hoof is always coming down in the ledges’ lane."
         } else {
           "For {@idle_degrees}° of each turn, no hoof is coming down in the ledges’ lane."
