@@ -170,6 +170,18 @@ for each 5 cm or part of that. The crank and its axle count, and the three copie
   so never the Scout's.
 - Only tested: what that step then saves, and that every medal can be won.
 
+**A reported win is never lost.**
+
+- Proved: a save can only overwrite a win's if it's a win on that cliff with the same time and cost.
+- Proved: whatever else was saved, and in whatever order, a cliff's record is at least as fast and as
+  cheap as each of its saved wins, and it keeps a design that's as fast and one that's as cheap.
+  Nor does it do worse than the records and bests that an older version saved.
+- Proved: as the saves are added up, only an edit of a cliff replaces that cliff's design.
+- Only tested: that each new best is saved and read back, and that designs and steps of Undo from an
+  older version come back.
+
+**Climb uses the timing that's on show.** This is only tested, with emulated touch.
+
 **A design that's brought back climbs in exactly the time, and costs exactly the cogs, that were
 pressed.** A saved win isn't climbed again to check it, so a change to a cliff or to how the ibex
 climbs could break this for the wins that players already have.
