@@ -40,7 +40,8 @@ Until then it isn't among the steps that are kept, and it doesn't clear what you
 ### On a phone
 
 A swipe on the board scrolls the page and changes nothing, unless it drags a pin or lays a rod. Those
-never scroll. So a finger's other work on the board is done as it lifts, and not as it lands.
+never scroll. So a finger's other work on the board is done as it lifts, and not as it lands. On a
+small phone held sideways, the board shrinks to the screen's height, and any swipe beside it scrolls.
 
 A tap or a finished drag on a delay's slider sets it, as one step of Undo. A touch that becomes a
 scroll, or is interrupted, puts the delay back at once, leaves nothing to undo, and lets a climb go

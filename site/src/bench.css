@@ -30,7 +30,10 @@ footer { padding: 0.6rem 0.9rem 0.5rem }
 }
 
 @media (width < 700px) {
-  .sheet { flex: none; aspect-ratio: 142 / 124 }
+  .sheet { flex: none; width: 100%; max-height: 100svh; aspect-ratio: 142 / 124 }
+
+  /* On a phone held sideways, this leaves room beside the board where any swipe scrolls. */
+  .sheet > :global(svg) { max-width: calc(100svh * 142 / 124); margin-inline: auto }
 
   /* The board goes next to the Scout's map, so that a mark and its loop can be seen together. */
   .sheet:has(:global(.bounds)) { order: 1 }

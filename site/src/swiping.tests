@@ -86,6 +86,23 @@ test "a rod that's in hand is laid where the finger lands, and the page stays st
   expect has_pin_at(tab, 80, 0) and scrolled(tab) == before
 }
 
+test "the board fits a sideways phone, and a swipe beside it scrolls even with a rod in hand" {
+  set_time_limit(120s)
+  (width, height) = each((667, 375), (568, 320))
+  tab = open_phone(width, height)
+  tab.click("Rod")
+  tab.press_in("Hoof at 46, 6", "enter")
+  scroll_to_middle(tab, board, height)
+  expect tab.bounding_box(board).height <= F64(height)
+  for (x, up) in [(70.0, 60.0), (F64(width) - 70.0, -60.0)] {
+    before = scrolled(tab)
+    swipe(tab, x, 150.0, up)
+    expect scrolled(tab) != before
+  }
+
+  expect tab.is_disabled("Undo")
+}
+
 fn outcome(tab: BrowserTab) -> (Text, Text, Int, Text) {
   (warnings, map) = (text_of(tab, ".toasts [data-kind=warning]"), text_of(tab, "#scout h2"))
   (warnings, map, tab.count(css(".new-rod")), design_in(tab))
