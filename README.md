@@ -128,7 +128,8 @@ The next section has three cases where the game stops a leg that a real linkage 
   and a snap is the reason only if no rod would.
 - Only tested: that the game worked out the right position. So it isn't proved that the angle is the
   true one, or that a leg which can turn is never stopped. The tests compare it with a formula for
-  four bars and a slow model for larger legs, and try up to six parallel cranks.
+  four bars and a slow model for larger legs, and try up to six parallel cranks. A leg with a straight
+  bar can, rarely, be shown jamming one degree late, which is bug 3 in REVIEWS.md.
 - Only tested: the other two reasons for a jam, and which is given if several apply.
 
 **A hoof grips only when it comes down onto a ledge.** A climb goes in ticks, each one degree of the
@@ -173,7 +174,8 @@ for each 5 cm or part of that. The crank and its axle count, and the three copie
 
 **A reported win is never lost.**
 
-- Proved: a save can only overwrite a win's if it's a win on that cliff with the same time and cost.
+- Proved: a win's key in the browser's storage is shared only by a win on that cliff with the same
+  time and cost. If two windows make such a tie at once, one of their designs is kept.
 - Proved: whatever else was saved, and in whatever order, a cliff's record is at least as fast and as
   cheap as each of its saved wins, and it keeps a design that's as fast and one that's as cheap.
   Nor does it do worse than the records and bests that an older version saved.
