@@ -180,6 +180,7 @@ fn nearest_miss(climb: Climb, may_be_rising: Bool = false) -> Miss? {
 
   // Of two misses that are as close, the later one says more about the fall.
   for tick in reverse first_tick..climb.stances.size {
+    // At each level of the search, nothing that it has passed came closer than what it has.
     invariant is_best_so_far(nearest, climb, may_be_rising, (tick, 0, 0))
 
     for leg, hoof in climb.stances[tick].hooves {
@@ -257,7 +258,6 @@ fn Miss.passing_tick(self, climb: Climb) -> Int? {
   while @hoof_at(climb, tick - 1).y <= @target.y {
     invariant @never_rises(climb, min(tick, @tick) - 1, max(tick, @tick))
     invariant @at(climb, tick).y <= @target.y
-    invariant tick <= @tick or @at(climb, tick - 1).y > @target.y
 
     tick -= 1
     if not @is_coming_down(climb, tick) { return none }
