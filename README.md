@@ -128,8 +128,7 @@ The next section has three cases where the game stops a leg that a real linkage 
   and a snap is the reason only if no rod would.
 - Only tested: that the game worked out the right position. So it isn't proved that the angle is the
   true one, or that a leg which can turn is never stopped. The tests compare it with a formula for
-  four bars and a slow model for larger legs, and try up to six parallel cranks. A leg with a straight
-  bar can, rarely, be shown jamming one degree late, which is bug 3 in REVIEWS.md.
+  four bars and a slow model for larger legs, and try up to six parallel cranks.
 - Only tested: the other two reasons for a jam, and which is given if several apply.
 
 **A hoof grips only when it comes down onto a ledge.** A climb goes in ticks, each one degree of the
@@ -268,6 +267,23 @@ listened to the sounds.
   reported as loose, even where a real linkage of that shape would work.
 - The cost is a sum of prices, and not a count. Dragging a pin cuts its rods anew, and changes the
   cost to match.
+
+## Known limits
+
+None of these has been fixed.
+
+- A straight bar can make a jam show one degree late. The leg
+  `c3.6_a-3.3_j6.6_j-3.-6_r1.3_r2.3_r0.4_r1.4_h3`, whose last pin only lengthens the crank backward,
+  is said to jam at 220°. Its true jam is at 219.9992°, and without that pin the page says 219°.
+- Each repeat of a held arrow key is a step of Undo, and can use up the 50 that are kept.
+- A reload opens the cliff that any tab opened last, which may not be the one that this tab had.
+- At the crank's limit, an arrow key can move its pin another way. Up takes it from (14, 0) to
+  (13, 0).
+- An old best's text can mix two climbs. If "Best 4.7 s, 40 cogs" has no design, a slower win for 37
+  cogs changes it to "Best 4.7 s, 37 cogs", which no design has done.
+- A plain parallelogram folds over for half of its turn, as `c10.0_a0.20_j10.20_r1.3_r2.3_h3` does
+  from 90° to 270°.
+- On a small phone held sideways, the cliff's picture is small.
 
 ## The code
 
