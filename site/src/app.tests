@@ -1,4 +1,5 @@
 import test_tabs { css, open_tab, wait }
+import ./links { link_to, pronk }
 import ./steps { drag, has_pin_at, open_game }
 
 with test_tabs
@@ -37,7 +38,7 @@ test "the page fits a phone, a tablet and a laptop" {
 
 test "the open cliff's tab is in sight on a phone" {
   set_time_limit(120s)
-  tab = open_game("/?cliff=7&leg=c10.0_h1&timing=0.0.0.0")
+  tab = open_game(link_to("c10.0_h1", cliff: 7, timing: pronk))
   for width in [320, 390, 700] {
     tab.resize(width, 800)
     (row, open) =

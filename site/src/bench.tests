@@ -1,4 +1,5 @@
 import test_tabs { BrowserTab, css }
+import ./links { link_to, pronk }
 import ./steps { climb_at_once, open_game, text_of }
 
 with test_tabs
@@ -10,7 +11,7 @@ const snapper = "c9.8_a10.7_j-7.-12_r1.3_r2.3_h3"
 const six_cranks = "c0.4_a-8.-8_j-8.-4_a0.-12_j0.-8_a-4.0_j-4.4_a-8.0_j-8.4_a4.-8_j4.-4"
   + "_r1.3_r2.3_r4.5_r3.5_r6.7_r1.7_r8.9_r7.9_r10.11_r5.11_h3"
 
-fn link_to(leg: Str) -> Text { "/?cliff=1&leg={leg}&timing=0.0.0.0" }
+fn open_with(leg: Str) -> BrowserTab { open_game(link_to(leg, timing: pronk)) }
 
 const more_turns = "It needs more than one turn to come home, if it ever does."
 const snap = "A rod would snap across."
@@ -23,7 +24,7 @@ test "the board says why a leg stops, though no rod need stretch" {
     (snapper, 6, snap),
     (six_cranks, 270, too_many_knees),
   )
-  expect text_of(open_game(link_to(leg)), "#diagnosis") == "It jams at {angle}°. {reason}"
+  expect text_of(open_with(leg), "#diagnosis") == "It jams at {angle}°. {reason}"
 }
 
 // With its hoof on the crank, an ibex stays seated, and can't fall before it gets to the jam.
@@ -33,14 +34,14 @@ test "so does the report of its climb" {
     (Text(snapper), 6, snap),
     (six_cranks.replace("h3", "h1"), 270, too_many_knees),
   )
-  tab = open_game(link_to(leg))
+  tab = open_with(leg)
   climb_at_once(tab)
   expect text_of(tab, "#report h2") == "It jammed at {angle}°"
   expect text_of(tab, "#report p").starts_with(reason)
 }
 
 test "rods that really can't follow are still blamed" {
-  tab = open_game(link_to("w10.0_a10.20_j10.10_r1.3_r2.3_h3"))
+  tab = open_with("w10.0_a10.20_j10.10_r1.3_r2.3_h3")
   expect text_of(tab, "#diagnosis") == "It jams at 126°. The red rods can go no further."
   climb_at_once(tab)
   expect text_of(tab, "#report p")
@@ -52,7 +53,7 @@ fn is_red(tab: BrowserTab, line: Str) -> Bool {
 }
 
 test "the rods that jam are red on the drawn leg, wherever the crank is" {
-  tab = open_game(link_to("c12.0_a2.22_j12.14_j46.6_r1.3_r2.3_r1.4_r3.4_h4"))
+  tab = open_with("c12.0_a2.22_j12.14_j46.6_r1.3_r2.3_r1.4_r3.4_h4")
   expect text_of(tab, "#diagnosis") == "It jams at 14°. The red rods can go no further."
   for angle in ["0", "13", "14", "200"] {
     tab.type("Crank angle", angle)
@@ -65,7 +66,7 @@ test "the rods that jam are red on the drawn leg, wherever the crank is" {
 }
 
 test "so are those of every other kind of jam" {
-  tab = open_game(link_to(each(kite, snapper, six_cranks)))
+  tab = open_with(each(kite, snapper, six_cranks))
   tab.type("Crank angle", "359")
   at_the_jam = tab.count(css(".moving .strained"))
   tab.type("Crank angle", "0")
@@ -73,7 +74,7 @@ test "so are those of every other kind of jam" {
 }
 
 test "the rods that jam are thick and striped too, and the crank and the others aren't" {
-  tab = open_game(link_to("c12.0_a2.22_j12.14_j46.6_r1.3_r2.3_r1.4_r3.4_h4"))
+  tab = open_with("c12.0_a2.22_j12.14_j46.6_r1.3_r2.3_r1.4_r3.4_h4")
   for sign in ["thick", "stripes"] {
     expect tab.count(css(".drawn .{sign}")) == 2
     for line in ["M 12 0 L 12 -14", "M 2 -22 L 12 -14"] {
@@ -86,14 +87,14 @@ test "the rods that jam are thick and striped too, and the crank and the others 
 }
 
 test "a loose pin doesn't turn the wrong rods red" {
-  tab = open_game(link_to("c12.0_j60.0_a2.22_j12.14_r1.2_r1.4_r3.4_h4"))
+  tab = open_with("c12.0_j60.0_a2.22_j12.14_r1.2_r1.4_r3.4_h4")
   expect tab.count(css(".drawn .strained")) == 2
   expect is_red(tab, "M 12 0 L 12 -14") and is_red(tab, "M 2 -22 L 12 -14")
 }
 
 test "a long reason doesn't move the board under a drag" {
   set_time_limit(120s)
-  tab = open_game(link_to(each(kite, six_cranks)))
+  tab = open_with(each(kite, six_cranks))
   for width in [360, 390, 580, 600, 640, 1100, 1180, 1240, 1280] {
     tab.resize(width, 800)
     jammed = tab.bounding_box(css(".bench footer")).height

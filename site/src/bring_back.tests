@@ -1,8 +1,11 @@
 // Pressing a best result in the Medals panel.
 import test_tabs { BrowserTab, css, open_blank_tab, wait }
+import ./links {
+  lambdas_link, link_in, link_to, rocker, starting_leg, winners_link, zigzaggers_link,
+}
 import ./steps {
-  choose_cliff, climb_at_once, design_in, drag, has_pin_at, load_pattern, open_game, scout_pin,
-  text_of, wait_for_marks,
+  choose_cliff, climb_at_once, drag, has_pin_at, load_pattern, open_game, scout_pin, text_of,
+  wait_for_marks,
 }
 
 with test_tabs
@@ -17,10 +20,6 @@ fn buttons(tab: BrowserTab) -> Text { text_of(tab, "#medals button .result") }
 fn button_for(result: Str) -> Text { "{result} Bring back this design" }
 
 fn bring_back(tab: BrowserTab, result: Str) { tab.click(button_for(result)) }
-
-fn starting_leg_at(x: Int, y: Int) -> Text {
-  "c{x}.{y}_a2.22_j28.28_j46.6_r1.3_r2.3_r1.4_r3.4_h4&timing=90.270.0.180"
-}
 
 const first_best = "Best 4.7 s, 40 cogs"
 
@@ -51,11 +50,11 @@ test "a best brings back its leg and its timing as one step, and starts no climb
   bring_back(tab, first_best)
   expect tab.is_visible("That ibex is back on the board.")
   wait(1s)
-  expect design_in(tab) == starting_leg_at(11, 0) and tab.count(css("#progress")) == 0
+  expect link_in(tab) == winners_link and tab.count(css("#progress")) == 0
 
   if each(false, true) { tab.reload() }
   tab.click("Undo")
-  expect design_in(tab) == "c7.0_a6.-24_j44.-20_r1.3_r2.3_h3&timing=180.0.0.180"
+  expect link_in(tab) == link_to(rocker, timing: "180.0.0.180")
   tab.click("Redo")
   climb_at_once(tab)
   expect text_of(tab, "#report h2") == "Summit in 4.7 s!"
@@ -70,7 +69,7 @@ test "a better climb takes the best's place, and a worse one doesn't" {
   climb_at(tab, (11, 0), (5, -5))
   expect buttons(tab) == first_best
   bring_back(tab, first_best)
-  expect design_in(tab) == starting_leg_at(11, 0)
+  expect link_in(tab) == winners_link
 }
 
 test "better goes by the exact time, and an exact tie keeps the earlier design" {
@@ -81,13 +80,13 @@ test "better goes by the exact time, and an exact tie keeps the earlier design" 
   climb_at(tab, (9, 0), (10, 0))
   load_pattern(tab, "The rocker")
   bring_back(tab, "Best 5.7 s, 39 cogs")
-  expect design_in(tab) == starting_leg_at(10, 0)
+  expect link_in(tab) == link_to(starting_leg(crank: (10, 0)))
 
   climb_at(tab, (10, 0), (12, 0))
   climb_at(tab, (12, 0), (13, 1))
   expect text_of(tab, "#report h2") == "Summit in 4.7 s!" and text_of(tab, "#cost") == "39 cogs"
   bring_back(tab, "Best 4.7 s, 39 cogs")
-  expect design_in(tab) == starting_leg_at(12, 0)
+  expect link_in(tab) == link_to(starting_leg(crank: (12, 0)))
 }
 
 test "when the fastest isn't the cheapest, each brings back a design that does as it says" {
@@ -111,7 +110,7 @@ test "a best outlasts the steps of Undo, a reload and its tab, and belongs to it
   for _ in 0..60 { tab.click("Reverse the crank") }
   tab.reload()
   bring_back(tab, first_best)
-  expect design_in(tab) == starting_leg_at(11, 0)
+  expect link_in(tab) == winners_link
   tab.close()
 
   another = open_game()
@@ -122,9 +121,8 @@ test "a best outlasts the steps of Undo, a reload and its tab, and belongs to it
 
 test "two tabs that climb at once each see the other's best" {
   set_time_limit(120s)
-  first = open_game("/?cliff=1&leg={starting_leg_at(11, 0)}")
-  second =
-    open_game("/?cliff=1&leg=c0.-10_a0.20_j20.5_j40.20_r1.3_r2.3_r1.4_r3.4_h4&timing=90.270.0.180")
+  first = open_game(winners_link)
+  second = open_game(lambdas_link)
   for tab in [first, second] { tab.click("Climb") }
   wait(7s)
   for tab in [first, second] {
@@ -132,26 +130,26 @@ test "two tabs that climb at once each see the other's best" {
   }
 
   bring_back(second, "Fastest 4.7 s, 40 cogs")
-  expect design_in(second) == starting_leg_at(11, 0)
+  expect link_in(second) == winners_link
   second.click("Undo")
   expect has_pin_at(second, 40, 20)
 }
 
 test "a friend's design is kept with the best that it set, and is yours once it's brought back" {
   set_time_limit(120s)
-  (friends, best) =
-    ("w-3.4_a4.11_j54.-9_r1.3_r2.3_h3&timing=350.195.130.320", "Best 5.8 s, 32 cogs")
-  tab = open_game("/?cliff=6&leg={friends}")
+  best = "Best 5.8 s, 32 cogs"
+  tab = open_game(zigzaggers_link)
   climb_at_once(tab)
 
   // It's still on the board, so a press now changes nothing.
   if each(false, true) { bring_back(tab, best) }
   tab.reload()
-  expect text_of(tab, "#report h2") == "The Zigzag" and design_in(tab) == starting_leg_at(7, 0)
+  expect text_of(tab, "#report h2") == "The Zigzag"
+    and link_in(tab) == link_to(starting_leg(), cliff: 6)
   bring_back(tab, best)
-  expect design_in(tab) == friends
+  expect link_in(tab) == zigzaggers_link
   tab.reload()
-  expect design_in(tab) == friends
+  expect link_in(tab) == zigzaggers_link
 }
 
 // The page wrote this after a climb at (11, 0), before it kept any best's design.
@@ -181,7 +179,7 @@ test "a best from before designs were kept can't be pressed until a climb equals
   expect text_of(tab, "#medals .result") == first_best
   load_pattern(tab, "The rocker")
   bring_back(tab, first_best)
-  expect design_in(tab) == starting_leg_at(11, 0)
+  expect link_in(tab) == winners_link
 }
 
 test "an old best that two climbs made stays as text until both halves have a design" {
@@ -219,7 +217,7 @@ test "with no room to save it, a best can still be brought back in its own tab" 
   climb_at(tab, (7, 0), (11, 0))
   load_pattern(tab, "The rocker")
   bring_back(tab, first_best)
-  expect design_in(tab) == starting_leg_at(11, 0)
+  expect link_in(tab) == winners_link
 }
 
 test "a best is pressed by a key, and keeps the focus" {

@@ -1,4 +1,5 @@
 import test_tabs { BrowserTab, css, open_blank_tab }
+import ./links { zigzaggers_link }
 import ./steps { choose_cliff, climb_at_once, has_pin_at, load_pattern, open_game, text_of }
 
 with test_tabs
@@ -74,7 +75,7 @@ test "an older page's save only replaces a design if it has changed that cliff's
 }
 
 test "a cliff that's won keeps the design that it had carried over" {
-  tab = open_game("/?cliff=6&leg=w-3.4_a4.11_j54.-9_r1.3_r2.3_h3&timing=350.195.130.320")
+  tab = open_game(zigzaggers_link)
   climb_at_once(tab)
   choose_cliff(tab, "Kid’s Steps")
   load_pattern(tab, "The rocker")

@@ -1,4 +1,5 @@
 import test_tabs { BrowserTab, css, open_tab, wait }
+import ./links { link_to }
 import ./steps {
   choose_cliff, click_at, climb_at_once, hold, load_pattern, mark_at, open_game, point, scout_pin,
   text_of, wait_for_marks,
@@ -38,7 +39,7 @@ test "the map of the first leg's crank fills in, and only then names the best" {
 test "icicles have a sign, and the ground has a mark of its own" {
   set_time_limit(120s)
   leg = "w0.5_a7.-6_j7.-1_j45.-13_r1.3_r2.3_r1.4_r3.4_h4"
-  tab = open_game("/?cliff=5&leg={leg}&timing=90.270.0.180")
+  tab = open_game(link_to(leg, cliff: 5))
   scout_pin(tab, "Hoof at 45, -13")
   wait_for_marks(tab)
   expect text_of(tab, "#marks .icy:has(svg)") == "4 | 4 | 4 | 4"
@@ -60,7 +61,7 @@ test "the axle and an unfinished leg get no map, and the page says why" {
     ("c10.0_j30.0_r1.2_h2", "Hoof at 30, 0", unfinished),
     ("c10.0", "Crank pin at 10, 0", unfinished),
   )
-  tab = open_game("/?cliff=1&leg={leg}&timing=90.270.0.180")
+  tab = open_game(link_to(leg))
   scout_pin(tab, pin)
   expect tab.is_visible(reason) and not is_open(tab)
 }
@@ -79,7 +80,7 @@ test "the map closes, and doesn't come back by itself" {
 }
 
 test "it also closes on Escape, on another cliff, and once the leg can't climb" {
-  tab = open_game("/?cliff=1&leg=c10.0&timing=90.270.0.180")
+  tab = open_game(link_to("c10.0"))
   tab.press("h")
   tab.press_in("Crank pin at 10, 0", "enter")
   for way in 0..3 {
@@ -123,7 +124,7 @@ test "a map of delays follows a pin that's still being dragged, and goes back wi
 }
 
 test "a leg that can't climb gets no map of its delays either" {
-  tab = open_game("/?cliff=1&leg=c10.0_j30.0_r1.2_h2&timing=90.270.0.180")
+  tab = open_game(link_to("c10.0_j30.0_r1.2_h2"))
   tab.click("Scout the far hind delay")
   expect tab.is_visible("To be scouted, the leg needs a hoof and no loose pins.")
     and not is_open(tab)

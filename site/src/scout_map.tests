@@ -1,4 +1,5 @@
 import test_tabs { BrowserTab, css, open_blank_tab, open_tab, wait }
+import ./links { link_to, pronk, zigzagger }
 import ./steps { climb_at_once, has_pin_at, mark_at, open_game, scout_pin, text_of, wait_for_marks }
 
 with test_tabs
@@ -12,7 +13,7 @@ fn all_but_the_map(tab: BrowserTab) -> (Text, List<Text?>) {
 
 test "pointing at a mark gives its words and its loop, and changes nothing" {
   set_time_limit(120s)
-  tab = open_game("/?cliff=2&leg=c11.3_a9.3_j25.31_r1.3_r2.3_h3&timing=90.270.0.180")
+  tab = open_game(link_to("c11.3_a9.3_j25.31_r1.3_r2.3_h3", cliff: 2))
   climb_at_once(tab)
   before = all_but_the_map(tab)
   scout_pin(tab, "Crank pin at 11, 3")
@@ -22,7 +23,7 @@ test "pointing at a mark gives its words and its loop, and changes nothing" {
   tab.hover(mark_at("(14, 0)"))
   expect text_of(tab, "#reading") == "(14, 0): ledge 3, 25 cogs"
   moved =
-    open_tab("/?cliff=2&leg=c14.0_a9.3_j25.31_r1.3_r2.3_h3&timing=0.0.0.0", browser: "another")
+    open_tab(link_to("c14.0_a9.3_j25.31_r1.3_r2.3_h3", cliff: 2, timing: pronk), browser: "another")
   expect scouted_loop(tab) == moved.attribute(css("#board .loop"), "d")
   moved.close()
 
@@ -38,7 +39,7 @@ test "pointing at a mark gives its words and its loop, and changes nothing" {
 
 test "the arrows go from mark to mark as far as the edges, and Escape goes back to the pin" {
   set_time_limit(120s)
-  tab = open_game("/?cliff=1&leg=c10.0_j98.0_r0.2_r1.2_h2&timing=0.0.0.0")
+  tab = open_game(link_to("c10.0_j98.0_r0.2_r1.2_h2", timing: pronk))
   scout_pin(tab, "Hoof at 98, 0")
   expect tab.is_focused(mark_at("(98, 0)")) and tab.count(css("#marks [tabindex='0']")) == 1
   for key in ["left", "down"] { tab.press(key) }
@@ -79,7 +80,7 @@ test "choosing the best is one step to undo, and only a climb wins its medals" {
 }
 
 test "Enter chooses a mark and saves it, but a barred one or the present one changes nothing" {
-  tab = open_game("/?cliff=2&leg=c11.3_a9.3_j25.31_r1.3_r2.3_h3&timing=90.270.0.180")
+  tab = open_game(link_to("c11.3_a9.3_j25.31_r1.3_r2.3_h3", cliff: 2))
   scout_pin(tab, "Crank pin at 11, 3")
   wait(400ms)
   before = all_but_the_map(tab)
@@ -118,7 +119,7 @@ test "on a phone, one tap shows a mark beside its loop, and a second chooses it"
 
 test "a limb's delay is scouted from the Timing panel" {
   set_time_limit(120s)
-  tab = open_game("/?cliff=6&leg=w-3.4_a4.11_j54.-9_r1.3_r2.3_h3&timing=350.195.130.0")
+  tab = open_game(link_to(zigzagger, cliff: 6, timing: "350.195.130.0"))
   tab.press_in("Scout the far hind delay", "enter")
   wait_for_marks(tab)
   expect text_of(tab, "#scout h2") == "Far hind, 0° late" and tab.is_focused(mark_at("0°"))
@@ -136,7 +137,7 @@ test "a limb's delay is scouted from the Timing panel" {
 }
 
 test "the mark of a delay between the notches goes once another is chosen" {
-  tab = open_game("/?cliff=1&leg=c10.0_h1&timing=358.0.0.0")
+  tab = open_game(link_to("c10.0_h1", timing: "358.0.0.0"))
   tab.click("Scout the near fore delay")
   expect tab.count(css("#marks .mark")) == 73 and text_of(tab, "#marks .present") == "358°"
   for key in ["left", "enter"] { tab.press(key) }
@@ -165,7 +166,7 @@ test "each ledge on the map is shaded by its height on that cliff" {
   expect text_of(tab, ".legend .ledge:not(:has(svg))") == "1 | 6"
 
   // The Zigzag has nine ledges, where Kid's Steps has six.
-  tab.visit("/?cliff=6&leg=w-3.4_a4.11_j54.-9_r1.3_r2.3_h3&timing=350.195.130.0")
+  tab.visit(link_to(zigzagger, cliff: 6, timing: "350.195.130.0"))
   tab.click("Scout the far hind delay")
   wait_for_marks(tab)
   expect ledges_at(tab, 37) == List.filled(52, Text("4"))

@@ -1,4 +1,5 @@
 import test_tabs { css, open_tab }
+import ./links { friends_link, link_to }
 import ./steps {
   choose_cliff, click_if_enabled, climb_at_once, has_pin_at, load_pattern, open_game, text_of,
 }
@@ -22,18 +23,18 @@ test "a link gives a friend the same cliff, leg and timing" {
 test "opening a link doesn't cost you your own leg" {
   tab = open_game()
   load_pattern(tab, "The rocker")
-  tab.visit("/?cliff=1&leg=c5.5_h1&timing=0.0.0.0")
+  tab.visit(friends_link)
   expect has_pin_at(tab, 5, 5)
   if each(true, false) { tab.click("Undo") } else { tab.reload() }
   expect has_pin_at(tab, 44, -20)
 }
 
-const winning_link = "/?cliff=2&leg=c11.3_a9.3_j25.31_r1.3_r2.3_h3&timing=280.200.30.145"
+const winning_link = link_to("c11.3_a9.3_j25.31_r1.3_r2.3_h3", cliff: 2, timing: "280.200.30.145")
 
 test "nor does going back and forth between the two" {
   tab = open_game()
   load_pattern(tab, "The rocker")
-  tab.visit("/?cliff=1&leg=c5.5_h1&timing=0.0.0.0")
+  tab.visit(friends_link)
   tab.click("Undo")
   tab.click("Redo")
   expect has_pin_at(tab, 5, 5)

@@ -1,8 +1,8 @@
 // A finger on a delay's slider.
 import test_tabs { BrowserTab, css, wait }
+import ./links { link_in, link_to, starting_leg }
 import ./steps {
-  climb_at_once, design_in, drag, has_pin_at, open_phone, scroll_to_middle, scrolled, text_of,
-  wait_for_marks,
+  climb_at_once, drag, has_pin_at, open_phone, scroll_to_middle, scrolled, text_of, wait_for_marks,
 }
 
 with test_tabs
@@ -105,7 +105,7 @@ test "whatever a finger does on a slider, the delay on show is the one that's sa
 
     // Escape drops any change that's still being made, as Climb does.
     tab.press("escape")
-    expect design_in(tab).ends_with("timing={delay}.270.0.180")
+    expect link_in(tab) == link_to(starting_leg(), timing: "{delay}.270.0.180")
     if delay != 90 { tab.click("Undo") }
     expect_shown(tab, 90)
     expect tab.is_disabled("Undo")

@@ -1,4 +1,5 @@
 import test_tabs { css, wait }
+import ./links { five_rods, link_to }
 import ./steps { climb_at_once, drag, load_pattern, open_game, text_of }
 
 with test_tabs
@@ -32,12 +33,12 @@ test "the first cliff's hint is good advice" {
 }
 
 test "the report points to the Scout after a fall or a jam, and not after a summit" {
-  (leg, headline, has_failed) = each(
+  (pins, headline, has_failed) = each(
     ("c7.0_a2.22_j28.28_j46.6", "It lost its footing", true),
     ("c12.0_a2.22_j12.14_j46.6", "It jammed at 14°", true),
     ("c11.0_a2.22_j28.28_j46.6", "Summit in 4.7 s!", false),
   )
-  tab = open_game("/?cliff=1&leg={leg}_r1.3_r2.3_r1.4_r3.4_h4&timing=90.270.0.180")
+  tab = open_game(link_to(five_rods(pins)))
   climb_at_once(tab)
   expect text_of(tab, "#report h2") == headline
   expect tab.has_text(css("#report"), "The Scout can try") == has_failed
@@ -62,7 +63,7 @@ test "changing the design calls off a climb" {
 
 test "the margin agrees with the two times that are shown" {
   leg = "c10.-2_a4.21_j26.28_j47.8_r1.3_r2.3_r1.4_r3.4_h4"
-  tab = open_game("/?cliff=1&leg={leg}&timing=45.160.265.100")
+  tab = open_game(link_to(leg, timing: "45.160.265.100"))
   climb_at_once(tab)
   expect text_of(tab, "#report h2") == "Summit in 7.3 s!" and tab.is_visible("Beat Gerald’s 5.5 s")
   expect text_of(tab, "#report p").starts_with("Gerald beat you by 1.8 s. ")

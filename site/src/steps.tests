@@ -67,12 +67,6 @@ pub fn has_pin_at(tab: BrowserTab, x: Int, y: Int) -> Bool {
   tab.count(css("#board .handle[cx='{x}'][cy='{-y}']")) == 1
 }
 
-// The board's design, as a link gives it.
-pub fn design_in(tab: BrowserTab) -> Text {
-  tab.click("Copy a link")
-  (tab.copied() else "").cut_text("leg=").1 else panic("no link was copied")
-}
-
 pub fn scout_pin(tab: BrowserTab, pin: Str) {
   tab.press("s")
   tab.press_in(pin, "enter")

@@ -1,8 +1,7 @@
 // A finger on the board.
 import test_tabs { BrowserTab, css, open_tab, wait }
-import ./steps {
-  click_at, design_in, has_pin_at, open_game, open_phone, scroll_to_middle, scrolled, text_of,
-}
+import ./links { link_in }
+import ./steps { click_at, has_pin_at, open_game, open_phone, scroll_to_middle, scrolled, text_of }
 import ./tools { Tool }
 
 with test_tabs
@@ -105,7 +104,7 @@ test "the board fits a sideways phone, and a swipe beside it scrolls even with a
 
 fn outcome(tab: BrowserTab) -> (Text, Text, Int, Text) {
   (warnings, map) = (text_of(tab, ".toasts [data-kind=warning]"), text_of(tab, "#scout h2"))
-  (warnings, map, tab.count(css(".new-rod")), design_in(tab))
+  (warnings, map, tab.count(css(".new-rod")), link_in(tab))
 }
 
 test "with any tool, a tap on the board does what a click does" {

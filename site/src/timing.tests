@@ -1,4 +1,5 @@
 import test_tabs { BrowserTab, css }
+import ./links { link_to }
 import ./steps { load_pattern, open_game, text_of }
 
 with test_tabs
@@ -40,7 +41,7 @@ test "a downstroke outside the ledges' lane doesn't count" {
 }
 
 test "a leg that jams is said to, though its hoof does come down in the lane" {
-  tab = open_game("/?cliff=1&leg=c10.0_a0.10_j30.30_r1.3_r2.3_h3&timing=90.270.0.180")
+  tab = open_game(link_to("c10.0_a0.10_j30.30_r1.3_r2.3_h3"))
   expect text_of(tab, "#diagnosis strong") == "It jams at 270°."
   expect text_of(tab, "#lulls") == "The leg can’t finish its turn."
 }
@@ -53,7 +54,7 @@ test "the panel says that the leg can't finish its turn just when the board says
     "c10.0_h1",
     "c10.0",
   )
-  tab = open_game("/?cliff=1&leg={leg}&timing=90.270.0.180")
+  tab = open_game(link_to(leg))
   jams = text_of(tab, "#diagnosis strong").starts_with("It jams")
   for gait in ["Trot", "Pronk"] {
     tab.click(gait)

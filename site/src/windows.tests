@@ -1,7 +1,8 @@
 // Two windows that save at the same moment.
 import test_tabs { BrowserTab, css, open_tab }
 import ./cliffs { cliffs }
-import ./steps { choose_cliff, climb_at_once, design_in, has_pin_at, load_pattern, text_of }
+import ./links { lambdas_link, link_in, winners_link, zigzaggers_link }
+import ./steps { choose_cliff, climb_at_once, has_pin_at, load_pattern, text_of }
 
 with test_tabs
 
@@ -34,10 +35,6 @@ fn at_once(first: BrowserTab, last: BrowserTab, steps: fn()) {
   }
 }
 
-const winner = "c11.0_a2.22_j28.28_j46.6_r1.3_r2.3_r1.4_r3.4_h4&timing=90.270.0.180"
-const lambda = "c0.-10_a0.20_j20.5_j40.20_r1.3_r2.3_r1.4_r3.4_h4&timing=90.270.0.180"
-const zigzagger = "w-3.4_a4.11_j54.-9_r1.3_r2.3_h3&timing=350.195.130.320"
-
 // The first window has the winner on Kid's Steps, and both have heard of that.
 fn open_with_winner() -> (BrowserTab, BrowserTab) {
   (first, second) = open_windows()
@@ -52,16 +49,16 @@ fn at_once_either_way(a: BrowserTab, b: BrowserTab, steps: fn()) {
   if each(true, false) { at_once(a, b, steps) } else { at_once(b, a, steps) }
 }
 
-fn expect_best(tab: BrowserTab, result: Str, design: Str) {
+fn expect_best(tab: BrowserTab, result: Str, link: Str) {
   expect tab.texts(css("#medals button .result")).has(result)
   tab.click("{result} Bring back this design")
-  expect design_in(tab) == design
+  expect link_in(tab) == link
 }
 
 test "wins on two cliffs at once both keep their medals and their designs" {
   set_time_limit(120s)
   (first, second) = open_with_winner()
-  at_once(second, first, () => second.visit("/?cliff=6&leg={zigzagger}"))
+  at_once(second, first, () => second.visit(zigzaggers_link))
   at_once_either_way(first, second, () => {
     for tab in [first, second] { climb_at_once(tab) }
   })
@@ -71,17 +68,17 @@ test "wins on two cliffs at once both keep their medals and their designs" {
     if is_reloaded { tab.reload() }
     choose_cliff(tab, "Kid’s Steps")
     expect tab.count(css("#medals .won")) == 2
-    expect_best(tab, "Best 4.7 s, 40 cogs", winner)
+    expect_best(tab, "Best 4.7 s, 40 cogs", winners_link)
     choose_cliff(tab, "The Zigzag")
     expect tab.count(css("#medals .won")) == 3
-    expect_best(tab, "Best 5.8 s, 32 cogs", zigzagger)
+    expect_best(tab, "Best 5.8 s, 32 cogs", zigzaggers_link)
   }
 }
 
 test "of two wins on one cliff at once, one is the fastest and the other the cheapest" {
   set_time_limit(120s)
   (first, second) = open_with_winner()
-  at_once(second, first, () => second.visit("/?cliff=1&leg={lambda}"))
+  at_once(second, first, () => second.visit(lambdas_link))
   at_once_either_way(first, second, () => {
     for tab in [first, second] { climb_at_once(tab) }
   })
@@ -89,8 +86,8 @@ test "of two wins on one cliff at once, one is the fastest and the other the che
   is_reloaded = each(false, true)
   for tab in [first, second] {
     if is_reloaded { tab.reload() }
-    expect_best(tab, "Fastest 4.7 s, 40 cogs", winner)
-    expect_best(tab, "Cheapest 5.8 s, 37 cogs", lambda)
+    expect_best(tab, "Fastest 4.7 s, 40 cogs", winners_link)
+    expect_best(tab, "Cheapest 5.8 s, 37 cogs", lambdas_link)
   }
 }
 
@@ -116,15 +113,15 @@ test "a win and another window's edit at once both outlast a reload" {
 // These are all the ways in which a window saves. A win is by a link's design, so that it also
 // saves the one that its cliff had carried over.
 type Deed =
-  | win(cliff: Int, design: Text, result: Text)
+  | win(cliff: Int, link: Text, result: Text)
   | change(cliff: Int, pattern: Text, hoof: (Int, Int))
   | take_back(cliff: Int)
   | look_at(cliff: Int)
 
 const deeds: List<Deed> = [
-  :win(0, winner, "4.7 s, 40 cogs"),
-  :win(0, lambda, "5.8 s, 37 cogs"),
-  :win(5, zigzagger, "5.8 s, 32 cogs"),
+  :win(0, winners_link, "4.7 s, 40 cogs"),
+  :win(0, lambdas_link, "5.8 s, 37 cogs"),
+  :win(5, zigzaggers_link, "5.8 s, 32 cogs"),
   :change(0, "The rocker", (44, -20)),
   :change(5, "Jansen’s strandbeest", (63, -34)),
   :take_back(1),
@@ -133,7 +130,7 @@ const deeds: List<Deed> = [
 
 fn prepare(tab: BrowserTab, deed: Deed) {
   match deed {
-    :win(cliff, design, _) => tab.visit("/?cliff={cliff + 1}&leg={design}")
+    :win(_, link, _) => tab.visit(link)
     :change(cliff, _, _) => choose_cliff(tab, cliffs[cliff].name)
     :take_back(cliff) => {
       choose_cliff(tab, cliffs[cliff].name)
@@ -154,13 +151,13 @@ fn carry_out(tab: BrowserTab, deed: Deed) {
 
 fn expect_kept(tab: BrowserTab, deed: Deed) {
   match deed {
-    :win(cliff, design, result) => {
+    :win(cliff, link, result) => {
       choose_cliff(tab, cliffs[cliff].name)
       offered = tab.texts(css("#medals button .result")).filter(text => text.ends_with(result))
       expect offered.size == 1 and tab.count(css("#medals .won")) > 0
-      before = design_in(tab)
-      expect_best(tab, offered[0], design)
-      if before != design { tab.click("Undo") }
+      before = link_in(tab)
+      expect_best(tab, offered[0], link)
+      if before != link { tab.click("Undo") }
     }
     :change(cliff, _, (x, y)) => {
       choose_cliff(tab, cliffs[cliff].name)

@@ -1,4 +1,5 @@
 import test_tabs { BrowserTab, css, open_blank_tab, open_tab }
+import ./links { friends_link, link_to }
 import ./steps { choose_cliff, click_if_enabled, has_pin_at, load_pattern, open_game, text_of }
 
 with test_tabs
@@ -6,7 +7,7 @@ with test_tabs
 test "Undo brings back your own leg from under a friend's, even after a look at another cliff" {
   tab = open_game()
   load_pattern(tab, "The rocker")
-  tab.visit("/?cliff=1&leg=c5.5_h1&timing=0.0.0.0")
+  tab.visit(friends_link)
   tab.click("Trot")
   choose_cliff(tab, "Giant’s Stair")
   choose_cliff(tab, "Kid’s Steps")
@@ -20,7 +21,7 @@ fn delays(tab: BrowserTab) -> Text { text_of(tab, ".limb .number") }
 
 test "whatever is done on another cliff, each step goes as it does for a player who never leaves" {
   set_time_limit(120s)
-  link = "/?cliff=1&leg=c5.5_h1&timing=5.10.15.20"
+  link = link_to("c5.5_h1", timing: "5.10.15.20")
   (wanderer, stayer) = (open_game(link), open_tab(link, browser: "another"))
   buttons = ["Undo", "Redo", "Trot", "Bound", "Undo"]
   for first in buttons {
@@ -51,7 +52,7 @@ test "a tab can undo what another saved over its leg, whichever cliff it had ope
   first = open_game()
   load_pattern(first, "The rocker")
   choose_cliff(first, each("Kid’s Steps", "North Face"))
-  second = open_game("/?cliff=1&leg=c5.5_h1&timing=0.0.0.0")
+  second = open_game(friends_link)
   second.click("Trot")
   choose_cliff(first, "Kid’s Steps")
   expect has_pin_at(first, 5, 5)
@@ -60,7 +61,7 @@ test "a tab can undo what another saved over its leg, whichever cliff it had ope
 }
 
 test "a friend's leg stays on the board while another tab changes your own" {
-  (first, second) = (open_game(), open_game("/?cliff=1&leg=c5.5_h1&timing=0.0.0.0"))
+  (first, second) = (open_game(), open_game(friends_link))
   load_pattern(first, "The rocker")
   expect has_pin_at(second, 5, 5)
   second.click("Undo")
@@ -77,8 +78,6 @@ test "a rod in hand is dropped if another tab changes that leg, and only then" {
     expect first.count(css(".new-rod")) == rods
   }
 }
-
-const friends_link = "/?cliff=1&leg=c5.5_h1&timing=0.0.0.0"
 
 fn is_at(tab: BrowserTab, gait: Str) -> Bool { tab.attribute(gait, "aria-pressed") == "true" }
 
