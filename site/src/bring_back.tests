@@ -4,8 +4,8 @@ import ./links {
   lambdas_link, link_in, link_to, rocker, starting_leg, winners_link, zigzaggers_link,
 }
 import ./steps {
-  choose_cliff, climb_at_once, drag, has_pin_at, load_pattern, open_game, scout_pin, text_of,
-  wait_for_marks,
+  choose_cliff, climb_at_once, drag, has_gait, has_pin_at, load_pattern, open_game, open_phone,
+  scout_pin, text_of, wait_for_marks,
 }
 
 with test_tabs
@@ -221,7 +221,7 @@ test "with no room to save it, a best can still be brought back in its own tab" 
 }
 
 test "a best is pressed by a key, and keeps the focus" {
-  tab = open_with(old_notebook)
+  tab = open_game(winners_link)
   climb_at_once(tab)
   load_pattern(tab, "The rocker")
   tab.press_in(button_for(first_best), each("enter", "space"))
@@ -230,18 +230,13 @@ test "a best is pressed by a key, and keeps the focus" {
 
 test "a best is large enough for a finger, on a phone that it fits" {
   set_time_limit(120s)
-  tab = open_blank_tab()
-  tab.add_touch_screen()
-  tab.resize(360, 800)
-  tab.set_reduced_motion(true)
-  tab.store(:local, "notebook", old_notebook)
-  tab.visit("/")
-  climb_at_once(tab)
+  tab = open_phone(360, 800)
+  climb_at(tab, (7, 0), (11, 0))
   tab.tap("Trot")
   expect tab.bounding_box(button_for(first_best)).height >= 44.0
   expect not tab.overflows_horizontally(css("html, #medals"))
   tab.tap(button_for(first_best))
-  expect tab.attribute("Walk", "aria-pressed") == "true"
+  expect has_gait(tab, "Walk")
 }
 
 test "the help says how to bring a best back" {

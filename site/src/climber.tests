@@ -1,12 +1,11 @@
 import test_tabs { css }
-import ./steps { load_pattern, open_game, text_of }
+import ./steps { climb_at_once, load_pattern, open_game, text_of }
 
 test "Gerald is on top first when the ibex is slower than he is" with test_tabs {
   tab = open_game()
   expect text_of(tab, "#climber") == "Race you, goat."
   load_pattern(tab, "Chebyshev’s lambda")
-  tab.click("Climb")
-  tab.click("Skip to the end")
+  climb_at_once(tab)
   expect text_of(tab, "#report h2") == "Summit in 5.8 s!"
     and text_of(tab, "#climber") == "Ha! First!"
 

@@ -1,6 +1,6 @@
 import test_tabs { BrowserTab, becomes_true, css, wait }
 import ./links { link_to, pronk }
-import ./steps { click_at, drag, load_pattern, open_game, text_of }
+import ./steps { click_at, climb_at_once, drag, load_pattern, open_game, text_of }
 
 with test_tabs
 
@@ -11,8 +11,7 @@ fn climb_on_bare_cranks() -> BrowserTab {
   load_pattern(tab, "A bare crank")
   tab.click("Hoof")
   click_at(tab, 10, 0)
-  tab.click("Climb")
-  tab.click("Skip to the end")
+  climb_at_once(tab)
   tab
 }
 
@@ -75,8 +74,7 @@ test "a leg that jams stops the ibex at the angle that the board gives, and miss
 test "a fore hoof's loop is drawn at the fore axle" {
   // That's 84 cm up, and the corner of ledge 2 is at (25, 73), which is 27.3 cm away.
   tab = open_game(link_to("c10.0_h1", cliff: 2, timing: pronk))
-  tab.click("Climb")
-  tab.click("Skip to the end")
+  climb_at_once(tab)
   expect tab.has_text(css("#report"), "The near fore hoof came down 17.3 cm short of ledge 2.")
   expect tab.attribute(css("#loops"), "transform") == "translate(0 -84)"
   expect tab.attribute(css("#missed-ledge"), "y") == "-73"
@@ -84,8 +82,7 @@ test "a fore hoof's loop is drawn at the fore axle" {
 
 test "an ibex that pulls all four hooves off the ground gets a replay too" {
   tab = open_game(link_to("c-5.10_a2.16_j79.-55_r1.3_r2.3_h3", timing: pronk))
-  tab.click("Climb")
-  tab.click("Skip to the end")
+  climb_at_once(tab)
 
   // The fore hooves set off from about (80, 51), and the corner of ledge 2 is at (52, 66).
   expect text_of(tab, "#report p")
@@ -98,8 +95,7 @@ test "an ibex that pulls all four hooves off the ground gets a replay too" {
 test "a far hoof is blamed if it came closest" {
   leg = "c10.0_a2.22_j28.28_j48.6_r1.3_r2.3_r1.4_r3.4_h4"
   tab = open_game(link_to(leg, cliff: 2))
-  tab.click("Climb")
-  tab.click("Skip to the end")
+  climb_at_once(tab)
   expect tab.has_text(css("#report"), "The far fore hoof was 0.9 cm too low for ledge 3.")
   expect text_of(tab, "#gap-label") == "0.9 cm"
 }

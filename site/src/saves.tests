@@ -1,6 +1,8 @@
 import test_tabs { BrowserTab, css, open_blank_tab }
 import ./links { zigzaggers_link }
-import ./steps { choose_cliff, climb_at_once, has_pin_at, load_pattern, open_game, text_of }
+import ./steps {
+  choose_cliff, climb_at_once, has_gait, has_pin_at, load_pattern, open_game, text_of,
+}
 
 with test_tabs
 
@@ -104,7 +106,7 @@ test "the page says so while there's no room for a win, and saves it once there 
   another = open_game()
   choose_cliff(another, "Kid’s Steps")
   expect text_of(another, "#medals .result") == "Best 5.8 s, 37 cogs"
-  expect another.attribute("Trot", "aria-pressed") == "true"
+  expect has_gait(another, "Trot")
 }
 
 test "a design that there was no room for doesn't undo another tab's later one" {

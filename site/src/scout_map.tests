@@ -1,6 +1,8 @@
-import test_tabs { BrowserTab, css, open_blank_tab, open_tab, wait }
+import test_tabs { BrowserTab, css, open_tab, wait }
 import ./links { link_to, pronk, zigzagger }
-import ./steps { climb_at_once, has_pin_at, mark_at, open_game, scout_pin, text_of, wait_for_marks }
+import ./steps {
+  climb_at_once, has_pin_at, mark_at, open_game, open_phone, scout_pin, text_of, wait_for_marks,
+}
 
 with test_tabs
 
@@ -95,11 +97,7 @@ test "Enter chooses a mark and saves it, but a barred one or the present one cha
 
 test "on a phone, one tap shows a mark beside its loop, and a second chooses it" {
   set_time_limit(120s)
-  tab = open_blank_tab()
-  tab.add_touch_screen()
-  tab.resize(360, 800)
-  tab.set_reduced_motion(true)
-  tab.visit("/")
+  tab = open_phone(360, 800)
   tab.tap("Scout")
   tab.tap("Hoof at 46, 6")
   wait_for_marks(tab)

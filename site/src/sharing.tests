@@ -1,14 +1,15 @@
 import test_tabs { css, open_tab }
 import ./links { friends_link, link_to }
 import ./steps {
-  choose_cliff, click_if_enabled, climb_at_once, has_pin_at, load_pattern, open_game, text_of,
+  choose_cliff, click_if_enabled, climb_at_once, has_gait, has_pin_at, load_pattern, open_game,
+  text_of,
 }
 
 with test_tabs
 
 test "a link gives a friend the same cliff, leg and timing" {
   tab = open_game()
-  tab.click(css("[role=tab]", text: "The Needle"))
+  choose_cliff(tab, "The Needle")
   load_pattern(tab, "The rocker")
   tab.click("Trot")
   tab.click("Copy a link")
@@ -17,7 +18,7 @@ test "a link gives a friend the same cliff, leg and timing" {
 
   friend = open_tab("/?{copied.cut('?').1 else ""}", browser: "friend")
   expect text_of(friend, "#report h2") == "The Needle" and has_pin_at(friend, 44, -20)
-  expect friend.attribute("Trot", "aria-pressed") == "true"
+  expect has_gait(friend, "Trot")
 }
 
 test "opening a link doesn't cost you your own leg" {
@@ -46,8 +47,7 @@ test "nor does winning with the friend's, on a cliff that yours was carried over
   tab = open_game()
   load_pattern(tab, "The rocker")
   tab.visit(winning_link)
-  tab.click("Climb")
-  tab.click("Skip to the end")
+  climb_at_once(tab)
   tab.reload()
   expect tab.count(css("#medals .won")) == 3 and has_pin_at(tab, 44, -20)
 }

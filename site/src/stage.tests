@@ -22,13 +22,11 @@ test "the ibex is seen to climb, with its hooves on the ledges that are drawn" {
 
 test "the first cliff's hint is good advice" {
   tab = open_game()
-  tab.click("Climb")
-  tab.click("Skip to the end")
+  climb_at_once(tab)
   expect text_of(tab, "#report h2") == "It lost its footing"
 
   drag(tab, (7, 0), (11, 0))
-  tab.click(css(".go"))
-  tab.click("Skip to the end")
+  climb_at_once(tab)
   expect text_of(tab, "#report h2") == "Summit in 4.7 s!"
 }
 

@@ -67,6 +67,10 @@ pub fn has_pin_at(tab: BrowserTab, x: Int, y: Int) -> Bool {
   tab.count(css("#board .handle[cx='{x}'][cy='{-y}']")) == 1
 }
 
+pub fn has_gait(tab: BrowserTab, gait: Str) -> Bool {
+  tab.attribute(gait, "aria-pressed") == "true"
+}
+
 pub fn scout_pin(tab: BrowserTab, pin: Str) {
   tab.press("s")
   tab.press_in(pin, "enter")

@@ -1,6 +1,6 @@
 import test_tabs { BrowserTab, css }
 import ./links { link_to }
-import ./steps { load_pattern, open_game, text_of }
+import ./steps { choose_cliff, has_gait, load_pattern, open_game, text_of }
 
 with test_tabs
 
@@ -14,7 +14,7 @@ test "a gait sets all four delays, and a slider sets one" {
   expect text_of(tab, ".limb .number") == "180° late | 45° late | 0° late | 180° late"
   expect tab.attribute("Trot", "aria-pressed") == "false"
   tab.click("Undo")
-  expect tab.attribute("Trot", "aria-pressed") == "true"
+  expect has_gait(tab, "Trot")
 }
 
 test "the charts show each hoof's downstroke, and when there's none" {
@@ -34,7 +34,7 @@ test "a downstroke outside the ledges' lane doesn't count" {
   // This hoof never gets past 49 cm, and the lane runs from 60 to 84.
   tab = open_game()
   load_pattern(tab, "Chebyshev’s lambda")
-  tab.click(css("[role=tab]", text: "Long Reach"))
+  choose_cliff(tab, "Long Reach")
   expect tab.count(css("#board .lane[x='60'][width='24']")) == 1
   expect tab.count(css("#board .sample[x='61'][width='18']")) == 1
   expect chart(tab, "#lulls") == "M 0 0.5 H 360"

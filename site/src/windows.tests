@@ -2,7 +2,7 @@
 import test_tabs { BrowserTab, css, open_tab }
 import ./cliffs { cliffs }
 import ./links { lambdas_link, link_in, winners_link, zigzaggers_link }
-import ./steps { choose_cliff, climb_at_once, has_pin_at, load_pattern, text_of }
+import ./steps { choose_cliff, climb_at_once, has_gait, has_pin_at, load_pattern, text_of }
 
 with test_tabs
 
@@ -165,7 +165,7 @@ fn expect_kept(tab: BrowserTab, deed: Deed) {
     }
     :take_back(cliff) => {
       choose_cliff(tab, cliffs[cliff].name)
-      expect tab.attribute("Trot", "aria-pressed") == "true" and not tab.is_disabled("Redo")
+      expect has_gait(tab, "Trot") and not tab.is_disabled("Redo")
     }
     :look_at(_) => {}
   }

@@ -1,6 +1,8 @@
 import test_tabs { BrowserTab, css, open_blank_tab, open_tab }
 import ./links { friends_link, link_to }
-import ./steps { choose_cliff, click_if_enabled, has_pin_at, load_pattern, open_game, text_of }
+import ./steps {
+  choose_cliff, click_if_enabled, has_gait, has_pin_at, load_pattern, open_game, text_of,
+}
 
 with test_tabs
 
@@ -45,7 +47,7 @@ test "an edit in a second tab doesn't wipe out a leg from the first" {
   second.show()
   second.click("Trot")
   first.reload()
-  expect has_pin_at(first, 44, -20) and first.attribute("Trot", "aria-pressed") == "true"
+  expect has_pin_at(first, 44, -20) and has_gait(first, "Trot")
 }
 
 test "a tab can undo what another saved over its leg, whichever cliff it had open" {
@@ -79,19 +81,17 @@ test "a rod in hand is dropped if another tab changes that leg, and only then" {
   }
 }
 
-fn is_at(tab: BrowserTab, gait: Str) -> Bool { tab.attribute(gait, "aria-pressed") == "true" }
-
 test "after a reload, Undo brings back your own leg from under a friend's that you changed" {
   tab = open_game()
   load_pattern(tab, "The rocker")
   tab.visit(friends_link)
   tab.click("Trot")
   tab.reload()
-  expect has_pin_at(tab, 5, 5) and is_at(tab, "Trot") and not tab.is_disabled("Undo")
+  expect has_pin_at(tab, 5, 5) and has_gait(tab, "Trot") and not tab.is_disabled("Undo")
   tab.click("Undo")
-  expect has_pin_at(tab, 44, -20) and is_at(tab, "Walk")
+  expect has_pin_at(tab, 44, -20) and has_gait(tab, "Walk")
   tab.reload()
-  expect has_pin_at(tab, 44, -20) and is_at(tab, "Walk")
+  expect has_pin_at(tab, 44, -20) and has_gait(tab, "Walk")
 }
 
 test "Redo outlasts a reload on another cliff" {
@@ -183,7 +183,7 @@ test "the steps that another tab took over your leg come back in order, and then
   for gait in ["Bound", "Trot"] {
     expect not first.is_disabled("Undo")
     first.click("Undo")
-    expect has_pin_at(first, 5, 5) and is_at(first, gait)
+    expect has_pin_at(first, 5, 5) and has_gait(first, gait)
   }
 
   first.click("Undo")
@@ -277,7 +277,7 @@ test "with no room to save anything, the leg can still be changed and changed ba
   tab.set_storage_full(true)
   load_pattern(tab, "Chebyshev’s lambda")
   tab.click("Trot")
-  expect has_pin_at(tab, 40, 20) and is_at(tab, "Trot")
+  expect has_pin_at(tab, 40, 20) and has_gait(tab, "Trot")
   for _ in 0..2 { tab.click("Undo") }
   expect has_pin_at(tab, 44, -20)
 }
