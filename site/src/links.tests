@@ -34,5 +34,7 @@ pub const winners_link = link_to(starting_leg(crank: (11, 0)))
 pub const lambdas_link = link_to(lambda())
 pub const zigzaggers_link = link_to(zigzagger, cliff: 6, timing: "350.195.130.320")
 
+pub const winners_best = "Best 4.7 s, 40 cogs"
+
 // This is easy to tell from a player's own leg, by its pin at (5, 5).
 pub const friends_link = link_to("c5.5_h1", timing: pronk)

@@ -55,6 +55,11 @@ pub fn climb_at_once(tab: BrowserTab) {
   tab.click("Skip to the end")
 }
 
+pub fn drag_and_climb(tab: BrowserTab, from: (Int, Int), to: (Int, Int)) {
+  drag(tab, from, to)
+  climb_at_once(tab)
+}
+
 pub fn choose_cliff(tab: BrowserTab, name: Str) { tab.click(css("[role=tab]", text: name)) }
 
 pub fn click_if_enabled(tab: BrowserTab, button: Str) {
@@ -85,3 +90,10 @@ pub fn wait_for_marks(tab: BrowserTab) {
 
 // A place is written as "(7, 0)" or "90°".
 pub fn mark_at(place: Str) -> Text { css("#marks [aria-label^='{place}:']") }
+
+// What the buttons in the Medals panel offer to bring back.
+pub fn offered_bests(tab: BrowserTab) -> Text { text_of(tab, "#medals button .result") }
+
+pub fn button_for(result: Str) -> Text { "{result} Bring back this design" }
+
+pub fn bring_back(tab: BrowserTab, result: Str) { tab.click(button_for(result)) }

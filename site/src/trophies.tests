@@ -43,22 +43,6 @@ test "the score pays for an idle anchor, even if it's erased on the way up" {
     and text_of(tab, "#medals .result") == "Best 5.8 s, 39 cogs"
 }
 
-test "a leg goes on to the next cliff, and after that each cliff keeps its own" {
-  tab = open_game()
-  load_pattern(tab, "Chebyshev’s lambda")
-  climb_at_once(tab)
-  tab.click("Next cliff")
-  expect text_of(tab, "#report h2") == "Giant’s Stair" and has_pin_at(tab, 40, 20)
-  expect tab.is_disabled("Undo") and tab.count(css("#medals .won")) == 0
-
-  load_pattern(tab, "The rocker")
-  choose_cliff(tab, "Kid’s Steps")
-  expect has_pin_at(tab, 40, 20)
-  choose_cliff(tab, "Giant’s Stair")
-  tab.reload()
-  expect has_pin_at(tab, 44, -20)
-}
-
 test "leaving in the middle of a climb wins nothing on either cliff" {
   tab = open_game()
   load_pattern(tab, "Chebyshev’s lambda")
@@ -84,20 +68,4 @@ test "a summit counts even if the player doesn't wait for the ibex to hop onto i
   }
 
   expect tab.count(css(".pips .won")) == 1
-}
-
-test "an edit in a second tab doesn't wipe out a medal from the first" {
-  (first, second) = (open_game(), open_game())
-  load_pattern(first, "Chebyshev’s lambda")
-  climb_at_once(first)
-  second.click("Trot")
-  first.reload()
-  expect text_of(first, "#medals .won") == "Get a hoof on top"
-}
-
-test "a notebook that's damaged gives a fresh start" {
-  tab = open_game()
-  tab.store(:local, "notebook", each("[", `{"open_cliff":99}`))
-  tab.reload()
-  expect has_pin_at(tab, 46, 6)
 }

@@ -1,8 +1,10 @@
 // Two windows that save at the same moment.
 import test_tabs { BrowserTab, css, open_tab }
-import ./cliffs { cliffs }
-import ./links { lambdas_link, link_in, winners_link, zigzaggers_link }
-import ./steps { choose_cliff, climb_at_once, has_gait, has_pin_at, load_pattern, text_of }
+import ../cliffs { cliffs }
+import ../links { lambdas_link, link_in, winners_link, zigzaggers_link }
+import ../steps {
+  bring_back, choose_cliff, climb_at_once, has_gait, has_pin_at, load_pattern, text_of,
+}
 
 with test_tabs
 
@@ -51,7 +53,7 @@ fn at_once_either_way(a: BrowserTab, b: BrowserTab, steps: fn()) {
 
 fn expect_best(tab: BrowserTab, result: Str, link: Str) {
   expect tab.texts(css("#medals button .result")).has(result)
-  tab.click("{result} Bring back this design")
+  bring_back(tab, result)
   expect link_in(tab) == link
 }
 
