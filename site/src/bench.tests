@@ -28,16 +28,18 @@ test "the board says why a leg stops, though no rod need stretch" {
 }
 
 // With its hoof on the crank, an ibex stays seated, and can't fall before it gets to the jam.
-test "so does the report of its climb" {
-  (leg, angle, reason) = each(
-    (kite.replace("h3", "h1"), 270, more_turns),
-    (Text(snapper), 6, snap),
-    (six_cranks.replace("h3", "h1"), 270, too_many_knees),
+test "so does the report of its climb, with advice, and Gerald has some too" {
+  fewer_in_line = "Move a pin, so that fewer rods come into line."
+  (leg, angle, reason, advice) = each(
+    (kite.replace("h3", "h1"), 270, more_turns, fewer_in_line),
+    (Text(snapper), 6, snap, "Keep the two pins that hold a knee from passing so close."),
+    (six_cranks.replace("h3", "h1"), 270, too_many_knees, fewer_in_line),
   )
   tab = open_with(leg)
   climb_at_once(tab)
   expect text_of(tab, "#report h2") == "It jammed at {angle}°"
-  expect text_of(tab, "#report p").starts_with(reason)
+  expect text_of(tab, "#report p") == "{reason} {advice}"
+  expect text_of(tab, "#climber") == "Needs oil?"
 }
 
 test "rods that really can't follow are still blamed" {

@@ -1,6 +1,6 @@
 // Pressing a best result in the Medals panel.
 import test_tabs { css, wait }
-import ./links { link_in, link_to, rocker, starting_leg, winners_best, winners_link }
+import ./links { link_in, link_to, rocker, starting_leg, trot, winners_best, winners_link }
 import ./steps {
   bring_back, button_for, climb_at_once, drag_and_climb, has_gait, has_pin_at, load_pattern,
   offered_bests, open_game, open_phone, scout_pin, text_of, wait_for_marks,
@@ -39,7 +39,7 @@ test "a best brings back its leg and its timing as one step, and starts no climb
 
   if each(false, true) { tab.reload() }
   tab.click("Undo")
-  expect link_in(tab) == link_to(rocker, timing: "180.0.0.180")
+  expect link_in(tab) == link_to(rocker, timing: trot)
   tab.click("Redo")
   climb_at_once(tab)
   expect text_of(tab, "#report h2") == "Summit in 4.7 s!"

@@ -2,6 +2,7 @@
 import test_tabs { BrowserTab }
 
 pub const walk = "90.270.0.180"
+pub const trot = "180.0.0.180"
 pub const pronk = "0.0.0.0"
 
 // Cliffs are numbered from 1, as they are in any link.

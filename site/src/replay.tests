@@ -1,7 +1,9 @@
 // What the page says of a miss.
 import test_tabs { BrowserTab }
 import ./links { lambda, link_to, starting_leg }
-import ./steps { climb_at_once, open_game, text_of }
+import ./steps {
+  choose_cliff, climb_at_once, drag, drag_and_climb, load_pattern, open_game, text_of,
+}
 
 with test_tabs
 
@@ -41,4 +43,28 @@ test "a fore hoof's near miss of the summit is shown, though a hind hoof has had
   expect text_of(tab, "#progress").ends_with("· 7.2 s")
   tab.press_in("Moment of the climb", "end")
   expect text_of(tab, "#progress").ends_with("· 7.9 s")
+}
+
+fn climb_with_lambda(cliff: Str, hoof: (Int, Int)) -> BrowserTab {
+  tab = open_game()
+  choose_cliff(tab, cliff)
+  load_pattern(tab, "Chebyshev’s lambda")
+  drag_and_climb(tab, (40, 20), hoof)
+  tab
+}
+
+test "a hoof that stays above a ledge is told to reach lower, until the leg is changed" {
+  tab = climb_with_lambda("North Face", (39, 28))
+  account = "The far hind hoof got no closer than 8.8 cm above ledge 1."
+  expect text_of(tab, "#report p") == "{account} Make the loop reach lower."
+  tab.click("Trot")
+  expect text_of(tab, "#report p") == "{account} Make the loop reach lower."
+  drag(tab, (39, 28), (43, 28))
+  expect text_of(tab, "#report p") == "{account} The dashed loop is your new one."
+}
+
+test "a hoof that stays above a ledge that its loop crosses is told to try other timing" {
+  expect text_of(climb_with_lambda("The Needle", (51, 15)), "#report p")
+    == "The near hind hoof got no closer than 1.0 cm above ledge 4. "
+      + "Its loop crosses the ledge, but at the wrong moment. Try other timing."
 }

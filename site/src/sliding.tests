@@ -1,5 +1,5 @@
 // A finger on a delay's slider.
-import test_tabs { BrowserTab, css, wait }
+import test_tabs { BrowserTab, becomes_true, css, wait }
 import ./links { link_in, link_to, starting_leg }
 import ./steps {
   climb_at_once, drag, has_pin_at, open_phone, scroll_to_middle, scrolled, text_of, wait_for_marks,
@@ -136,4 +136,18 @@ test "a swipe on the diagonal, which both scrolls and slides, changes no delay" 
   tab.finger_up()
   expect_shown(tab, 90)
   expect tab.is_disabled("Undo")
+}
+
+test "a climb that starts in the middle of a drag puts the delay back, and goes on" {
+  set_time_limit(120s)
+  tab = open_with_winner()
+  touch(tab, 90)
+  slide(tab, 270)
+  expect_shown(tab, 270)
+  tab.press("c")
+  expect_shown(tab, 90)
+  tab.finger_up()
+  expect_shown(tab, 90)
+  expect becomes_true(10s, () => text_of(tab, "#report h2") == "Summit in 4.7 s!")
+  expect_shown(tab, 90)
 }

@@ -1,6 +1,6 @@
 import test_tabs { css, wait }
 import ./links { five_rods, link_to }
-import ./steps { climb_at_once, drag, load_pattern, open_game, text_of }
+import ./steps { climb_at_once, drag, drag_and_climb, load_pattern, open_game, text_of }
 
 with test_tabs
 
@@ -65,4 +65,25 @@ test "the margin agrees with the two times that are shown" {
   climb_at_once(tab)
   expect text_of(tab, "#report h2") == "Summit in 7.3 s!" and tab.is_visible("Beat Gerald’s 5.5 s")
   expect text_of(tab, "#report p").starts_with("Gerald beat you by 1.8 s. ")
+}
+
+test "a climb that shows Gerald's time but is slower loses by a whisker" {
+  tab = open_game()
+  drag_and_climb(tab, (7, 0), (7, 6))
+  expect text_of(tab, "#report h2") == "Summit in 5.5 s!"
+  expect text_of(tab, "#report p")
+    == "Gerald beat you by a whisker. At 39 cogs, the leg is 7 over budget."
+  expect text_of(tab, "#medals .won") == "Get a hoof on top"
+}
+
+test "the last cliff gives all three medals, and has no next one" {
+  tab = open_game(
+    link_to(five_rods("w2.-3_a-1.12_j-2.5_j61.-5"), cliff: 7, timing: "280.45.100.140")
+  )
+  climb_at_once(tab)
+  expect text_of(tab, "#report h2") == "Summit in 11.1 s!"
+  expect text_of(tab, "#report p")
+    == "You beat Gerald by 1.9 s. At 40 cogs, the leg is within budget."
+  expect tab.count(css("#medals .won")) == 3 and text_of(tab, "#climber") == "Show-off."
+  expect text_of(tab, "#stage button") == "Climb again"
 }

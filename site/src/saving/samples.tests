@@ -29,6 +29,8 @@ pub const saved_rocker = `{"leg":{"pins":[`
   + `"rods":[{"from":0,"to":1},{"from":1,"to":3},{"from":2,"to":3}],"hoof":3,"is_clockwise":true},`
   + at_a_walk
 
+pub const saved_trotter = saved_rocker.replace("[90,270,0,180]", "[180,0,0,180]")
+
 pub const winners_score = `{"ticks":843,"cost":40}`
 pub const lambdas_score = `{"ticks":1048,"cost":37}`
 

@@ -1,12 +1,60 @@
-// What the page does when there's no room for a save, or when one is damaged.
+// What the page saves, and what it does when there's no room or a save is damaged.
 import test_tabs { css }
-import ../links { friends_link, link_in, winners_best, winners_link }
+import ../links {
+  friends_link, lambdas_link, link_in, link_to, rocker, trot, winners_best, winners_link,
+}
 import ../steps {
   bring_back, choose_cliff, climb_at_once, drag_and_climb, has_gait, has_pin_at, load_pattern,
-  open_game, text_of,
+  offered_bests, open_game, text_of,
+}
+import ./samples {
+  lambdas_score, open_saved, saved_lambda, saved_rocker, saved_starter, saved_steps, saved_trotter,
+  saved_win, saved_winner, winners_score,
 }
 
 with test_tabs
+
+fn drawn(cliff: Int, design: Str) -> Text { "\{\"drawn\":[{cliff},{design},null]\}" }
+
+fn won(design: Str, score: Str) -> Text { "\{\"won\":[0,{saved_win(design, score)}]\}" }
+
+// Players have saves like this one, so it has to go on opening even if the page writes another.
+const two_wins: List<(Text, Text)> = [
+  ("history/0", saved_steps([saved_starter, saved_winner, saved_lambda], 2)),
+  ("history/1", saved_steps([saved_lambda, saved_rocker, saved_trotter], 1)),
+  ("ledger/drawn/0", drawn(0, saved_lambda)),
+  ("ledger/drawn/1", drawn(1, saved_rocker)),
+  ("ledger/opened", `{"opened":1}`),
+  ("ledger/won/0/1048/37", won(saved_lambda, lambdas_score)),
+  ("ledger/won/0/843/40", won(saved_winner, winners_score)),
+]
+
+test "two wins, and then an Undo on the next cliff, are saved as just these texts" {
+  set_time_limit(120s)
+  tab = open_game()
+  drag_and_climb(tab, (7, 0), (11, 0))
+  load_pattern(tab, "Chebyshev’s lambda")
+  climb_at_once(tab)
+  tab.click("Next cliff")
+  load_pattern(tab, "The rocker")
+  for button in ["Trot", "Undo"] { tab.click(button) }
+  expect tab.stored_keys(:local).sorted() == two_wins.map(((key, _)) => copy key)
+  for (key, text) in two_wins { expect tab.stored(:local, key) == text }
+}
+
+test "that save opens on its cliff, with its medals, its bests and each cliff's steps" {
+  tab = open_saved(two_wins)
+  expect link_in(tab) == link_to(rocker, cliff: 2) and text_of(tab, "#report h2") == "Giant’s Stair"
+  tab.click("Redo")
+  expect link_in(tab) == link_to(rocker, cliff: 2, timing: trot)
+
+  choose_cliff(tab, "Kid’s Steps")
+  expect tab.count(css("#medals .won")) == 2
+  expect offered_bests(tab) == "Fastest 4.7 s, 40 cogs | Cheapest 5.8 s, 37 cogs"
+  expect link_in(tab) == lambdas_link
+  tab.click("Undo")
+  expect link_in(tab) == winners_link
+}
 
 const warning = "Your changes couldn't be saved on this device."
 
@@ -88,4 +136,9 @@ test "damaged steps don't cost the design" {
   tab.store(:session, "history/0", damaged)
   tab.reload()
   expect has_pin_at(tab, 44, -20) and tab.is_disabled("Undo")
+}
+
+test "a damaged design with no steps gives a fresh start" {
+  tab = open_saved([("ledger/drawn/0", each("[", drawn(0, "\{\}")))])
+  expect has_pin_at(tab, 46, 6) and tab.is_disabled("Undo")
 }

@@ -113,3 +113,12 @@ test "a tab that only looks on doesn't cost another its Redo" {
   click_if_enabled(again, "Redo")
   expect has_pin_at(again, 44, -20)
 }
+
+test "a tab stays on its own cliff, but a reload opens the one that any tab opened last" {
+  (first, second) = (open_game(), open_game())
+  choose_cliff(first, "Long Reach")
+  choose_cliff(second, "The Needle")
+  expect text_of(first, "#report h2") == "Long Reach"
+  first.reload()
+  expect text_of(first, "#report h2") == "The Needle"
+}
