@@ -4,10 +4,10 @@ import ./assembly { Assembly, driven_part }
 import ./cliffs { Cliff }
 import ./climb { Climb, Ibex }
 import ./cost { bill_for }
+import ./design { Design }
 import ./gait { Gait }
 import ./leg { Leg }
 import ./medals { Score, score_of }
-import ./notebook { Design }
 import ./turn { Turn }
 
 pub data Win { design: Design, score: Score }
@@ -23,7 +23,7 @@ pub fn win_of(climb: Climb) -> Win? {
   }
 
   score = try score_of(climb)
-  Win { design: Design { leg: climb.ibex.turn.leg, gait: climb.ibex.gait }, score }
+  Win { design: climb.ibex.design(), score }
 }
 
 // A win's design climbs that cliff again in exactly its time, and costs exactly its cogs.

@@ -1,9 +1,9 @@
 // The tool in the player's hand, and what they're in the middle of doing with it.
 import widgets/toasts
+import ./design { Design }
 import ./gait { Gait }
 import ./geometry { Hole, nearest_hole }
 import ./leg { Leg, Pin, Refusal, axle }
-import ./notebook { Design }
 import ./patterns { Pattern }
 import ./scout
 import ./tools { Tool, erase_at, finger_grasp, grasp, lay_rod, pin_near, within_limits }

@@ -1,6 +1,6 @@
 // A cliff's designs, in the order that Undo and Redo go through them.
 import json { Json }
-import ./notebook { Design }
+import ./design { Design }
 
 const most_undos = 1000
 

@@ -2,8 +2,9 @@
 // lock, so of two windows that write one key at once, only the last counts.
 import json { Json }
 import ./bests { Cabinet, Win }
+import ./design { Design }
 import ./medals { Score }
-import ./notebook { Design, Notebook }
+import ./notebook { Notebook }
 
 // A cliff is its position in the list of cliffs.
 pub type Entry =

@@ -1,16 +1,7 @@
 // What a player has made and won.
 import json { Json }
-import ./gait { Gait, Preset }
-import ./leg { Leg }
+import ./design { Design }
 import ./medals { Score }
-import ./patterns { Pattern }
-
-pub data Design { leg: Leg, gait: Gait }
-pub Design is Json
-
-pub fn Design.new() -> Design {
-  Design { leg: Pattern.apprentice.leg(), gait: Preset.walk.gait }
-}
 
 // Its keys are positions in the list of cliffs. They're saved, so a new cliff has to go at the end
 // of that.

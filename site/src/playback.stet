@@ -3,7 +3,6 @@ import ./bests { win_of }
 import ./climb { Climb }
 import ./medals { score_of }
 import ./miss { miss_in }
-import ./notebook { Design }
 import ./workshop
 
 pub const ticks_per_second = 180.0
@@ -41,9 +40,7 @@ pub live stance = if @climb is some(climb) {
 pub live can_start = workshop.loose_pins.is_empty() and workshop.leg.hoof is not none
 
 // The ibex that would set off is the one on the board.
-tested claim if @can_start {
-  Design { leg: workshop.ibex.turn.leg, gait: workshop.ibex.gait } == workshop.design
-}
+tested claim if @can_start { workshop.ibex.design() == workshop.design }
 
 // As soon as the ibex is seen on the summit, its score is in the records of the cliff that it
 // climbed.
@@ -55,8 +52,7 @@ tested claim if @climb is some(climb) and @tick == @last_tick and score_of(climb
 }
 
 // Whether the design on the board has changed since this climb began.
-live is_outdated = @climb is some(climb)
-  and Design { leg: climb.ibex.turn.leg, gait: climb.ibex.gait } != workshop.design
+live is_outdated = @climb is some(climb) and climb.ibex.design() != workshop.design
 
 pub live has_new_loop = @climb is some(climb)
   and climb.ibex.turn.leg != workshop.leg

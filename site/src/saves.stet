@@ -3,8 +3,9 @@ import json
 import storage
 import widgets/toasts
 import ./bests { Cabinet, Win }
+import ./design { Design }
 import ./ledger { Entry, Ledger }
-import ./notebook { Design, Notebook }
+import ./notebook { Notebook }
 
 const prefix = "ledger/"
 

@@ -4,8 +4,8 @@ import icons { Icon }
 import router
 import widgets/toasts
 import ./cliffs { cliffs }
+import ./design { Design }
 import ./notation { read_gait, read_leg, write_gait, write_leg }
-import ./notebook { Design }
 import ./workshop
 
 fn link() -> Text {

@@ -1,8 +1,8 @@
 // The Scout's map: the changes that it tries, their marks so far, and the best of them.
 import ./cliffs { Cliff }
+import ./design { Design }
 import ./gait { Delay, Limb, notch }
 import ./geometry { full_turn }
-import ./notebook { Design }
 import ./trial { Change, Mark, Trial, mark_for }
 
 // A map of holes goes this many centimeters each way from its pin.

@@ -3,11 +3,11 @@ import ./assembly { driven_part }
 import ./cliffs { Cliff }
 import ./climb { Climb, Ibex }
 import ./cost { bill_for }
+import ./design { Design }
 import ./gait { Delay, Limb }
 import ./geometry { Point, nearest_hole }
 import ./leg { Leg }
 import ./medals { medals_for, score_of }
-import ./notebook { Design }
 import ./turn { Turn }
 
 // A move's place isn't a Hole, since it may be off the board.

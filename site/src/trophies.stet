@@ -4,9 +4,9 @@ import widgets/tabs
 import widgets/toasts
 import ./bests { Offer, account_for }
 import ./cliffs { cliffs }
+import ./design { Design }
 import ./editor
 import ./medals { Medal, Score, medals_for }
-import ./notebook { Design }
 import ./playback { seconds }
 import ./workshop
 

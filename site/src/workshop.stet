@@ -5,9 +5,9 @@ import widgets/toasts
 import ./assembly { Assembly, driven_part }
 import ./bests { Offer, Win }
 import ./cliffs { cliffs }
+import ./design { Design }
 import ./editor
 import ./history { History }
-import ./notebook { Design }
 import ./climb { Ibex }
 import ./gait { Delay, Gait, Limb }
 import ./leg { Leg }
