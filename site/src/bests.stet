@@ -1,4 +1,4 @@
-// The climbs that hold a cliff's records, kept with their designs so that they can be brought back.
+// Each cliff's record, with the climbs that hold it, so that their designs can be brought back.
 import json { Json }
 import ./assembly { Assembly, driven_part }
 import ./cliffs { Cliff }
@@ -38,39 +38,81 @@ pub proof fn does_it_again(leg: Leg, gait: Gait, cliff: Cliff) {
 }
 
 // The best time and the best cost may come from different climbs, so each has its own.
-pub data Bests { fastest: Win, cheapest: Win }
-pub Bests is Json
+pub data Wins { fastest: Win, cheapest: Win }
 
-fn Bests.add(edit self, win: Win) {
+fn Wins.add(edit self, win: Win) {
   (score, fast, cheap) = (win.score, @fastest.score, @cheapest.score)
   if (score.ticks, score.cost) < (fast.ticks, fast.cost) { @fastest = win }
   if (score.cost, score.ticks) < (cheap.cost, cheap.ticks) { @cheapest = win }
 }
 
-// Its keys are positions in the list of cliffs.
-pub data Cabinet { bests: Map<Int, Bests> = Map() }
-pub Cabinet is Json
+// The record is a cliff's best time and its best cost, so no medal is ever lost. One from before
+// designs were kept may be better than the wins, or have none.
+pub data Best { record: Score, wins: Wins? = none }
 
-pub fn Cabinet.add(edit self, cliff: Int, win: Win) {
-  // A win is kept whole, and takes a place just when it does better than the one that's there.
-  spec before = (old @bests).get(cliff) else Bests { fastest: win, cheapest: win }
-  claim @bests.get(cliff) is some(now)
-    and now.fastest
-      == (if is_faster(win.score, before.fastest.score) { win } else { before.fastest })
-    and now.cheapest
-      == (if is_cheaper(win.score, before.cheapest.score) { win } else { before.cheapest })
+// Its keys are positions in the list of cliffs.
+pub data Bests { by_cliff: Map<Int, Best> = Map() }
+
+// The cliff's record is at least as fast and as cheap as this score.
+pub spec fn Bests.has_record(self, cliff: Int, score: Score) -> Bool {
+  @by_cliff.get(cliff) is some(best)
+    and best.record.ticks <= score.ticks
+    and best.record.cost <= score.cost
+}
+
+// The cliff keeps a win that's at least as fast as this score, and one that's at least as cheap.
+pub spec fn Bests.has_designs_for(self, cliff: Int, score: Score) -> Bool {
+  @by_cliff.get(cliff) is some(best)
+    and best.wins is some(kept)
+    and kept.fastest.score.ticks <= score.ticks
+    and kept.cheapest.score.cost <= score.cost
+}
+
+pub fn Bests.add_score(edit self, cliff: Int, score: Score) {
+  // The record gets just the better time and the better cost, and nothing else changes.
+  spec before = (old @by_cliff).get(cliff) else Best { record: score }
+  claim @by_cliff.get(cliff) is some(now)
+    and is_better_of(now.record, before.record, score)
+    and now.wins == before.wins
   claim every other: Int {
-    other == cliff or @bests.get(other) == (old @bests).get(other)
+    other == cliff or @by_cliff.get(other) == (old @by_cliff).get(other)
+  }
+
+  edit record = @by_cliff.get_or_insert(cliff, Best { record: score }).record
+  record = Score { ticks: min(record.ticks, score.ticks), cost: min(record.cost, score.cost) }
+}
+
+pub fn Bests.add_win(edit self, cliff: Int, win: Win) {
+  // A win is kept whole, and takes a place just when it does better than the one that's there.
+  spec before = (old @by_cliff).get(cliff) else Best { record: win.score }
+  spec held = before.wins else Wins { fastest: win, cheapest: win }
+  claim @by_cliff.get(cliff) is some(now)
+    and is_better_of(now.record, before.record, win.score)
+    and now.wins is some(kept)
+    and kept.fastest == (if is_faster(win.score, held.fastest.score) { win } else { held.fastest })
+    and kept.cheapest
+      == (if is_cheaper(win.score, held.cheapest.score) { win } else { held.cheapest })
+  claim every other: Int {
+    other == cliff or @by_cliff.get(other) == (old @by_cliff).get(other)
   }
 
   // A player who equals or beats a record always has a design to bring back that does as well.
-  claim every record: Score {
-    offers = @offers(cliff, record)
+  claim @by_cliff.get(cliff) is some(now) and every record: Score {
+    offers = Best { ..now, record }.offers()
     (win.score.ticks > record.ticks or any it in offers { it.win.score.ticks <= record.ticks })
       and (win.score.cost > record.cost or any it in offers { it.win.score.cost <= record.cost })
   }
 
-  @bests.get_or_insert(cliff, Bests { fastest: win, cheapest: win }).add(win)
+  @add_score(cliff, win.score)
+  edit wins = @by_cliff[cliff].wins
+  if edit wins is some(kept) { kept.add(win) } else { wins = Wins { fastest: win, cheapest: win } }
+}
+
+spec fn is_better_of(record: Score, a: Score, b: Score) -> Bool {
+  (record.ticks <= a.ticks and record.ticks <= b.ticks)
+    and (record.cost <= a.cost and record.cost <= b.cost)
+    and (record.ticks == a.ticks or record.ticks == b.ticks)
+    and (record.cost == a.cost or record.cost == b.cost)
 }
 
 spec fn is_faster(a: Score, b: Score) -> Bool {
@@ -89,29 +131,30 @@ pub table Title | label: Str {
 
 pub data Offer { key title: Title, win: Win }
 
-// The wins that can be brought back. A record from before designs were kept may be better than any.
-pub fn Cabinet.offers(self, cliff: Int, record: Score) -> List<Offer> {
+// The wins that can be brought back, which are those that have the record's time or its cost.
+pub fn Best.offers(self) -> List<Offer> {
   // Each is one of this cliff's own wins, and has as good a time or cost as its title says.
   claim every offer in result {
-    @bests.get(cliff) is some(kept)
+    @wins is some(kept)
       and offer.win == (if offer.title == :cheapest { kept.cheapest } else { kept.fastest })
-      and (offer.title == :cheapest or offer.win.score.ticks <= record.ticks)
-      and (offer.title == :fastest or offer.win.score.cost <= record.cost)
+      and (offer.title == :cheapest or offer.win.score.ticks <= @record.ticks)
+      and (offer.title == :fastest or offer.win.score.cost <= @record.cost)
   }
 
-  Bests { fastest, cheapest } = @bests.get(cliff) else return []
+  Wins { fastest, cheapest } = @wins else return []
   var offers = List<Offer>()
-  if fastest.score.ticks <= record.ticks {
-    if fastest.score.cost <= record.cost { return [Offer { title: :best, win: fastest }] }
+  if fastest.score.ticks <= @record.ticks {
+    if fastest.score.cost <= @record.cost { return [Offer { title: :best, win: fastest }] }
     offers.push(Offer { title: :fastest, win: fastest })
   }
 
-  if cheapest.score.cost <= record.cost { offers.push(Offer { title: :cheapest, win: cheapest }) }
+  if cheapest.score.cost <= @record.cost { offers.push(Offer { title: :cheapest, win: cheapest }) }
   offers
 }
 
 // Whether the offers have the record's time and its cost between them.
-pub fn account_for(offers: [Offer], record: Score) -> Bool {
-  offers.any(offer => offer.win.score.ticks <= record.ticks)
-    and offers.any(offer => offer.win.score.cost <= record.cost)
+pub fn Best.is_all_on_offer(self) -> Bool {
+  scores = @offers().map(offer => offer.win.score)
+  scores.any(score => score.ticks <= @record.ticks)
+    and scores.any(score => score.cost <= @record.cost)
 }

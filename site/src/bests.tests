@@ -1,5 +1,4 @@
 import ./gait { Gait }
-import ./notebook { Notebook }
 
 // Designs are told apart by a number, which is hidden in their delays.
 fn numbered(number: Int, score: Score) -> Win {
@@ -9,16 +8,12 @@ fn numbered(number: Int, score: Score) -> Win {
 // The titles and numbers of the climbs that are offered after these, each of which is a time and a
 // cost. The last part says whether they account for the record.
 fn offered(climbs: [(Int, Int)], old_record: (Int, Int)? = none) -> (List<(Title, Int)>, Bool) {
-  var notebook = Notebook {}, cabinet = Cabinet {}
-  if old_record is some((ticks, cost)) { notebook.add_score(0, Score { ticks, cost }) }
-  for number, (ticks, cost) in climbs {
-    notebook.add_score(0, Score { ticks, cost })
-    cabinet.add(0, numbered(number, Score { ticks, cost }))
-  }
+  var bests = Bests {}
+  if old_record is some((ticks, cost)) { bests.add_score(0, Score { ticks, cost }) }
+  for number, (ticks, cost) in climbs { bests.add_win(0, numbered(number, Score { ticks, cost })) }
 
-  record = notebook.records.get(0) else return ([], false)
-  offers = cabinet.offers(0, record)
-  (offers.map(it => (it.title, Int(it.win.design.gait.delays[0]))), account_for(offers, record))
+  best = bests.by_cliff.get(0) else return ([], false)
+  (best.offers().map(it => (it.title, Int(it.win.design.gait.delays[0]))), best.is_all_on_offer())
 }
 
 test "a climb that's a tick faster or a cog cheaper is better, and one that ties isn't" {

@@ -46,9 +46,9 @@ tested claim if @can_start { workshop.ibex.design() == workshop.design }
 // climbed.
 tested claim if @climb is some(climb) and @tick == @last_tick and score_of(climb) is some(score) {
   climb.ledges == workshop.cliff.ledges
-    and workshop.records.get(workshop.cliff_index) is some(best)
-    and best.ticks <= score.ticks
-    and best.cost <= score.cost
+    and workshop.bests.get(workshop.cliff_index) is some(best)
+    and best.record.ticks <= score.ticks
+    and best.record.cost <= score.cost
 }
 
 // Whether the design on the board has changed since this climb began.

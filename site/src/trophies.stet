@@ -2,7 +2,7 @@
 import icons { Icon }
 import widgets/tabs
 import widgets/toasts
-import ./bests { Offer, account_for }
+import ./bests { Offer }
 import ./cliffs { cliffs }
 import ./design { Design }
 import ./editor
@@ -33,7 +33,7 @@ pub view CliffTabs() {
 }
 
 view Pips(index: Int) {
-  live won = medals_for(cliffs[index], workshop.records.get(index))
+  live won = medals_for(cliffs[index], workshop.bests.get(index)?.record)
 
   <span class="pips" role="img" aria-label={@won.size.with_noun("medal")}>
     for medal in Medal.all { <span class.won={@won.has(medal)}></span> }
@@ -75,17 +75,18 @@ view BringBack(offer: Offer) {
 }
 
 pub view Medals() {
-  live record = workshop.records.get(workshop.cliff_index)
-  live won = medals_for(workshop.cliff, @record)
+  live best = workshop.bests.get(workshop.cliff_index)
+  live won = medals_for(workshop.cliff, @best?.record)
+  live offers = @best?.offers() else []
 
   <section class="panel" id="medals">
     <h2>
       "Medals"
-      if @record is some(best) and not account_for(workshop.offers, best) {
-        <small class="result">"Best {in_words(best)}"</small>
+      if @best is some(best) and not best.is_all_on_offer() {
+        <small class="result">"Best {in_words(best.record)}"</small>
       }
     </h2>
-    for offer in workshop.offers { <BringBack offer={offer}/> }
+    for offer in @offers { <BringBack offer={offer}/> }
     <ul>
       for medal in Medal.all {
         <li class.won={@won.has(medal)}>

@@ -3,7 +3,7 @@ import json
 import page
 import widgets/toasts
 import ./assembly { Assembly, driven_part }
-import ./bests { Offer, Win }
+import ./bests { Win }
 import ./cliffs { cliffs }
 import ./design { Design }
 import ./editor
@@ -11,28 +11,20 @@ import ./history { History }
 import ./climb { Ibex }
 import ./gait { Delay, Gait, Limb }
 import ./leg { Leg }
-import ./saves { saves }
+import ./saving/saves { saves }
 import ./turn { Turn }
 
 live saved = saves(on.outside_change: hear_other_tab())
-pub live records = @saved.notebook.records
-
-pub live offers: List<Offer> = if @records.get(@cliff_index) is some(record) {
-  @saved.cabinet.offers(@cliff_index, record)
-} else {
-  []
-}
+pub live bests = @saved.ledger.bests.by_cliff
 
 // Each tab has its own cliff open.
-pub var cliff_index = @saved.notebook.open_cliff.clamp(0, cliffs.size - 1)
+pub var cliff_index = @saved.ledger.open_cliff.clamp(0, cliffs.size - 1)
 
 pub var history = caught_up(@cliff_index, last_history(@cliff_index))
 live committed = @history.shown()
 
 // An edit starts from the design that's saved, so it can't wipe out work that this tab hasn't seen.
-tested claim if @saved.notebook.designs.get(@cliff_index) is some(latest) {
-  @history.own() == latest
-}
+tested claim if @saved.ledger.designs.get(@cliff_index) is some(latest) { @history.own() == latest }
 
 // The other cliffs that have something to undo or redo.
 var shelved = Map<Int, History>()
@@ -119,7 +111,7 @@ fn catch_up() {
 
 // Another tab's change is a step of history here, so neither tab's work is lost.
 fn caught_up(index: Int, take steps: History) -> History {
-  latest = @saved.notebook.designs.get(index) else return steps
+  latest = @saved.ledger.designs.get(index) else return steps
   steps.catch_up(load_history(:local, index) else History(latest), latest)
   steps
 }
@@ -129,7 +121,7 @@ fn caught_up(index: Int, take steps: History) -> History {
 fn last_history(index: Int) -> History {
   load_history(:session, index)
     else load_history(:local, index)
-    else History(@saved.notebook.design_for(index))
+    else History(@saved.ledger.design_for(index))
 }
 
 fn load_history(area: page.StorageArea, index: Int) -> History? {
@@ -138,7 +130,7 @@ fn load_history(area: page.StorageArea, index: Int) -> History? {
 
 // A cliff with no design of its own keeps nothing, and so goes on following the one before.
 fn keep_for_this_tab() {
-  if @saved.notebook.designs.has(@cliff_index) { _ = store_history([:session]) }
+  if @saved.ledger.designs.has(@cliff_index) { _ = store_history([:session]) }
 }
 
 fn store_history(areas: [page.StorageArea]) -> Bool {

@@ -1,6 +1,6 @@
 // What older versions of the page saved, or save now from a tab that's still open.
 import test_tabs { BrowserTab, css }
-import ../links { link_in, winners_best, winners_link }
+import ../links { lambdas_link, link_in, winners_best, winners_link }
 import ../steps {
   bring_back, button_for, climb_at_once, drag_and_climb, has_pin_at, load_pattern, offered_bests,
   open_game, text_of,
@@ -95,11 +95,12 @@ test "an older page's notebook that's damaged gives a fresh start" {
 // at (11, 0), and then a change to the rocker.
 const rockers_notebook = old_notebook(saved_rocker, winners_score)
 
-fn open_with_bests(notebook: Str) -> BrowserTab {
-  win = saved_win(saved_winner, winners_score)
+const winners_win = saved_win(saved_winner, winners_score)
+
+fn open_with_bests(notebook: Str, cheapest: Str = winners_win) -> BrowserTab {
   open_saved([
     ("notebook", notebook),
-    ("bests", `{"bests":[[0,{"fastest":` + win + `,"cheapest":` + win + `}]]}`),
+    ("bests", `{"bests":[[0,{"fastest":` + winners_win + `,"cheapest":` + cheapest + `}]]}`),
     ("history/0", saved_steps([saved_starter, saved_winner, saved_rocker], 2)),
   ])
 }
@@ -119,6 +120,14 @@ test "an older page's medals, best, design and steps are all there" {
 test "a win that an older page kept the design of, but lost the medals for, has them again" {
   tab = open_with_bests(old_notebook(saved_rocker, none))
   expect tab.count(css("#medals .won")) == 2 and tab.is_visible(button_for(winners_best))
+}
+
+test "an older page's fastest and cheapest each bring back their own design" {
+  tab = open_with_bests(rockers_notebook, cheapest: saved_win(saved_lambda, lambdas_score))
+  bring_back(tab, "Fastest 4.7 s, 40 cogs")
+  expect link_in(tab) == winners_link
+  bring_back(tab, "Cheapest 5.8 s, 37 cogs")
+  expect link_in(tab) == lambdas_link
 }
 
 test "an older page's save only replaces a design if it has changed that cliff's" {

@@ -2,10 +2,10 @@
 import json
 import storage
 import widgets/toasts
-import ./bests { Cabinet, Win }
-import ./design { Design }
+import ../bests { Win }
+import ../design { Design }
 import ./ledger { Entry, Ledger }
-import ./notebook { Notebook }
+import ./older_saves { Cabinet, Notebook, ledger_of }
 
 const prefix = "ledger/"
 
@@ -31,6 +31,7 @@ pub helper saves(on.outside_change) {
     storage.slot("notebook", Notebook {}, on.outside_change: on.outside_change())
 
   live older_cabinet = storage.slot("bests", Cabinet {})
+  live older = ledger_of(@older_notebook.value, @older_cabinet.value)
 
   live other_tabs = storage.watch(prefix, on.outside_change: read_again())
   var stored = read_entries()
@@ -39,29 +40,21 @@ pub helper saves(on.outside_change) {
   var unsaved = Map<Text, Entry>()
   pub live has_failed = not @unsaved.is_empty()
 
-  live total = Ledger(
-    Ledger { notebook: @older_notebook.value, cabinet: @older_cabinet.value },
-    @stored.values() + @unsaved.values(),
-  )
-
-  pub live notebook = @total.notebook
-  pub live cabinet = @total.cabinet
+  pub live ledger = Ledger(@older, @stored.values() + @unsaved.values())
 
   pub fn open(cliff: Int) { save(:opened(cliff)) }
 
-  pub fn draw(cliff: Int, design: Design) {
-    save(:drawn(cliff, design, @older_notebook.value.designs.get(cliff)))
-  }
+  pub fn draw(cliff: Int, design: Design) { save(:drawn(cliff, design, @older.designs.get(cliff))) }
 
   pub fn carry(cliff: Int, design: Design) {
-    if not @notebook.designs.has(cliff) { save(:carried(cliff, design)) }
+    if not @ledger.designs.has(cliff) { save(:carried(cliff, design)) }
   }
 
   // No entry is ever removed, so a win only gets one if it's a new best.
   pub fn add_win(cliff: Int, win: Win) {
-    var with_win = copy @cabinet
-    with_win.add(cliff, win)
-    if with_win != @cabinet { @unsaved[Entry.won(cliff, win).key()] = :won(cliff, win) }
+    var with_win = copy @ledger.bests
+    with_win.add_win(cliff, win)
+    if with_win != @ledger.bests { @unsaved[Entry.won(cliff, win).key()] = :won(cliff, win) }
     write_unsaved()
   }
 
