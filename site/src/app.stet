@@ -9,18 +9,18 @@ import ./help { Help }
 import ./playback
 import ./receipt { Receipt }
 import ./scout_map { ScoutMap }
+import ./session
 import ./sharing { ShareButton }
 import ./sound { SoundButton }
 import ./stage { Stage }
 import ./timing { Timing }
 import ./trophies { CliffTabs, Medals }
-import ./workshop
 
 // No handler or task records a score, or a design with it, that it didn't get from a climb.
-claim before workshop.add_win(win) { win_of returned some(win) }
+claim before session.add_win(win) { win_of returned some(win) }
 
 // The Scout's climbs have scores too, but only a climb that's played on the cliff records one.
-claim never uses workshop.add_win except [playback.run_on_to]
+claim never uses session.add_win except [playback.run_on_to]
 
 view Page() {
   <div class="game dark" on.keydown={commands.hear(event)}>

@@ -6,6 +6,7 @@ import ./geometry { Hole, nearest_hole }
 import ./leg { Leg, Pin, Refusal, axle }
 import ./patterns { Pattern }
 import ./scout
+import ./session
 import ./tools { Tool, erase_at, finger_grasp, grasp, lay_rod, pin_near, within_limits }
 import ./workshop
 
@@ -128,12 +129,12 @@ pub fn adopt(design: Design) {
 
 pub fn undo() {
   cancel()
-  workshop.step_back()
+  session.step_back()
 }
 
 pub fn redo() {
   cancel()
-  workshop.step_forward()
+  session.step_forward()
 }
 
 fn alter(change: fn(edit Leg) fails Refusal) {

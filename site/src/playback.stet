@@ -3,6 +3,7 @@ import ./bests { win_of }
 import ./climb { Climb }
 import ./medals { score_of }
 import ./miss { miss_in }
+import ./session
 import ./workshop
 
 pub const ticks_per_second = 180.0
@@ -46,7 +47,7 @@ tested claim if @can_start { workshop.ibex.design() == workshop.design }
 // climbed.
 tested claim if @climb is some(climb) and @tick == @last_tick and score_of(climb) is some(score) {
   climb.ledges == workshop.cliff.ledges
-    and workshop.bests.get(workshop.cliff_index) is some(best)
+    and session.bests.get(session.cliff_index) is some(best)
     and best.record.ticks <= score.ticks
     and best.record.cost <= score.cost
 }
@@ -90,7 +91,7 @@ pub fn run_on_to(moment: F64) {
   had_ended = @tick == @last_tick
   @clock = moment
   if had_ended or @tick < @last_tick { return }
-  if @climb is some(climb) and win_of(climb) is some(win) { workshop.add_win(win) }
+  if @climb is some(climb) and win_of(climb) is some(win) { session.add_win(win) }
 }
 
 pub fn replay() {

@@ -5,6 +5,7 @@ import widgets/toasts
 import ./editor
 import ./leg { axle }
 import ./playback
+import ./session
 import ./survey { Subject, Survey }
 import ./tools { Tool }
 import ./trial { Change, Trial, changed }
@@ -14,7 +15,7 @@ import ./workshop
 data Setting { cliff_index: Int, tool: Tool, pin_count: Int, can_start: Bool }
 
 live setting = Setting {
-  cliff_index: workshop.cliff_index,
+  cliff_index: session.cliff_index,
   tool: editor.tool,
   pin_count: workshop.leg.pins.size,
   can_start: playback.can_start,

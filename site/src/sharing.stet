@@ -6,11 +6,12 @@ import widgets/toasts
 import ./cliffs { cliffs }
 import ./design { Design }
 import ./notation { read_gait, read_leg, write_gait, write_leg }
+import ./session
 import ./workshop
 
 fn link() -> Text {
   Design { leg, gait } = workshop.design
-  query = "cliff={workshop.cliff_index + 1}&leg={write_leg(leg)}&timing={write_gait(gait)}"
+  query = "cliff={session.cliff_index + 1}&leg={write_leg(leg)}&timing={write_gait(gait)}"
   "{window.origin}{Window.address().cut('#').0.cut('?').0}?{query}"
 }
 
@@ -34,8 +35,8 @@ fn read_link() -> (Int, Design)? {
 task open_link {
   if router.query("leg") is none { return }
   if read_link() is some((cliff, design)) {
-    workshop.open_cliff(cliff)
-    workshop.borrow(design)
+    session.open_cliff(cliff)
+    session.borrow(design)
     toasts.show("This ibex came with the link. Undo brings back your own.")
   } else {
     toasts.show("The ibex in that link is damaged.", kind: :error)

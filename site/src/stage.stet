@@ -6,6 +6,7 @@ import ./editor
 import ./medals { score_of }
 import ./playback { seconds }
 import ./scene { Scene }
+import ./session
 import ./trophies { go_to_cliff }
 import ./verdict
 import ./workshop
@@ -91,7 +92,7 @@ view Report() {
 
 view Buttons() {
   live is_climbing = playback.phase == :climbing
-  live next = workshop.cliff_index + 1
+  live next = session.cliff_index + 1
   live can_move_on = not @is_climbing and playback.climb?.ending == :summit and @next < cliffs.size
 
   if @is_climbing {

@@ -2,6 +2,7 @@ import icons { Icon }
 import widgets/menus
 import ./editor
 import ./patterns { Pattern }
+import ./session
 import ./tools { Tool }
 import ./workshop
 
@@ -36,7 +37,7 @@ pub view Toolbar() {
         class="ghost icon"
         aria-label="Undo"
         data-tip="Undo"
-        disabled={not workshop.history.can_undo()}
+        disabled={not session.history.can_undo()}
         on.click={editor.undo()}
       >
         <Icon name={icons.undo_2}/>
@@ -45,7 +46,7 @@ pub view Toolbar() {
         class="ghost icon"
         aria-label="Redo"
         data-tip="Redo"
-        disabled={not workshop.history.can_redo()}
+        disabled={not session.history.can_redo()}
         on.click={editor.redo()}
       >
         <Icon name={icons.redo_2}/>

@@ -8,15 +8,16 @@ import ./design { Design }
 import ./editor
 import ./medals { Medal, Score, medals_for }
 import ./playback { seconds }
+import ./session
 import ./workshop
 
 const positions = List.filled_by(cliffs.size, index => Int(index))
 
 pub fn go_to_cliff(index: Int) {
-  if index == workshop.cliff_index { return }
+  if index == session.cliff_index { return }
   editor.cancel()
   playback.reset()
-  workshop.open_cliff(index)
+  session.open_cliff(index)
 }
 
 pub view CliffTabs() {
@@ -25,7 +26,7 @@ pub view CliffTabs() {
     class="cliffs"
     aria-label="Cliffs"
     items={positions}
-    selected={workshop.cliff_index}
+    selected={session.cliff_index}
     on.select={go_to_cliff(value)}
   >
     view label(index) { {cliffs[index].name} <Pips index={index}/> }
@@ -33,7 +34,7 @@ pub view CliffTabs() {
 }
 
 view Pips(index: Int) {
-  live won = medals_for(cliffs[index], workshop.bests.get(index)?.record)
+  live won = medals_for(cliffs[index], session.bests.get(index)?.record)
 
   <span class="pips" role="img" aria-label={@won.size.with_noun("medal")}>
     for medal in Medal.all { <span class.won={@won.has(medal)}></span> }
@@ -75,7 +76,7 @@ view BringBack(offer: Offer) {
 }
 
 pub view Medals() {
-  live best = workshop.bests.get(workshop.cliff_index)
+  live best = session.bests.get(session.cliff_index)
   live won = medals_for(workshop.cliff, @best?.record)
   live offers = @best?.offers() else []
 

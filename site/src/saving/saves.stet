@@ -1,9 +1,15 @@
-// Keeps the ledger's entries in the browser, and hears of other tabs'.
+// All that the page reads from the browser's storage, or writes there. Its keys are these:
+//
+//     ledger/…          an Entry each, shared by every tab
+//     history/N         cliff N's steps of Undo: the last that any tab saved, and each tab's own
+//     notebook, bests   what older versions saved, which is only read
 import json
+import page
 import storage
 import widgets/toasts
 import ../bests { Win }
 import ../design { Design }
+import ../history { History }
 import ./ledger { Entry, Ledger }
 import ./older_saves { Cabinet, Notebook, ledger_of }
 
@@ -25,8 +31,16 @@ fn write_entry(entry: Entry) -> Bool {
   Storage.get(:local, key) == text or Storage.set(:local, key, text)
 }
 
+fn read_history(area: page.StorageArea, cliff: Int) -> History? {
+  json.try_decode<History>(try Storage.get(area, "history/{cliff}"))
+}
+
+fn write_history(areas: [page.StorageArea], cliff: Int, history: History) -> Bool {
+  text = json.encode(history.kept())
+  areas.all(area => Storage.set(area, "history/{cliff}", text))
+}
+
 pub helper saves(on.outside_change) {
-  // Older pages kept everything in these two. They're only read now.
   live older_notebook =
     storage.slot("notebook", Notebook {}, on.outside_change: on.outside_change())
 
@@ -38,13 +52,37 @@ pub helper saves(on.outside_change) {
 
   // The browser had no room for these. They count in this tab, and are tried again at each save.
   var unsaved = Map<Text, Entry>()
-  pub live has_failed = not @unsaved.is_empty()
+  live has_failed = not @unsaved.is_empty()
 
   pub live ledger = Ledger(@older, @stored.values() + @unsaved.values())
 
+  // The steps of the tab that last changed the cliff.
+  pub fn shared_history(cliff: Int) -> History? { read_history(:local, cliff) }
+
+  // Two tabs' histories can differ, so each keeps its own for a reload. A new tab starts from the
+  // shared one.
+  pub fn last_history(cliff: Int) -> History {
+    read_history(:session, cliff) else shared_history(cliff) else History(@ledger.design_for(cliff))
+  }
+
+  // A cliff with no design of its own keeps nothing, and so goes on following the one before.
+  pub fn keep_for_this_tab(cliff: Int, history: History) {
+    if @ledger.designs.has(cliff) { _ = write_history([:session], cliff, history) }
+  }
+
   pub fn open(cliff: Int) { save(:opened(cliff)) }
 
-  pub fn draw(cliff: Int, design: Design) { save(:drawn(cliff, design, @older.designs.get(cliff))) }
+  // Saves the player's own design, and the steps that led to it.
+  pub fn draw(cliff: Int, history: History) {
+    // The history goes first, so that it's there when another tab hears of the design.
+    has_steps = write_history([:local, :session], cliff, history)
+    save(:drawn(cliff, history.own(), @older.designs.get(cliff)))
+
+    // If the design wasn't saved either, `warn` says so.
+    if not has_steps and not @has_failed {
+      toasts.show("This browser couldn’t save your steps to undo.", kind: :error)
+    }
+  }
 
   pub fn carry(cliff: Int, design: Design) {
     if not @ledger.designs.has(cliff) { save(:carried(cliff, design)) }
