@@ -29,11 +29,12 @@ footer { padding: 0.6rem 0.9rem 0.5rem }
   #diagnosis, .advice { box-sizing: content-box; min-height: 2lh }
 }
 
+/* --board-shape is the drawing's width over its height, from board.stet. */
 @media (width < 700px) {
-  .sheet { flex: none; width: 100%; max-height: 100svh; aspect-ratio: 142 / 124 }
+  .sheet { flex: none; width: 100%; max-height: 100svh; aspect-ratio: var(--board-shape) }
 
   /* On a phone held sideways, this leaves room beside the board where any swipe scrolls. */
-  .sheet > :global(svg) { max-width: calc(100svh * 142 / 124); margin-inline: auto }
+  .sheet > :global(svg) { max-width: calc(100svh * var(--board-shape)); margin-inline: auto }
 
   /* The board goes next to the Scout's map, so that a mark and its loop can be seen together. */
   .sheet:has(:global(.bounds)) { order: 1 }

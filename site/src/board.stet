@@ -6,13 +6,14 @@ import ./handles { Handles }
 import ./linkage { HoofLoop, Linkage }
 import ./pose { drawn_pose }
 import ./scout_map { ScoutedHoles }
+import ./tools { Tool }
 import ./workshop
 
 const margin = 6
 const view_left = board_left - margin
 const view_top = -board_top - margin
-const view_width = board_right - board_left + 2 * margin
-const view_height = board_top - board_bottom + 2 * margin
+pub const view_width = board_right - board_left + 2 * margin
+pub const view_height = board_top - board_bottom + 2 * margin
 
 // The drawing is as large as fits in its element, and is centered there.
 fn hole_under(event: PointerEvent) -> Hole {
@@ -22,43 +23,55 @@ fn hole_under(event: PointerEvent) -> Hole {
   nearest_hole(x.round().to_int_clamped(), (-y).round().to_int_clamped())
 }
 
-// The pointer that's pressed on the board. Other fingers are ignored until it lifts.
-var pressing: Int? = none
+// The pointer that's down on the board. Other fingers are ignored until it lifts.
+type Contact =
+  | lifted
+  // This is a mouse, or a finger that has hold of a pin or a rod. The page stays still under it.
+  | holding(pointer: Int)
+  // Any other finger may be about to scroll the page, so the tool isn't used until it lifts.
+  | tapping(pointer: Int, landed_at: Hole)
 
-// Where a finger has landed without taking hold of anything. It may be about to scroll the page, so
-// the tool isn't used until it lifts.
-var tapping: Hole? = none
+var contact = Contact.lifted
 
-fn press(event: PointerEvent) {
-  if event.button != 0 or is_another_pointer(event) { return }
-  @pressing = event.id
-  hole = hole_under(event)
-  may_scroll = (event.touch or event.pen) and not editor.would_hold(hole, is_finger: event.touch)
-  @tapping = if may_scroll { hole } else { none }
-  if not may_scroll { use_tool(event, hole) }
+live pointer_down: Int? = match @contact {
+  :lifted => none
+  :holding(pointer) | :tapping(pointer, _) => pointer
 }
 
-fn use_tool(event: PointerEvent, hole: Hole) {
-  if editor.tool != :scout { editor.press(hole, is_finger: event.touch) }
-}
+fn is_another_pointer(event: PointerEvent) -> Bool { @pointer_down is some(id) and id != event.id }
+
+type Trigger = press | click
 
 // The Scout waits for the whole click, since its map moves the board from under the pointer.
-fn click(event: PointerEvent) {
-  if editor.tool == :scout { editor.press(hole_under(event), is_finger: event.touch) }
+table trigger_for(tool: Tool) -> Trigger {
+  :scout => :click
+  else   => :press
 }
 
-fn is_another_pointer(event: PointerEvent) -> Bool { @pressing is some(id) and id != event.id }
+fn use_tool(trigger: Trigger, event: PointerEvent, hole: Hole) {
+  if trigger == trigger_for(editor.tool) { editor.press(hole, is_finger: event.touch) }
+}
+
+fn land(event: PointerEvent) {
+  if event.button != 0 or is_another_pointer(event) { return }
+  hole = hole_under(event)
+  if (event.touch or event.pen) and not editor.would_hold(hole, is_finger: event.touch) {
+    @contact = :tapping(event.id, hole)
+  } else {
+    @contact = :holding(event.id)
+    use_tool(:press, event, hole)
+  }
+}
 
 fn lift(event: PointerEvent) {
-  if @pressing != event.id { return }
-  @pressing = none
-  if @tapping.take() is some(hole) { use_tool(event, hole) }
+  if @pointer_down != event.id { return }
+  if @contact is :tapping(_, hole) { use_tool(:press, event, hole) }
+  @contact = :lifted
   editor.release(hole_under(event))
 }
 
 fn interrupt() {
-  @pressing = none
-  @tapping = none
+  @contact = :lifted
   editor.cancel()
 }
 
@@ -69,12 +82,12 @@ pub view Board(degrees: Size) {
     viewBox="{view_left} {view_top} {view_width} {view_height}"
     role="group"
     aria-label="Drawing board"
-    on.pointerdown={press(event)}
+    on.pointerdown={land(event)}
     on.pointermove={if not is_another_pointer(event) { editor.point_at(hole_under(event)) }}
     on.pointerup={lift(event)}
-    on.click={click(event)}
+    on.click={use_tool(:click, event, hole_under(event))}
     on.pointercancel={interrupt()}
-    on.touchmove={if @pressing is not none and @tapping is none { event.prevent_default() }}
+    on.touchmove={if @contact is :holding(_) { event.prevent_default() }}
     on.pointerleave={editor.point_away()}
   >
     <Blueprint cliff={workshop.cliff}/>

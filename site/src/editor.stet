@@ -29,32 +29,52 @@ pub fn cancel() {
   @gesture = :idle
 }
 
-fn pin_pressed(hole: Hole, is_finger: Bool) -> Int? {
+// What a press comes to, with the tool in hand and the pin that it's on.
+type Deed =
+  | nothing
+  | refuse(reason: Text)
+  | pick_up(pin: Int)
+  | begin_rod(from: Int)
+  | finish_rod(from: Int)
+  | add_anchor
+  | mark_hoof(pin: Int)
+  | erase
+  | scout(pin: Int)
+
+fn deed_at(hole: Hole, is_finger: Bool) -> Deed {
   // Only these get a finger's wide grasp, since other tools have work to do close beside a pin.
   within = if is_finger and @tool is :move | :scout { finger_grasp } else { grasp }
-  pin_near(workshop.leg, hole, within: within)
+  match (@tool, @gesture, pin_near(workshop.leg, hole, within: within)) {
+    (:move, _, some(pin)) if pin == axle => :refuse(explanation(:axle_is_fixed))
+    (:move, _, some(pin)) => :pick_up(pin)
+    (:rod, :laying_rod(from), _) => :finish_rod(from)
+    (:rod, _, some(pin)) => :begin_rod(pin)
+    (:rod, _, none) => :refuse("A rod has to start at a pin.")
+    (:anchor, _, _) => :add_anchor
+    (:hoof, _, some(pin)) => :mark_hoof(pin)
+    (:erase, _, _) => :erase
+    (:scout, _, some(pin)) => :scout(pin)
+    (:move | :hoof | :scout, _, none) => :nothing
+  }
 }
 
 // Whether a press here would drag a pin or lay a rod.
 pub fn would_hold(hole: Hole, is_finger: Bool) -> Bool {
-  pin = pin_pressed(hole, is_finger)
-  match @tool {
-    :move => pin is not none and pin != axle
-    :rod => pin is not none or @gesture is :laying_rod(_)
-    :anchor | :hoof | :erase | :scout => false
-  }
+  deed_at(hole, is_finger) is :pick_up(_) | :begin_rod(_) | :finish_rod(_)
 }
 
 pub fn press(hole: Hole, is_finger: Bool = false) {
   @pointer = hole
-  pin = pin_pressed(hole, is_finger)
-  match @tool {
-    :move => pick_up(pin else return, hole)
-    :rod => if @gesture is :laying_rod(from) { finish_rod(from, hole) } else { begin_rod(pin) }
-    :anchor => alter(leg => { _ = leg.add_pin(Pin { at: hole, is_anchor: true }) })
-    :hoof => if pin is some(index) { alter(leg => leg.mark_hoof(index)) }
+  match deed_at(hole, is_finger) {
+    :nothing => {}
+    :refuse(reason) => refuse(reason)
+    :pick_up(pin) => pick_up(pin, hole)
+    :begin_rod(from) => @gesture = :laying_rod(from)
+    :finish_rod(from) => finish_rod(from, hole)
+    :add_anchor => alter(leg => { _ = leg.add_pin(Pin { at: hole, is_anchor: true }) })
+    :mark_hoof(pin) => alter(leg => leg.mark_hoof(pin))
     :erase => alter(leg => erase_at(edit leg, hole))
-    :scout => scout.open(:pin(pin else return))
+    :scout(pin) => scout.open(:pin(pin))
   }
 }
 
@@ -98,14 +118,8 @@ pub fn nudge(pin: Int, dx: Int, dy: Int) {
 }
 
 fn pick_up(pin: Int, hole: Hole) {
-  if pin == axle { return refuse(:axle_is_fixed) }
   at = workshop.leg.pins[pin].at
   @gesture = :dragging(pin, (at.x - hole.x, at.y - hole.y))
-}
-
-fn begin_rod(pin: Int?) {
-  from = pin else return toasts.show("A rod has to start at a pin.", kind: :warning)
-  @gesture = :laying_rod(from)
 }
 
 fn finish_rod(from: Int, hole: Hole) { alter(leg => lay_rod(edit leg, from, hole)) }
@@ -140,12 +154,12 @@ pub fn redo() {
 fn alter(change: fn(edit Leg) fails Refusal) {
   cancel()
   var leg = copy workshop.leg
-  change(edit leg) catch refusal { return refuse(refusal) }
+  change(edit leg) catch refusal { return refuse(explanation(refusal)) }
   workshop.draft_leg(leg)
   workshop.commit()
 }
 
-fn refuse(refusal: Refusal) { toasts.show(explanation(refusal), kind: :warning) }
+fn refuse(reason: Str) { toasts.show(reason, kind: :warning) }
 
 table explanation(refusal: Refusal) -> Str {
   :hole_taken     => "There’s a pin there already."
