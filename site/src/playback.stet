@@ -52,8 +52,8 @@ tested claim if @climb is some(climb) and @tick == @last_tick and score_of(climb
     and best.record.cost <= score.cost
 }
 
-// Whether the design on the board has changed since this climb began.
-live is_outdated = @climb is some(climb) and climb.ibex.design() != workshop.design
+// Whether the player has changed the design since this climb began.
+live is_outdated = @climb is some(climb) and climb.ibex.design() != workshop.intended
 
 pub live has_new_loop = @climb is some(climb)
   and climb.ibex.turn.leg != workshop.leg
@@ -134,7 +134,7 @@ task play {
 
 // A miss stays up, so that the player can fit the loop to the ledge as they edit.
 task drop_outdated_climb {
-  run while @is_outdated and @miss is none and not workshop.is_tentative
+  run while @is_outdated and @miss is none
 
   reset()
 }

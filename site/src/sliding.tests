@@ -2,7 +2,8 @@
 import test_tabs { BrowserTab, becomes_true, css, wait }
 import ./links { link_in, link_to, starting_leg }
 import ./steps {
-  climb_at_once, drag, has_pin_at, open_phone, scroll_to_middle, scrolled, text_of, wait_for_marks,
+  climb_at_once, drag, has_pin_at, hold, open_phone, scroll_to_middle, scrolled, text_of,
+  wait_for_marks,
 }
 
 with test_tabs
@@ -150,4 +151,16 @@ test "a climb that starts in the middle of a drag puts the delay back, and goes 
   expect_shown(tab, 90)
   expect becomes_true(10s, () => text_of(tab, "#report h2") == "Summit in 4.7 s!")
   expect_shown(tab, 90)
+}
+
+test "a touch that leaves the delay as it was is over, so a drag of a pin then calls off a climb" {
+  set_time_limit(120s)
+  tab = open_with_winner()
+  tab.click("Climb")
+  touch(tab, 90)
+  tab.finger_up()
+  expect tab.count(css("#progress")) == 1
+  tab.hover(css("#board"))
+  hold(tab, (46, 6), (60, 6))
+  expect tab.count(css("#progress")) == 0
 }

@@ -66,6 +66,9 @@ view LimbDelay(limb: Limb) {
       "Scout"
     </button>
     <Chart flags={delayed(@stroke, @gait, limb)}/>
+
+    // A key's step ends with `change`. A pointer's ends with `pointerup`, since no `change` comes
+    // if it lets go where it began, and its draft would be left open.
     <input
       key={@interruptions}
       type="range"
@@ -76,7 +79,7 @@ view LimbDelay(limb: Limb) {
       value={@delay}
       on.input={workshop.draft_delay(limb, value)}
       on.change={workshop.commit()}
-      on.pointerdown={if event.touch or event.pen { workshop.mark_tentative() }}
+      on.pointerdown={if event.touch or event.pen { workshop.begin_tentative_draft() }}
       on.pointerup={workshop.commit()}
       on.pointercancel={interrupt()}
     />

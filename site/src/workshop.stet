@@ -11,11 +11,18 @@ import ./turn { Turn }
 live committed = session.history.shown()
 
 // A change that's still being made, such as a drag. It becomes one step of history when it ends.
-var draft: Design? = none
-pub live design = @draft else @committed
+data Draft {
+  design: Design,
 
-// A finger moves a slider as soon as it lands, though it may only be about to scroll the page.
-pub var is_tentative = false
+  // A finger moves a slider as soon as it lands, though it may only be about to scroll the page.
+  is_tentative: Bool,
+}
+
+var draft: Draft? = none
+pub live design = @draft?.design else @committed
+
+// The design without any change that the player may not have meant.
+pub live intended = if @draft is some(draft) and draft.is_tentative { @committed } else { @design }
 
 pub live cliff = cliffs[session.cliff_index]
 pub live leg = @design.leg
@@ -26,9 +33,16 @@ pub live turn = Turn(driven_part(@leg))
 pub live ibex = Ibex { turn: @turn, gait: @design.gait }
 pub live hoof_loop = @turn.hoof_loop()
 
-pub fn draft_leg(changed: Leg) { @draft = Design { ..@design, leg: changed } }
+// All that's drafted from now until it's committed or discarded is tentative.
+pub fn begin_tentative_draft() { @draft = Draft { design: @design, is_tentative: true } }
 
-pub fn draft_gait(gait: Gait) { @draft = Design { ..@design, gait } }
+fn redraft(changed: Design) {
+  @draft = Draft { design: changed, is_tentative: @draft?.is_tentative == true }
+}
+
+pub fn draft_leg(changed: Leg) { redraft(Design { ..@design, leg: changed }) }
+
+pub fn draft_gait(gait: Gait) { redraft(Design { ..@design, gait }) }
 
 pub fn draft_delay(limb: Limb, delay: Delay) {
   var gait = copy @design.gait
@@ -36,15 +50,9 @@ pub fn draft_delay(limb: Limb, delay: Delay) {
   draft_gait(gait)
 }
 
-pub fn mark_tentative() { @is_tentative = true }
-
-pub fn discard_draft() {
-  @draft = none
-  @is_tentative = false
-}
+pub fn discard_draft() { @draft = none }
 
 pub fn commit() {
-  @is_tentative = false
-  finished = @draft.take() else return
+  finished = @draft.take()?.design else return
   if finished != @committed { session.record(finished) }
 }
