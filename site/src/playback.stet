@@ -1,12 +1,11 @@
 // The climb that's being shown, and how far it has got.
 import ./bests { win_of }
 import ./climb { Climb }
+import ./clock { ticks_per_second }
 import ./medals { score_of }
 import ./miss { miss_in }
 import ./session
 import ./workshop
-
-pub const ticks_per_second = 180.0
 
 // After its last tick, the ibex takes this long to hop onto the summit or tumble to the ground. It
 // then rests there for a moment.
@@ -58,15 +57,6 @@ live is_outdated = @climb is some(climb) and climb.ibex.design() != workshop.int
 pub live has_new_loop = @climb is some(climb)
   and climb.ibex.turn.leg != workshop.leg
   and not workshop.hoof_loop.is_empty()
-
-pub type Seconds = Decimal(1)
-
-// A time, rounded as it's shown.
-pub fn shown_time(ticks: Int) -> Seconds {
-  Seconds.read((F64(ticks) / ticks_per_second).to_fixed(1)) else panic("it has just one decimal")
-}
-
-pub fn seconds(ticks: Int) -> Text { "{shown_time(ticks)} s" }
 
 pub fn start() {
   if not @can_start { return }

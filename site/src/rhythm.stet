@@ -1,10 +1,12 @@
 // When each hoof is ready to bear weight, for the timing chart. Each list has a Bool per degree.
 import ./gait { Gait, Limb }
-import ./geometry { Point, full_turn }
+import ./geometry { full_turn }
+import ./turn { Turn }
 
 // A hoof is ready while it's moving down, between `left` and `right`. One that jams never is.
-pub fn downstroke(hoof_loop: [Point], left: Int, right: Int) -> List<Bool> {
-  if hoof_loop.size <= full_turn { return List.filled(full_turn, false) }
+pub fn downstroke(turn: Turn, left: Int, right: Int) -> List<Bool> {
+  if turn.leg.hoof is none or turn.jam_angle() is not none { return List.filled(full_turn, false) }
+  hoof_loop = turn.hoof_loop()
   List.filled_by(full_turn, degree => {
     (from, to) = (hoof_loop[degree], hoof_loop[degree + 1])
     to.y < from.y and left <= to.x <= right

@@ -1,5 +1,5 @@
 // Puts the Scout's marks into words.
-import ./playback { seconds }
+import ./clock { seconds }
 import ./survey { Survey }
 import ./trial { Bar, Change, Outcome }
 

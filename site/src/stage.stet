@@ -2,9 +2,10 @@
 import icons { Icon }
 import ./cliffs { cliffs }
 import ./climb { Climb }
+import ./clock { seconds }
 import ./editor
 import ./medals { score_of }
-import ./playback { seconds }
+import ./playback
 import ./scene { Scene }
 import ./session
 import ./trophies { go_to_cliff }

@@ -8,7 +8,7 @@ import ./workshop
 
 live gait = workshop.design.gait
 live lane = workshop.cliff.lane()
-live stroke = downstroke(workshop.hoof_loop, @lane.0, @lane.1)
+live stroke = downstroke(workshop.turn, @lane.0, @lane.1)
 live gaps = lulls(@stroke, @gait)
 
 pub view Timing() {

@@ -4,10 +4,11 @@ import widgets/tabs
 import widgets/toasts
 import ./bests { Offer }
 import ./cliffs { cliffs }
+import ./clock { seconds }
 import ./design { Design }
 import ./editor
 import ./medals { Medal, Score, medals_for }
-import ./playback { seconds }
+import ./playback
 import ./session
 import ./workshop
 

@@ -1,10 +1,10 @@
 // Puts a jam, or the end of a climb, into words.
 import ./cliffs { Cliff }
 import ./climb { Climb }
+import ./clock { seconds, shown_time }
 import ./geometry { cm, in_cm }
 import ./medals { Score }
 import ./miss { Fault, Miss }
-import ./playback { seconds, shown_time }
 import ./turn { Cause }
 
 pub fn headline(climb: Climb) -> Text {
