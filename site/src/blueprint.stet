@@ -1,6 +1,7 @@
 // What's printed on the drawing board: its grid, the ibex's body, and the ledges to aim for.
 import ./cliffs { Cliff }
 import ./geometry { board_bottom, board_left, board_right, board_top, cm, in_cm }
+import ./ledges { shelves_of }
 import ./leg { longest_crank, plate_half_height, plate_half_width }
 
 // The sheet runs past the board's edges, to fill a frame of any shape.
@@ -40,7 +41,7 @@ pub view Blueprint(cliff: Cliff) {
 // The body only moves up and down, so the ledges pass the leg in one lane. A few show in
 // it, at their true size and spacing.
 view Lane(cliff: Cliff) {
-  live ledges = cliff.ledges[1..cliff.ledges.size - 1].list()
+  live ledges = shelves_of(cliff.ledges).list()
   live left = in_cm(cliff.lane().0)
   live right = in_cm(cliff.lane().1)
 

@@ -1,7 +1,7 @@
 // The cliffs, from the easiest to the hardest.
-import ./climb { has_summit }
 import ./footing { Ledge }
 import ./geometry { cm }
+import ./ledges { has_summit, shelves_of, summit_of }
 
 // The weather only sets the colors.
 pub type Weather = morning | desert | sunset | mist | frost | dawn | night
@@ -21,11 +21,11 @@ pub data Cliff {
   ledges: List<Ledge>,
 } where has_summit(ledges)
 
-pub fn Cliff.summit(self) -> Ledge { @ledges[@ledges.size - 1] }
+pub fn Cliff.summit(self) -> Ledge { summit_of(@ledges) }
 
 // The left and right edges of the strip that holds all the ledges below the summit.
 pub fn Cliff.lane(self) -> (Int, Int) {
-  shelves = @ledges[1..@ledges.size - 1]
+  shelves = shelves_of(@ledges)
   (shelves.map(shelf => shelf.left).min() else 0, shelves.map(shelf => shelf.right).max() else 0)
 }
 

@@ -6,6 +6,7 @@ import ./footing {
 }
 import ./gait { Gait, Limb }
 import ./geometry { Point, cm, full_turn }
+import ./ledges { is_topped, summit_number }
 import ./pose { Pose }
 import ./turn { Turn }
 
@@ -82,19 +83,6 @@ pub type Climb {
   claim if @ending is :fell | :stalled { @effort.best_tick < @stances.size - 1 }
   claim @ending == :summit or @effort.is_short_of_top(@ledges)
 
-// The last ledge is above the ground, and above all the others.
-pub fn has_summit(ledges: [Ledge]) -> Bool {
-  claim result == is_topped(ledges)
-
-  top = ledges.last() else return false
-  top.y > 0 and ledges[..ledges.size - 1].all(ledge => ledge.y < top.y)
-}
-
-pub spec fn is_topped(ledges: [Ledge]) -> Bool {
-  top = ledges.size - 1
-  top >= 0 and ledges[top].y > 0 and every index in 0..top { ledges[index].y < ledges[top].y }
-}
-
 // The limb's hoof has come up into the ledge's icicles.
 spec fn is_strike(ledges: [Ledge], before: Stance, after: Stance, limb: Limb, index: Int) -> Bool {
   ledge = ledges.get(index) else return false
@@ -131,7 +119,7 @@ spec fn Ibex.is_jammed(self, tick: Int) -> Bool {
 fn is_on_top(ledges: [Ledge], stance: Stance) -> Bool {
   claim result == any hoof in stance.hooves { hoof.grip == ledges.size - 1 }
 
-  stance.hooves.any(hoof => hoof.grip == ledges.size - 1)
+  stance.hooves.any(hoof => hoof.grip == summit_number(ledges))
 }
 
 pub fn Climb.new(ibex: Ibex, ledges: [Ledge]) -> Climb {

@@ -2,6 +2,7 @@
 import ./cliffs { Cliff }
 import ./footing { Ledge }
 import ./geometry { Point, in_cm }
+import ./ledges { top_shelf_number }
 import ./plot { moved_to }
 
 // A number from 0 to 1 that looks random, and is the same each time, so that the rock holds still.
@@ -80,7 +81,7 @@ pub view Rock(cliff: Cliff) {
     for shade in 0..3 { <path class="facet-{shade}" d={facets(shade)}/> }
     <path class="rim" d={edge(cliff)}/>
   </g>
-  for index in 1..cliff.ledges.size - 1 { <Shelf ledge={cliff.ledges[index]} number={index}/> }
+  for number in 1..=top_shelf_number(cliff.ledges) { <Shelf ledge={cliff.ledges[number]} number={number}/> }
   <g transform={moved_to(Point { x: cliff.summit().left, y: cliff.summit().y })}>
     <path
       class="turf"

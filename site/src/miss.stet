@@ -1,8 +1,9 @@
 // Finds the moment that a failed climb came closest to going on, for the replay to stop at.
-import ./climb { Climb, foothold, is_topped }
+import ./climb { Climb, foothold }
 import ./footing { Ledge }
 import ./gait { Limb }
 import ./geometry { Point, distance, full_turn }
+import ./ledges { is_topped, summit_number }
 
 part proofs/miss
 
@@ -175,7 +176,7 @@ fn nearest_miss(climb: Climb, may_be_rising: Bool = false) -> Miss? {
   claim is_best_so_far(result, climb, may_be_rising, (0, 0, 0))
 
   var nearest: Miss? = none
-  summit = climb.ledges.size - 1
+  summit = summit_number(climb.ledges)
   first_tick = max(climb.effort.best_tick, climb.last_tick() - full_turn) + 1
 
   // Of two misses that are as close, the later one says more about the fall.

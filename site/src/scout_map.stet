@@ -2,6 +2,7 @@
 import icons { Icon }
 import ./cliffs { Cliff }
 import ./handles { name_of }
+import ./ledges { top_shelf_number }
 import ./plot { path_through }
 import ./scout
 import ./scout_words { conclusion, describe }
@@ -150,13 +151,11 @@ table kind_of(mark: read Mark?) -> Literal {
   some(:tried(:ledge(_, _), _, _))  => "ledge"
 }
 
-fn top_ledge(cliff: Cliff) -> Int { cliff.ledges.size - 2 }
-
 // A ledge's shade goes by this, which is 0 for the first ledge and 100 for the last below the
 // summit.
 fn height_of(mark: read Mark?, cliff: Cliff) -> Int {
   some(:tried(:ledge(highest, _), _, _)) = mark else return 0
-  if highest <= 1 { 0 } else { (highest - 1) * 100 / (top_ledge(cliff) - 1) }
+  if highest <= 1 { 0 } else { (highest - 1) * 100 / (top_shelf_number(cliff.ledges) - 1) }
 }
 
 view Sign(outcome: Outcome) {
@@ -175,7 +174,7 @@ view Legend(cliff: Cliff) {
     <li><i class="mark summit"><span><Icon name={icons.star}/>"2"</span></i>"summit, medals"</li>
     <li>
       <i class="mark ledge">"1"</i>"to"
-      <i class="mark ledge" style.--height="100">{top_ledge(cliff)}</i>"ledge"
+      <i class="mark ledge" style.--height="100">{top_shelf_number(cliff.ledges)}</i>"ledge"
     </li>
     <li><i class="mark ground">"0"</i>"ground"</li>
     <li>

@@ -4,6 +4,7 @@ import ./cliffs { cliffs }
 import ./climb { Climb }
 import ./clock { seconds }
 import ./editor
+import ./ledges { summit_number, top_shelf_number }
 import ./medals { score_of }
 import ./playback
 import ./scene { Scene }
@@ -43,15 +44,14 @@ pub view Stage() {
 
 view Progress(climb: Climb) {
   live ledge = climb.highest_ledge(playback.tick)
-  live shelves = climb.ledges.size - 2
 
   <p id="progress">
     if @ledge == 0 {
       "Ground"
-    } else if @ledge > @shelves {
+    } else if @ledge == summit_number(climb.ledges) {
       "Summit"
     } else {
-      "Highest grip: ledge {@ledge} of {@shelves}"
+      "Highest grip: ledge {@ledge} of {top_shelf_number(climb.ledges)}"
     }
     " · {seconds(playback.tick)}"
   </p>

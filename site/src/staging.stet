@@ -2,6 +2,7 @@
 import ./cliffs { Cliff }
 import ./climb { Climb }
 import ./geometry { Point, in_cm }
+import ./ledges { summit_of }
 import ./miss { Miss }
 
 // Where the hind axle is, in centimeters, and how far the body has tipped toward the rock.
@@ -15,7 +16,7 @@ pub fn place_ibex(climb: Climb, tick: Size, finale: F64) -> Placement {
   match climb.ending {
     :jammed(_) => Placement { y: height }
     :summit => {
-      top = climb.ledges[climb.ledges.size - 1]
+      top = summit_of(climb.ledges)
       hoof = climb.ibex.turn.hoof_loop()[0]
       inland = in_cm(top.left) + max(12.0 - in_cm(hoof.y), 42.0)
       standing = in_cm(top.y) + max(in_cm(hoof.x), half_girth)

@@ -3,6 +3,7 @@ import ./cliffs { Cliff }
 import ./climb { Climb }
 import ./clock { seconds, shown_time }
 import ./geometry { cm, in_cm }
+import ./ledges { summit_number }
 import ./medals { Score }
 import ./miss { Fault, Miss }
 import ./turn { Cause }
@@ -53,7 +54,12 @@ pub fn gap_text(miss: Miss) -> Text {
 }
 
 pub fn account(climb: Climb, miss: Miss) -> Text {
-  ledge = if miss.ledge == climb.ledges.size - 1 { "the summit" } else { "ledge {miss.ledge}" }
+  ledge = if miss.ledge == summit_number(climb.ledges) {
+    "the summit"
+  } else {
+    "ledge {miss.ledge}"
+  }
+
   event = match miss.fault {
     :too_low => "was {gap_text(miss)} too low for {ledge}"
     :too_near => "came down {gap_text(miss)} short of {ledge}"
