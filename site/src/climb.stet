@@ -92,9 +92,9 @@ spec fn is_strike(ledges: [Ledge], before: Stance, after: Stance, limb: Limb, in
 }
 
 spec fn is_clear_of_icicles(ledges: [Ledge], before: Stance, after: Stance) -> Bool {
-  every leg, hoof in after.hooves {
+  every limb_index, hoof in after.hooves {
     every ledge in ledges {
-      not rises_into_icicles(ledge, before.hooves[leg].at, hoof.at)
+      not rises_into_icicles(ledge, before.hooves[limb_index].at, hoof.at)
     }
   }
 }
@@ -167,9 +167,9 @@ fn strike(ledges: [Ledge], before: Stance, after: Stance) -> Ending? {
     result is none and is_clear_of_icicles(ledges, before, after)
   }
 
-  for leg, hoof in after.hooves {
-    ledge = icicles_struck(ledges, before.hooves[leg], hoof) else continue
-    return :struck(Limb.all[leg], ledge)
+  for limb_index, hoof in after.hooves {
+    ledge = icicles_struck(ledges, before.hooves[limb_index], hoof) else continue
+    return :struck(Limb.all[limb_index], ledge)
   }
 
   none
@@ -192,10 +192,10 @@ fn Effort.note(edit self, stance: Stance, tick: Size) {
   claim @best_foothold == old @best_foothold
     or any hoof in stance.hooves { hoof.grip is not none and @best_foothold <= hoof.at.y }
 
-  for leg, hoof in stance.hooves {
+  for limb_index, hoof in stance.hooves {
     if hoof.grip is none { continue }
     @held_height = stance.height
-    gained = foothold(Limb.all[leg], hoof.at.y)
+    gained = foothold(Limb.all[limb_index], hoof.at.y)
     if gained > @best_foothold {
       @best_foothold = gained
       @best_tick = tick

@@ -87,9 +87,9 @@ spec fn drops_until_stopped(ledges: [Ledge], before: Stance, after: Stance) -> B
 }
 
 spec fn is_stopped_above(ledges: [Ledge], before: Stance, after: Stance, lower: Int) -> Bool {
-  any leg, hoof in after.hooves {
+  any limb_index, hoof in after.hooves {
     any index, ledge in ledges {
-      sinks(before.hooves[leg], hoof.at.x, hoof.at.y - after.height + lower, index, ledge)
+      sinks(before.hooves[limb_index], hoof.at.x, hoof.at.y - after.height + lower, index, ledge)
     }
   }
 }
@@ -99,8 +99,9 @@ pub spec fn follows(ledges: [Ledge], before: Stance, after: Stance) -> Bool {
   after.hooves.size == before.hooves.size
     and is_held_or_falling(before, after)
     and drops_until_stopped(ledges, before, after)
-    and every leg, hoof in after.hooves {
-      grips_fairly(ledges, before.hooves[leg], hoof) and is_caught(ledges, before.hooves[leg], hoof)
+    and every limb_index, hoof in after.hooves {
+      grips_fairly(ledges, before.hooves[limb_index], hoof)
+        and is_caught(ledges, before.hooves[limb_index], hoof)
     }
 }
 
@@ -111,8 +112,8 @@ pub fn step(ledges: [Ledge], before: Stance, reaches: [Point]) -> Stance {
   claim follows(ledges, before, result)
 
   // A ledge moves the whole body, and never pulls a hoof away from where its rods put it.
-  claim every leg, hoof in result.hooves {
-    hoof.at.x == reaches[leg].x and hoof.at.y == reaches[leg].y + result.height
+  claim every limb_index, hoof in result.hooves {
+    hoof.at.x == reaches[limb_index].x and hoof.at.y == reaches[limb_index].y + result.height
   }
 
   unheld = max(before.height - before.fall_speed - gravity, seated_height)
@@ -127,7 +128,7 @@ pub fn step(ledges: [Ledge], before: Stance, reaches: [Point]) -> Stance {
 
   hooves = List.filled_by(
     reaches.size,
-    leg => before.hooves[leg].moved_to(reaches[leg].raised(height), ledges),
+    limb_index => before.hooves[limb_index].moved_to(reaches[limb_index].raised(height), ledges),
   )
   after = Stance { height, fall_speed: max(before.height - height, 0), hooves }
   prove every lower in unheld..height { is_stopped_above(ledges, before, after, lower) } by {
@@ -148,9 +149,11 @@ fn lifted(ledges: [Ledge], hooves: [Hoof], reaches: [Point], height: Int) -> Int
     not is_blocked(ledges, hooves, reaches, height)
   }
 
-  for leg, reach in reaches {
+  for limb_index, reach in reaches {
     for index, ledge in ledges {
-      if hooves[leg].would_sink(reach.raised(height), index, ledge) { return ledge.y - reach.y }
+      if hooves[limb_index].would_sink(reach.raised(height), index, ledge) {
+        return ledge.y - reach.y
+      }
     }
   }
 

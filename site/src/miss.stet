@@ -60,30 +60,36 @@ spec fn Miss.is_closest(self, climb: Climb) -> Bool {
 }
 
 spec fn is_unbeaten(miss: Miss?, climb: Climb, may_be_rising: Bool) -> Bool {
-  every tick: Int, leg: Int, ledge: Int {
-    not is_chance(climb, tick, leg, ledge, may_be_rising)
-      or is_as_close(miss, climb, tick, leg, ledge)
+  every tick: Int, limb_index: Int, ledge: Int {
+    not is_chance(climb, tick, limb_index, ledge, may_be_rising)
+      or is_as_close(miss, climb, tick, limb_index, ledge)
   }
 }
 
 // The tick is in the last turn since the best foothold, and the ledge would have been a step up.
-spec fn is_chance(climb: Climb, tick: Int, leg: Int, index: Int, may_be_rising: Bool) -> Bool {
-  hoof = climb.stances.get(tick)?.hooves.get(leg) else return false
-  before = climb.stances.get(tick - 1)?.hooves.get(leg) else return false
+spec fn is_chance(
+  climb: Climb,
+  tick: Int,
+  limb_index: Int,
+  index: Int,
+  may_be_rising: Bool,
+) -> Bool {
+  hoof = climb.stances.get(tick)?.hooves.get(limb_index) else return false
+  before = climb.stances.get(tick - 1)?.hooves.get(limb_index) else return false
   tick > climb.effort.best_tick
     and tick >= climb.stances.size - 360
     and 0 <= index < climb.ledges.size
-    and would_gain(climb, Limb.all[leg], index)
+    and would_gain(climb, Limb.all[limb_index], index)
     and (may_be_rising or hoof.at.y <= before.at.y)
 }
 
-spec fn is_as_close(miss: Miss?, climb: Climb, tick: Int, leg: Int, index: Int) -> Bool {
-  miss is some(found) and found.gap() <= gap_at(climb, tick, leg, index)
+spec fn is_as_close(miss: Miss?, climb: Climb, tick: Int, limb_index: Int, index: Int) -> Bool {
+  miss is some(found) and found.gap() <= gap_at(climb, tick, limb_index, index)
 }
 
-spec fn gap_at(climb: Climb, tick: Int, leg: Int, index: Int) -> Int {
+spec fn gap_at(climb: Climb, tick: Int, limb_index: Int, index: Int) -> Int {
   opaque
-  (hoof, ledge) = (climb.stances[tick].hooves[leg].at, climb.ledges[index])
+  (hoof, ledge) = (climb.stances[tick].hooves[limb_index].at, climb.ledges[index])
   distance(hoof, Point { x: min(max(hoof.x, ledge.left), ledge.right), y: ledge.y })
 }
 
@@ -184,28 +190,31 @@ fn nearest_miss(climb: Climb, may_be_rising: Bool = false) -> Miss? {
     // At each level of the search, nothing that it has passed came closer than what it has.
     invariant is_best_so_far(nearest, climb, may_be_rising, (tick, 0, 0))
 
-    for leg, hoof in climb.stances[tick].hooves {
-      invariant is_best_so_far(nearest, climb, may_be_rising, (tick, leg, 0))
+    for limb_index, hoof in climb.stances[tick].hooves {
+      invariant is_best_so_far(nearest, climb, may_be_rising, (tick, limb_index, 0))
 
       // At worst it finds the last hoof and the last ledge, since that's the summit.
       invariant if nearest is some(found) {
         found.is_from(climb) and found.is_step_up(climb)
       } else {
-        not must_find_one or leg < 4
+        not must_find_one or limb_index < 4
       }
 
-      if not may_be_rising and hoof.at.y > climb.stances[tick - 1].hooves[leg].at.y { continue }
+      if not may_be_rising and hoof.at.y > climb.stances[tick - 1].hooves[limb_index].at.y {
+        continue
+      }
+
       for index, ledge in climb.ledges {
-        invariant is_best_so_far(nearest, climb, may_be_rising, (tick, leg, index))
+        invariant is_best_so_far(nearest, climb, may_be_rising, (tick, limb_index, index))
         invariant if nearest is some(found) {
           found.is_from(climb) and found.is_step_up(climb)
         } else {
-          not must_find_one or leg < 3 or index < climb.ledges.size
+          not must_find_one or limb_index < 3 or index < climb.ledges.size
         }
 
-        is_higher = foothold(Limb.all[leg], ledge.y) > climb.effort.best_foothold
+        is_higher = foothold(Limb.all[limb_index], ledge.y) > climb.effort.best_foothold
         if not is_higher and index != summit { continue }
-        miss = measure(climb, Limb.all[leg], index, tick)
+        miss = measure(climb, Limb.all[limb_index], index, tick)
         if nearest is some(other) and other.gap() <= miss.gap() { continue }
         nearest = miss
       }

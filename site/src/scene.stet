@@ -58,7 +58,7 @@ view Confetti() {
 }
 
 view Grips() {
-  for leg, hoof in playback.stance.hooves key leg {
+  for limb_index, hoof in playback.stance.hooves key limb_index {
     if hoof.grip is not none {
       <circle class="grip" cx={across(hoof.at)} cy={down(hoof.at)} r="5.5"/>
     }

@@ -2,13 +2,15 @@
 part of footing
 
 spec fn is_blocked(ledges: [Ledge], hooves: [Hoof], reaches: [Point], height: Int) -> Bool {
-  any leg, reach in reaches {
-    any index, ledge in ledges { sinks(hooves[leg], reach.x, reach.y + height, index, ledge) }
+  any limb_index, reach in reaches {
+    any index, ledge in ledges {
+      sinks(hooves[limb_index], reach.x, reach.y + height, index, ledge)
+    }
   }
 }
 
 spec fn is_standing(ledges: [Ledge], hooves: [Hoof], reaches: [Point], height: Int) -> Bool {
-  any leg, reach in reaches { hooves[leg].lands_at(reach.raised(height), ledges) }
+  any limb_index, reach in reaches { hooves[limb_index].lands_at(reach.raised(height), ledges) }
 }
 
 spec fn Hoof.lands_at(self, at: Point, ledges: [Ledge]) -> Bool {
@@ -23,8 +25,9 @@ proof fn blocked_is_stopped(
   lower: Int,
 ) {
   require after.hooves.size == reaches.size and before.hooves.size == reaches.size
-  require every leg, reach in reaches {
-    after.hooves[leg].at.x == reach.x and after.hooves[leg].at.y == reach.y + after.height
+  require every limb_index, reach in reaches {
+    after.hooves[limb_index].at.x == reach.x
+      and after.hooves[limb_index].at.y == reach.y + after.height
   }
 
   require is_blocked(ledges, before.hooves, reaches, lower)

@@ -1,7 +1,7 @@
 // What `nearest_miss` knows, part of the way through its search.
 part of miss
 
-// The search goes back through the ticks, and has got as far as this tick, leg and ledge.
+// The search goes back through the ticks, and has got as far as this tick, limb and ledge.
 spec fn is_best_so_far(
   miss: Miss?,
   climb: Climb,
@@ -13,10 +13,11 @@ spec fn is_best_so_far(
       and is_chance(climb, found.tick, Int(found.limb), found.ledge, may_be_rising)
   }
 
-  is_fair and every tick: Int, leg: Int, ledge: Int {
-    is_seen = tick > at.0 or (tick == at.0 and (leg < at.1 or (leg == at.1 and ledge < at.2)))
+  is_fair and every tick: Int, limb_index: Int, ledge: Int {
+    is_seen =
+      tick > at.0 or (tick == at.0 and (limb_index < at.1 or (limb_index == at.1 and ledge < at.2)))
     not is_seen
-      or not is_chance(climb, tick, leg, ledge, may_be_rising)
-      or is_as_close(miss, climb, tick, leg, ledge)
+      or not is_chance(climb, tick, limb_index, ledge, may_be_rising)
+      or is_as_close(miss, climb, tick, limb_index, ledge)
   }
 }
