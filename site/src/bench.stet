@@ -33,7 +33,9 @@ pub view Bench() {
   <section class="bench" aria-label="Workbench">
     <Toolbar/>
     <p class="advice">{editor.tool.advice}</p>
-    <div class="sheet" style.--board-shape="{board.view_width} / {board.view_height}"><Board degrees={@degrees}/></div>
+    <div class="sheet" style.--board-shape="{board.view_width} / {board.view_height}">
+      <Board degrees={@degrees}/>
+    </div>
     <footer>
       <Diagnosis/>
       <CrankHandle/>

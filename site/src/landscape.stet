@@ -81,7 +81,9 @@ pub view Rock(cliff: Cliff) {
     for shade in 0..3 { <path class="facet-{shade}" d={facets(shade)}/> }
     <path class="rim" d={edge(cliff)}/>
   </g>
-  for number in 1..=top_shelf_number(cliff.ledges) { <Shelf ledge={cliff.ledges[number]} number={number}/> }
+  for number in 1..=top_shelf_number(cliff.ledges) {
+    <Shelf ledge={cliff.ledges[number]} number={number}/>
+  }
   <g transform={moved_to(Point { x: cliff.summit().left, y: cliff.summit().y })}>
     <path
       class="turf"

@@ -1,5 +1,5 @@
-// A cliff's ledges are numbered from the ground, which is 0, up to the summit. Those between the two
-// are its shelves.
+// A cliff's ledges are numbered from the ground, which is 0, up to the summit. Those between the
+// two are its shelves.
 import ./footing { Ledge }
 
 pub fn summit_number(ledges: [Ledge]) -> Int { ledges.size - 1 }
