@@ -38,7 +38,7 @@ pub view Evidence(climb: Climb, miss: Miss) {
     <path id="gap" d={path_through([miss.hoof, miss.target])}/>
     <circle cx={across(miss.hoof)} cy={down(miss.hoof)} r="0.9"/>
     <text id="gap-label" x={in_cm(@label_x) + 3.5} y={down(miss.target) - 3.5}>
-      if miss.fault == :icicles { "Clink!" } else { {gap_text(miss)} }
+      if miss.fault(climb) == :icicles { "Clink!" } else { {gap_text(miss)} }
     </text>
   }
 }

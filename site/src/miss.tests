@@ -13,34 +13,36 @@ fn miss_of(climb: Climb) -> Miss { miss_in(climb) else panic("there's no miss") 
 test "a ledge above the loop is missed at the loop's top" {
   climb = attempt(wheel, :pronk, ladder([120, 900]))
   miss = miss_of(climb)
-  expect (miss.limb, miss.ledge, miss.fault) == (:near_fore, 1, :too_low)
+  expect (miss.limb, miss.ledge, miss.fault(climb)) == (:near_fore, 1, :too_low)
   expect miss.gap() / 100 == 60 and not miss.is_mistimed(climb)
   expect miss.placed_loop(climb)[0] == Point { x: 0, y: 114_000 }
 }
 
 test "a ledge beyond the loop is missed at the loop's side" {
-  miss = miss_of(attempt(wheel, :pronk, ladder([84, 900], left: 33)))
-  expect miss.fault == :too_near and miss.gap() == 3000
+  climb = attempt(wheel, :pronk, ladder([84, 900], left: 33))
+  miss = miss_of(climb)
+  expect miss.fault(climb) == :too_near and miss.gap() == 3000
   expect miss.hoof == Point { x: 30_000, y: 84_000 }
     and miss.target == Point { x: 33_000, y: 84_000 }
 }
 
 test "a ledge that the hoof only rises past is measured from the way down" {
-  miss = miss_of(attempt(wheel, :pronk, ladder([84, 900], left: -35, right: 26)))
-  expect miss.fault == :too_far and miss.gap() == 4000
+  climb = attempt(wheel, :pronk, ladder([84, 900], left: -35, right: 26))
+  miss = miss_of(climb)
+  expect miss.fault(climb) == :too_far and miss.gap() == 4000
 }
 
 test "a hoof that's nearest while it's over the ledge, and then slips past its end, is short of it" {
   climb = attempt("w11.0_a2.22_j28.28_j64.11_r1.3_r2.3_r1.4_r3.4_h4", :trot, cliffs[6].ledges)
   miss = miss_of(climb)
-  expect miss.hoof == miss.target.raised(309) and miss.fault == :too_near
+  expect miss.hoof == miss.target.raised(309) and miss.fault(climb) == :too_near
 }
 
 test "a ledge that the fore hooves have used can still be missed by a hind one" {
   climb = attempt(wheel, :walk, ladder([70, 99, 300]))
   expect climb.highest_ledge(climb.last_tick()) == 2
   miss = miss_of(climb)
-  expect (miss.limb, miss.ledge, miss.fault) == (:near_hind, 2, :too_high)
+  expect (miss.limb, miss.ledge, miss.fault(climb)) == (:near_hind, 2, :too_high)
 }
 
 test "whichever hoof came closest is the one that's blamed" {
@@ -50,7 +52,7 @@ test "whichever hoof came closest is the one that's blamed" {
     each((Preset.walk.gait, Limb.far_fore), (Gait { delays: [270, 90, 180, 0] }, Limb.near_fore))
   climb = Climb(Ibex { turn: Turn(leg), gait }, cliffs[1].ledges)
   miss = miss_of(climb)
-  expect climb.ending == :fell and (miss.limb, miss.ledge, miss.fault) == (limb, 3, :too_low)
+  expect climb.ending == :fell and (miss.limb, miss.ledge, miss.fault(climb)) == (limb, 3, :too_low)
   expect (miss.gap() + 50) / 100 == 9
 }
 
@@ -62,7 +64,9 @@ test "a loop that comes down onto the ledge puts the blame on the timing" {
 test "a fall has a miss even if every hoof was rising all through it" {
   climb = attempt("c-5.10_a2.16_j79.-55_r1.3_r2.3_h3", :pronk, cliffs[0].ledges)
   miss = miss_of(climb)
-  expect climb.ending == :fell and miss.fault == :rising and miss.placed_loop(climb).has(miss.hoof)
+  expect climb.ending == :fell
+    and miss.fault(climb) == :rising
+    and miss.placed_loop(climb).has(miss.hoof)
 }
 
 test "every failed climb has a miss, whose hoof is on the loop that's drawn" {

@@ -60,7 +60,7 @@ pub fn account(climb: Climb, miss: Miss) -> Text {
     "ledge {miss.ledge}"
   }
 
-  event = match miss.fault {
+  event = match miss.fault(climb) {
     :too_low => "was {gap_text(miss)} too low for {ledge}"
     :too_near => "came down {gap_text(miss)} short of {ledge}"
     :too_far => "came down {gap_text(miss)} beyond {ledge}"
@@ -72,7 +72,9 @@ pub fn account(climb: Climb, miss: Miss) -> Text {
   "The {miss.limb.label.lower_ascii()} hoof {event}."
 }
 
-pub fn advice(climb: Climb, miss: Miss) -> Text { remedy(miss.fault, miss.is_mistimed(climb)) }
+pub fn advice(climb: Climb, miss: Miss) -> Text {
+  remedy(miss.fault(climb), miss.is_mistimed(climb))
+}
 
 table remedy(fault: Fault, is_mistimed: Bool) -> Str {
   :icicles  | _    => "Keep the upstroke out of the lane, or shift that leg’s timing."

@@ -9,7 +9,7 @@ spec fn is_best_so_far(
   at: (Int, Int, Int),
 ) -> Bool {
   is_fair = if miss is some(found) {
-    found.is_on_named_side()
+    found.is_from(climb)
       and is_chance(climb, found.tick, Int(found.limb), found.ledge, may_be_rising)
   }
 
