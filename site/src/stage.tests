@@ -20,14 +20,24 @@ test "the ibex is seen to climb, with its hooves on the ledges that are drawn" {
   expect text_of(tab, "#report h2").starts_with("Summit in ")
 }
 
-test "the first cliff's hint is good advice" {
+test "the first cliff's hint is good advice, and README.md's first climb goes as it says" {
   tab = open_game()
   climb_at_once(tab)
   expect text_of(tab, "#report h2") == "It lost its footing"
+  expect text_of(tab, "#report p").starts_with("The near hind hoof was 0.6 cm too low for ledge 4.")
 
-  drag(tab, (7, 0), (11, 0))
+  if each(true, false) {
+    drag(tab, (7, 0), (11, 0))
+  } else {
+    for x in 7..11 { tab.press_in("Crank pin at {x}, 0", "right") }
+  }
+
+  expect text_of(tab, ".go") == "Climb again"
   climb_at_once(tab)
   expect text_of(tab, "#report h2") == "Summit in 4.7 s!"
+  expect text_of(tab, "#report p")
+    == "You beat Gerald by 0.8 s. At 40 cogs, the leg is 8 over budget."
+  expect tab.count(css("#medals .won")) == 2
 }
 
 test "the report points to the Scout after a fall or a jam, and not after a summit" {
